@@ -1,0 +1,92 @@
+// A unit's nested configuration, and the changes that can be made to it.
+
+// The names that lead from the top of a configuration to one item, as in radio/uplink/channel.
+pub type Address = List<Text> where it.size > 0
+
+pub type Item = section | value(Text) | list(List<Text>)
+
+// A place in a list. The console counts from 1.
+pub type Position = Int where it >= 1
+
+pub type Action =
+  | make_section
+  | make_list
+  | set(Text)
+  | delete
+  | append(Text)
+  | insert(Position, Text)
+  | remove(Position)
+  | move(from: Position, to: Position)
+
+pub data Change { address: Address, action: Action }
+
+pub table Refusal | message: Str {
+  no_parent       | "the parent section doesn't exist"
+  missing         | "no such item"
+  wrong_kind      | "that name belongs to another kind of item"
+  bad_position    | "the list has no such position"
+}
+
+// Only the entries of a list have an order. The items of a section are told apart by their names.
+pub type Config { pub readonly items: Map<Address, Item> = Map() }
+
+pub fn Config.new() -> Config { Config {} }
+
+pub fn parent(address: Address) -> Address? {
+  if address.size == 1 { none } else { copy address[..address.size - 1] }
+}
+
+pub table is_same_kind(first: Item, second: Item) -> Bool {
+  :section  | :section  => true
+  :value(_) | :value(_) => true
+  :list(_)  | :list(_)  => true
+  _         | _         => false
+}
+
+pub fn Config.apply(edit self, change: Change) {
+  address = change.address
+  if parent(address) is some(section) and @items.get(section) is not some(:section) {
+    fail Refusal.no_parent
+  }
+
+  match change.action {
+    :make_section => @make(address, :section)
+    :make_list => @make(address, :list([]))
+    :set(value) => {
+      @make(address, :value(value))
+      @items[address] = :value(value)
+    }
+    :delete => {
+      if not @items.has(address) { fail Refusal.missing }
+      @items.retain((other, _) => other.first_items(address.size) != address)
+    }
+    :append(entry) => @change_list(address, (edit entries) => entries.push(entry))
+    :insert(position, entry) => @change_list(address, (edit entries) => {
+      if position > entries.size + 1 { fail Refusal.bad_position }
+      entries.insert(position - 1, entry)
+    })
+    :remove(position) => @change_list(address, (edit entries) => {
+      if position > entries.size { fail Refusal.bad_position }
+      _ = entries.remove(position - 1)
+    })
+    :move(from, to) => @change_list(address, (edit entries) => {
+      if max(from, to) > entries.size { fail Refusal.bad_position }
+      entry = entries.remove(from - 1)
+      entries.insert(to - 1, entry)
+    })
+  }
+}
+
+// Adds the item, unless one of its kind is there already.
+fn Config.make(edit self, address: Address, take item: Item) {
+  match @items.get(address) {
+    some(existing) => if not is_same_kind(existing, item) { fail Refusal.wrong_kind }
+    none => @items[address] = item
+  }
+}
+
+fn Config.change_list(edit self, address: Address, change: fn(edit List<Text>) fails Refusal) {
+  edit item = @items.get(address) else fail Refusal.missing
+  :list(entries) = edit item else fail Refusal.wrong_kind
+  change(edit entries)
+}
