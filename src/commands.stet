@@ -1,6 +1,9 @@
 // How a change is spelled at the unit's console.
 import ./config { Action, Address, Change, Position }
 
+// The unit prints this at the start of a line when it's ready for a command.
+pub const prompt = "radio> "
+
 const name_bytes = ascii_set_where(c => c is 'a'..='z' | 'A'..='Z' | '0'..='9' | '-' | '_' | '.')
 
 pub fn is_name(text: Str) -> Bool {
