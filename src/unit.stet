@@ -32,7 +32,7 @@ pub fn run(flash: Path, delay: Duration) {
   }
 }
 
-fn answer(flash: Path, line: Str) -> Text {
+pub fn answer(flash: Path, line: Str) -> Text {
   match commands.first_word(line) {
     ("", _) => ""
     ("help", "") => help

@@ -1,0 +1,48 @@
+// Console programs for scenario tests. Each leads to the unit in mast.cfg, and is started by its
+// name.
+import io
+import tasks
+import ./commands { prompt }
+import ./samples { mast }
+import ./unit
+
+pub type Behavior =
+  | good
+  | echoing    // repeats what's typed, and ends lines with CR LF
+  | stale      // begins with a listing that's left over from an earlier session
+  | noisy      // garbles its answer to a change
+  | slow       // takes 2 s over each change
+  | forgetful  // accepts `insert`, and does nothing
+  | stubborn   // refuses `insert`
+  | hanging    // obeys `delete`, and then stops answering
+  | dying      // exits after obeying any change
+
+pub fn run(name: Str) -> u8 {
+  serve(Behavior.from_name(name) else panic("no such console")) catch _ { return 1 }
+  0
+}
+
+fn serve(behavior: Behavior) {
+  if behavior is :stale { io.write_stdout(mast.replace("mast-3", "stale")) }
+  io.write_stdout(prompt)
+
+  var input = io.stdin()
+  while input.read_line() is some(bytes) {
+    line = bytes.utf8_lossy()
+    verb = commands.first_word(line).0
+    is_change = verb is not "show" | "echo"
+    if behavior is :slow and is_change { _ = tasks.sleep(2s) }
+
+    answer: Text = match (behavior, verb) {
+      (:forgetful, "insert") => ""
+      (:stubborn, "insert") => "error: the list is locked\n"
+      (:echoing, _) => "{line}\n{unit.answer("mast.cfg", line)}".replace("\n", "\r\n")
+      else => unit.answer("mast.cfg", line)
+    }
+
+    if behavior is :noisy and is_change { io.write_stdout([0xff, '\n']) }
+    if behavior is :dying and is_change { return }
+    if behavior is :hanging and verb == "delete" { _ = tasks.sleep(24h) }
+    io.write_stdout(answer + prompt)
+  }
+}

@@ -1,0 +1,120 @@
+// The link to the unit: a program that gives its console, held open on a pseudo-terminal.
+import codec
+import exec
+import net
+import system
+import tasks
+import ./commands
+import ./listing { Listing }
+
+pub type Problem =
+  | not_runnable
+  | cannot_start(system.FsError)
+  | closed(last_line: Text)
+  | silent
+  | garbled
+
+pub Problem is Shown {
+  fn text(self) -> LogLine {
+    match self {
+      :not_runnable => "the console program isn't runnable"
+      :cannot_start(cause) => "the console program didn't start: {cause}"
+      :closed(last_line) => "the console closed after printing {last_line}"
+      :silent => "the unit didn't answer in time"
+      :garbled => "the unit's answer isn't UTF-8"
+    }
+  }
+}
+
+pub type Link { command: Command, answer_time: Duration, session: Session? = none }
+
+// Dropping a session kills its child, and closes its terminal.
+type Session { child: exec.Child, terminal: net.ConnId }
+
+pub fn Link.new(take command: Command, answer_time: Duration) -> Link {
+  Link { command, answer_time }
+}
+
+// Asks for a new listing. This opens the console if it's new, or was closed after a failure.
+pub fn Link.read_listing(edit self) -> Listing {
+  if @session is none { @session = open(@command) }
+  @skip_earlier_output()
+  listing.parse(@type_line("show"))
+}
+
+// Types one line, and returns the unit's answer. After a failure the unit may still have obeyed.
+pub fn Link.type_line(edit self, line: Str) -> Text {
+  require commands.can_be_typed(line)
+
+  output = @exchange(line, ends_with_prompt).into_text() else fail Problem.garbled
+  answer = output.trim_suffix(commands.prompt)
+  answer.trim_prefix("{line}\n")  // Some consoles echo what's typed.
+}
+
+fn ends_with_prompt(output: [u8]) -> Bool {
+  output.strip_suffix(commands.prompt) is some(answer) and answer.last() is none | some('\n')
+}
+
+// Has the unit print a random word, and drops all that comes before it. A banner, or a late answer
+// to an earlier `show`, then can't be taken for a fresh listing.
+fn Link.skip_earlier_output(edit self) {
+  marker = codec.hex(Random.bytes(8))
+  ending = "{marker}\n{commands.prompt}"
+  _ = @exchange(
+    "echo {marker}",
+    output => output.ends_with(ending) and not output.ends_with("echo {ending}"),
+  )
+}
+
+fn Link.exchange(edit self, line: Str, is_complete: fn([u8]) -> Bool) -> List<u8> {
+  terminal = @session?.terminal else panic("a listing is read first, and again after a failure")
+
+  // A console that echoes takes no more of a long line until its output is read, so do both at
+  // once. If the write fails, no answer comes, and the read reports that.
+  (output, _) = tasks.limit_waits(@answer_time, () => {
+    tasks.all(() => read_until(terminal, is_complete), () => Net.write(terminal, "{line}\n"))
+  }) catch problem {
+    @session = none
+    fail problem
+  }
+
+  output
+}
+
+fn read_until(terminal: net.ConnId, is_complete: fn([u8]) -> Bool) -> List<u8> {
+  var output = List<u8>()
+  while not is_complete(output) {
+    var chunk = List<u8>()
+    match Net.read(terminal, edit chunk, 1 << 16) {
+      :ok(_) => output.append(chunk.filter(byte => byte != '\r'))
+      :timed_out | :canceled => fail Problem.silent
+      :closed | :malformed => fail Problem.closed(output.utf8_lossy().lines().last() else "nothing")
+    }
+  }
+
+  output
+}
+
+// The child leads a session of its own, so neither Ctrl-C nor a hangup at the technician's terminal
+// reaches it.
+fn open(command: Command) -> Session {
+  // In its usual modes, the kernel would silently shorten a line of over 4,095 bytes.
+  var modes = exec.TerminalModes {}
+  modes.set([:icanon, :echo, :isig, :iexten, :ixon], false)
+
+  options = exec.Start {
+    input: :terminal,
+    output: :terminal,
+    error: :terminal,
+    terminal_modes: modes,
+  }
+
+  child = match exec.start(command, options) {
+    :started(started) => started
+    :not_runnable => fail Problem.not_runnable
+    :failed(cause) => fail Problem.cannot_start(cause)
+  }
+
+  terminal = Exec.stream(child, :input) else panic("the child's input is a terminal")
+  Session { child, terminal }
+}
