@@ -1,0 +1,60 @@
+// The folder in which the relay keeps an open trial, and a log of what it has done.
+import io
+import json { Json }
+import system
+import tasks
+
+// This is on disk for as long as a trial is open.
+pub data Record {
+  original: Text,  // the listing from before the trial's first change, which a rollback restores
+  previous: Text,  // the listing from just before `change`
+  change: Text,    // the latest line, which may or may not have reached the unit
+}
+
+Record is Json { is_saved = true }
+
+pub type Problem = in_use | damaged(Text)
+
+pub Problem is Shown {
+  fn text(self) -> LogLine {
+    match self {
+      :in_use => "another relay is using this state folder"
+      :damaged(path) => "{path} is damaged, so check the unit by hand, and then remove that file"
+    }
+  }
+}
+
+// A disk that hangs mustn't hold up a rollback for long.
+const save_time = 30s
+const log_time = 2s
+
+pub type State { folder: Path, lock: io.Lock }
+
+pub fn State.open(folder: Path) -> State {
+  system.private_file_modes()  // A configuration has keys and passwords in it.
+  io.make_private_folders(folder)
+  lock = io.lock("{folder}/", 0s) catch io.Error { reason: :busy, .. } { fail Problem.in_use }
+  State { folder, lock }
+}
+
+fn State.record_path(self) -> Path { "{@folder}/trial.json" }
+
+pub fn State.save(self, record: Record) {
+  tasks.limit_waits(save_time, () => io.save(@record_path(), json.encode(record)))
+}
+
+pub fn State.load(self) -> Record? {
+  saved = io.read(@record_path()) catch io.Error { reason: :missing, .. } { return none }
+  json.decode<Record>(saved) catch json.Error(_) { fail Problem.damaged(@record_path().display()) }
+}
+
+// If this fails, the record may be gone all the same.
+pub fn State.clear(self) {
+  tasks.limit_waits(save_time, () => io.remove(@record_path()))
+}
+
+pub fn State.log(self, message: Str) {
+  now = Clock.now()
+  lines = message.lines().map(line => "{now} {line}\n").join("")
+  tasks.limit_waits(log_time, () => io.append_lines("{@folder}/log", lines))
+}

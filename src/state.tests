@@ -1,0 +1,31 @@
+import system { FakeDisk }
+
+with Fs, Disk, FileInfo, FileControl = FakeDisk.new()
+
+test "a save and a clear each outlast a power cut" (record: Record) {
+  State.open("state").save(record)
+  Disk.restart(0)
+  expect State.open("state").load() == record
+
+  State.open("state").clear()
+  Disk.restart(0)
+  expect State.open("state").load() is none
+}
+
+test "a folder has one user at a time" {
+  _first = State.open("state")
+  expect State.open("state") fails Problem(:in_use)
+}
+
+test "a damaged record isn't taken for a missing one" {
+  state = State.open("state")
+  io.save("state/trial.json", `{"original":`)
+  expect state.load() fails Problem(:damaged("state/trial.json"))
+}
+
+test "each line of the log has its time" {
+  state = State.open("state")
+  now = Clock.now()
+  state.log("one\ntwo")
+  expect io.read_text("state/log") == "{now} one\n{now} two\n"
+}
