@@ -51,19 +51,19 @@ fn restoring_actions(current: read Item?, original: Item) -> List<Action> {
   }
 }
 
-// Entries that are already in order stay put, so a firewall keeps most of its rules throughout.
+// Entries that are already in order stay put, and the insertions come before any removal. So the
+// crew's firewall rule is never out of the list, even if the rollback is cut short while moving it.
 fn list_edits(current: [Text], original: [Text]) -> List<Action> {
-  var edits = List<Action>(), position = 1  // Everything before `position` has been restored.
-  for difference in diff.items(current, original) {
+  var insertions = List<Action>(), removals = List<Action>()
+
+  // Once the insertions are done, the list has one entry for each of these differences.
+  for index, difference in diff.items(current, original) {
     match difference {
-      :same(_, _) => position += 1
-      :removed(_) => edits.push(:remove(position))
-      :added(index) => {
-        edits.push(:insert(position, original[index]))
-        position += 1
-      }
+      :same(_, _) => {}
+      :added(source) => insertions.push(:insert(index + 1, original[source]))
+      :removed(_) => removals.push(:remove(index + 1 - removals.size))
     }
   }
 
-  edits
+  insertions + removals
 }

@@ -59,3 +59,8 @@ test "any list of up to four entries is restored from any other, repeats include
     for original in configs { expect_restored(current, original) }
   }
 }
+
+test "an entry that has moved is put back before its stray copy is removed" {
+  expect opposite("move firewall/rules 3 1")
+    == "insert firewall/rules 4 allow https from tills; remove firewall/rules 1"
+}
