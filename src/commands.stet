@@ -4,6 +4,9 @@ import ./config { Action, Address, Change, Position }
 // The unit prints this at the start of a line when it's ready for a command.
 pub const prompt = "radio> "
 
+// The answer to a command that was refused begins with this.
+pub const error_prefix = "error: "
+
 const name_bytes = ascii_set_where(c => c is 'a'..='z' | 'A'..='Z' | '0'..='9' | '-' | '_' | '.')
 
 pub fn is_name(text: Str) -> Bool {
@@ -29,6 +32,11 @@ pub fn format(change: Change) -> Text {
     :remove(position) => "remove {path} {position}"
     :move(from, to) => "move {path} {from} {to}"
   }
+}
+
+// Writes each command on an indented line, for a message.
+pub fn format_all(changes: [Change]) -> Text {
+  changes.map(change => "  {format(change)}\n").join("")
 }
 
 pub fn parse(line: Str) -> Change? {

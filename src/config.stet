@@ -36,6 +36,11 @@ pub fn parent(address: Address) -> Address? {
   if address.size == 1 { none } else { copy address[..address.size - 1] }
 }
 
+// Whether `address` is `outer`, or something inside it.
+pub fn is_within(address: Address, outer: Address) -> Bool {
+  address.first_items(outer.size) == outer
+}
+
 pub table is_same_kind(first: Item, second: Item) -> Bool {
   :section  | :section  => true
   :value(_) | :value(_) => true
@@ -58,7 +63,7 @@ pub fn Config.apply(edit self, change: Change) {
     }
     :delete => {
       if not @items.has(address) { fail Refusal.missing }
-      @items.retain((other, _) => other.first_items(address.size) != address)
+      @items.retain((other, _) => not is_within(other, address))
     }
     :append(entry) => @change_list(address, (edit entries) => entries.push(entry))
     :insert(position, entry) => @change_list(address, (edit entries) => {

@@ -42,8 +42,11 @@ pub fn answer(flash: Path, line: Str) -> Text {
       listing.format(stored.serial, stored.config)
     }
     else => {
-      change = commands.parse(line) else return "error: not a command, try help\n"
-      store(flash, change) catch config.Refusal(refusal) { return "error: {refusal.message}\n" }
+      change = commands.parse(line) else return "{commands.error_prefix}not a command, try help\n"
+      store(flash, change) catch config.Refusal(refusal) {
+        return "{commands.error_prefix}{refusal.message}\n"
+      }
+
       ""
     }
   }

@@ -1,12 +1,8 @@
-import server/scenarios { check_concurrent, read_file, run_command }
-import ./main
+import server/scenarios { check_concurrent, read_file, run_command, write_file }
 import ./samples { mast }
+import ./scenes { with_mast }
 
 with scenarios
-
-fn with_mast(scene: fn()) {
-  scenarios.run(main.main, autostart: false, files: [("mast.cfg", mast), ("bad.cfg", "?")], scene)
-}
 
 test "a change outlasts the console session" {
   with_mast(() => {
@@ -31,6 +27,7 @@ test "a refused command changes nothing" {
 
 test "a unit doesn't start without its settings" {
   with_mast(() => {
+    write_file("bad.cfg", "?")
     result = run_command(each("unit bad.cfg", "unit missing.cfg"))
     expect result.exit_code == 1 and result.stdout == ""
   })

@@ -1,0 +1,80 @@
+import json
+import server/scenarios { CommandResult, run_command, write_file }
+import ./samples { mast }
+import ./scenes { has_saved_trial, unit_listing, was_logged, with_mast }
+
+with scenarios
+
+// Leaves things as a relay would that was killed after forwarding these lines.
+fn interrupt_trial(lines: Str) {
+  expect run_command("recover --state state good")
+    == CommandResult { stdout: "* No trial was left open.\n" }
+  write_file("state/trial.json", json.encode(state.Record {
+    original: mast,
+    previous: mast,
+    change: "",
+  }))
+
+  expect run_command("unit mast.cfg", input: lines).exit_code == 0
+}
+
+const three_changes = "move firewall/rules 3 1\nset hostname mast-4\nset vpn on\n"
+
+test "a saved trial is rolled back" {
+  with_mast(() => {
+    interrupt_trial(three_changes)
+    result = run_command("recover --state state good")
+    expect result.stdout == """
+      * Rolling back: an earlier trial was never confirmed.
+      * Typing 4 commands.
+      *   delete vpn
+      *   insert firewall/rules 4 allow https from tills
+      *   remove firewall/rules 1
+      *   set hostname mast-3
+      * Rolled back. A fresh listing matches the original.
+
+      """
+    expect result.exit_code == 3 and was_logged("Rolled back.")
+    expect unit_listing() == mast and not has_saved_trial()
+  })
+}
+
+test "a rollback gets through a console that misbehaves" {
+  with_mast(() => {
+    interrupt_trial(three_changes)
+    console = each("echoing", "stale", "noisy", "slow", "hanging", "dying")
+    expect run_command("recover --state state {console}").exit_code == 3
+    expect unit_listing() == mast
+  })
+}
+
+test "a unit that accepts commands without obeying isn't called restored" {
+  with_mast(() => {
+    interrupt_trial(three_changes)
+    expect run_command("recover --state state --retry-time 20s forgetful").exit_code == 4
+    expect was_logged("ROLLBACK FAILED") and not was_logged("Rolled back")
+
+    expect run_command("recover --state state good").exit_code == 3
+    expect unit_listing() == mast
+  })
+}
+
+test "after a refusal, that list is left alone and the rest is restored" {
+  with_mast(() => {
+    interrupt_trial("move firewall/rules 3 1\n")
+    only_moved = unit_listing()
+    _ = run_command("unit mast.cfg", input: "delete radio\n")
+
+    expect run_command("recover --state state --retry-time 0s stubborn").exit_code == 4
+    expect unit_listing() == only_moved and was_logged("the list is locked")
+  })
+}
+
+test "one unit's configuration is never typed into another" {
+  with_mast(() => {
+    interrupt_trial("")
+    write_file("mast.cfg", "unit RU-0099\nend\n")
+    expect run_command("recover --state state good").exit_code == 4
+    expect unit_listing() == "unit RU-0099\nend\n" and was_logged("another unit, RU-0099")
+  })
+}

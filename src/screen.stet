@@ -1,0 +1,47 @@
+// What the technician sees. When a link is cut, a terminal often freezes long before it hangs up,
+// and writes to it then wait. So only one task writes, and the others never wait for it.
+import io
+import printf
+import queue
+import system
+import tasks
+import ./state { State }
+
+pub shared port Outbox = queue.Queue<Text> { handle }
+
+pub fn new_outbox() -> queue.Queue<Text> { queue.Queue<Text>.new(system.no_limit) }
+
+fn outbox(take request: queue.Request<Text>) -> queue.Response<Text> { Outbox.handle(request) }
+
+// Runs `work`, and meanwhile writes what it shows to standard output.
+pub fn during(work: fn() -> u8) -> u8 {
+  (exit_code, _) = tasks.all(() => {
+    code = work()
+    queue.close(outbox)
+    code
+  }, write_messages)
+
+  exit_code
+}
+
+fn write_messages() {
+  while queue.pop(outbox) is :ok(text) {
+    // A terminal that has gone is no reason to stop the work. The log has what matters.
+    io.write_stdout(text) catch io.Error(_) { return queue.close(outbox) }
+  }
+}
+
+// The unit's words pass through here, so they're kept from controlling the terminal.
+pub fn show(message: Str) {
+  text = message.lines().map(line => "{printf.replace_control_chars(line)}\n").join("")
+  _ = queue.try_put(outbox, text)
+}
+
+// Shows a message of the relay's own, marked to tell it from the unit's.
+pub fn say(message: Str) { show(message.lines().map(line => "* {line}").join("\n")) }
+
+// Says something, and logs it for a technician who is no longer there to see it.
+pub fn announce(state: State, message: Str) {
+  say(message)
+  state.log(message) catch e { say("The log couldn't be written: {e}") }
+}
