@@ -11,6 +11,16 @@ pub BadListing is Shown {
   fn text(self) -> LogLine { "the listing is damaged or cut short at line {@line_number}" }
 }
 
+pub data OtherUnit { serial: Text }
+
+pub OtherUnit is Shown {
+  fn text(self) -> LogLine { "the console leads to another unit, {@serial}" }
+}
+
+pub fn Listing.check_same_unit(self, earlier: Listing) {
+  if @serial != earlier.serial { fail OtherUnit { serial: @serial } }
+}
+
 // This is strict, since a rollback would delete whatever had been skipped in the original. Every
 // name and value that it accepts can be typed back.
 pub fn parse(text: Str) -> Listing {

@@ -2,19 +2,23 @@ import cli
 import exec
 import io
 import ./link { Link }
-import ./listing
+import ./inputs { Inputs }
+import ./listing { Listing }
+import ./relay
 import ./rollback
 import ./screen
-import ./state { State }
+import ./state { Record, State }
 import ./unit
 
 // Adds a trial period to a radio unit's configuration console.
 type Subcommand =
-  | recover(Options)                    // finish the rollback of a trial that was interrupted
+  | relay(Options)  // pass commands to the unit, and undo them unless they're confirmed
+  | recover(Options)  // finish the rollback of a trial that was interrupted
   | unit(flash: cli.File, UnitOptions)  // simulate a radio unit, whose settings are in a file
 
 data Options {
   state: cli.File,  // where to keep the saved configuration and the log, one for each unit
+  trial: Period = 2m,  // how long the relay waits for a confirmation after each change
   answer_time: Period = 10s,  // how long the unit may take to answer a command
   retry_time: Delay = 5m,  // how long to keep trying a rollback that fails
   program: cli.Setting,  // the program that gives the unit's console
@@ -43,6 +47,7 @@ fn main() -> u8 {
 
 fn run(subcommand: Subcommand) -> u8 {
   match subcommand {
+    :relay(options) => relay_session(options)
     :recover(options) => recover(options)
     :unit(flash, options) => {
       unit.run(flash.path(), options.delay)
@@ -51,18 +56,51 @@ fn run(subcommand: Subcommand) -> u8 {
   }
 }
 
+fn relay_session(options: Options) -> u8 {
+  state = State.open(options.state.path())
+  var link = options.link()
+  if state.load() is some(record) { return resume(edit link, state, record, options) }
+
+  screen.say(
+    "Connected to {link.read_listing().serial}. Type help for the commands, or Ctrl-D to leave."
+  )
+  var inputs = Inputs()
+  match relay.run(edit link, state, edit inputs, options.trial) {
+    :finished => 0
+    :finished_with_errors => 1
+    :roll_back(original, reason) => roll_back(edit link, state, original, reason, options)
+  }
+}
+
 fn recover(options: Options) -> u8 {
   state = State.open(options.state.path())
-  record = state.load() else {
-    screen.say("No trial was left open.")
-    return 0
-  }
+  var link = options.link()
+  if state.load() is some(record) { return resume(edit link, state, record, options) }
 
-  command = exec.any_program(options.program.setting(), options.arguments.texts())
-  var link = Link(command, options.answer_time)
-  screen.announce(state, "Rolling back: an earlier trial was never confirmed.")
-  match rollback.run(edit link, state, listing.parse(record.original), options.retry_time) {
+  screen.say("No trial was left open.")
+  0
+}
+
+// The rollback of a saved trial may already have begun, so it gets no more time to be confirmed.
+fn resume(edit link: Link, state: State, record: Record, options: Options) -> u8 {
+  original = listing.parse(record.original)
+  roll_back(edit link, state, original, "an earlier trial was never confirmed", options)
+}
+
+fn roll_back(
+  edit link: Link,
+  state: State,
+  original: Listing,
+  reason: Str,
+  options: Options,
+) -> u8 {
+  screen.announce(state, "Rolling back: {reason}.")
+  match rollback.run(edit link, state, original, options.retry_time) {
     :restored => 3
     :failed => 4
   }
+}
+
+fn Options.link(self) -> Link {
+  Link(exec.any_program(@program.setting(), @arguments.texts()), @answer_time)
 }

@@ -10,15 +10,10 @@ import ./undo
 
 pub type Outcome = restored | failed
 
-type Problem = other_unit(serial: Text) | still_differs
+type StillDiffers {}
 
-Problem is Shown {
-  fn text(self) -> LogLine {
-    match self {
-      :other_unit(serial) => "the console leads to another unit, {serial}"
-      :still_differs => "a fresh listing still differs from the original"
-    }
-  }
+StillDiffers is Shown {
+  fn text(self) -> LogLine { "a fresh listing still differs from the original" }
 }
 
 const retry_pause = 5s
@@ -53,7 +48,7 @@ fn attempt(edit link: Link, state: State, original: Listing) -> Bool {
 
 fn restore(edit link: Link, state: State, original: Listing) {
   current = link.read_listing()
-  if current.serial != original.serial { fail Problem.other_unit(current.serial) }
+  current.check_same_unit(original)
 
   changes = undo.plan(current.config, original.config)
   count = changes.size.with_noun("command", "commands")
@@ -61,7 +56,7 @@ fn restore(edit link: Link, state: State, original: Listing) {
   type_changes(edit link, state, changes)
 
   // Comparing the texts doesn't rely on the parser or the plan being right.
-  if link.read_listing().text != original.text { fail Problem.still_differs }
+  if link.read_listing().text != original.text { fail StillDiffers {} }
 }
 
 // Once a command is refused, the rest for that item are skipped, since they rely on its section

@@ -1,5 +1,5 @@
 // Runs the real main on a simulated machine, beside the example mast.
-import server/scenarios { read_file }
+import server/scenarios { HostProcess, becomes_true, read_file, start_command }
 import ./consoles
 import ./main
 import ./samples { mast }
@@ -19,3 +19,15 @@ pub fn unit_listing() -> Text { read_file("mast.cfg") else panic("the unit has i
 pub fn has_saved_trial() -> Bool { read_file("state/trial.json") is not none }
 
 pub fn was_logged(text: Str) -> Bool { read_file("state/log") is some(log) and log.contains(text) }
+
+// Starts a relay whose trials last a minute, on one of the consoles in consoles.tests.
+pub fn start_relay(console: Str = "good") -> HostProcess {
+  start_command("relay --state state --trial 1m --retry-time 20s {console}")
+}
+
+// Types the lines, and waits until the relay prints `expected` in answer.
+pub fn type_lines(relay: HostProcess, lines: Str, expected: Str) {
+  seen = relay.stdout().size
+  relay.type_text("{lines}\n")
+  expect becomes_true(30s, () => relay.stdout()[seen..].contains(expected))
+}

@@ -37,6 +37,10 @@ pub fn show(message: Str) {
   _ = queue.try_put(outbox, text)
 }
 
+pub fn prompt(text: Str) {
+  if Terminal.is_terminal(:input) { _ = queue.try_put(outbox, copy text) }
+}
+
 // Shows a message of the relay's own, marked to tell it from the unit's.
 pub fn say(message: Str) { show(message.lines().map(line => "* {line}").join("\n")) }
 

@@ -1,0 +1,84 @@
+import json
+import server/scenarios { read_file, run_command, set_disk_fault, wait }
+import ./samples { mast }
+import ./scenes { has_saved_trial, start_relay, type_lines, unit_listing, with_mast }
+
+with scenarios
+
+const renamed = mast.replace("mast-3", "mast-4")
+
+test "a confirmed change is kept" {
+  with_mast(() => {
+    result = run_command("relay --state state good", input: "set hostname mast-4\nconfirm\n")
+    expect result.stdout.lines()[1..] == [
+      "* The opposite of `set hostname mast-4` is:",
+      "*   set hostname mast-3",
+      "* On trial. Confirm within 120s, or it's rolled back.",
+      "* Confirmed. The changes are kept.",
+    ]
+    expect result.exit_code == 0 and unit_listing() == renamed and not has_saved_trial()
+  })
+}
+
+test "a rollback goes back to the last confirmation, a full period after the last change" {
+  with_mast(() => {
+    relay = start_relay()
+    type_lines(relay, "set hostname mast-4\nconfirm", "Confirmed")
+    type_lines(relay, "delete radio", "On trial")
+    wait(50s)
+    type_lines(relay, "move dns 1 2", "On trial")
+    wait(50s)
+
+    // Lines that change nothing don't extend the trial.
+    type_lines(relay, "show\nhelp\ndelete vpn\nstatus", "The rollback starts in 10s.")
+    expect relay.wait_for_exit(12s) == 3 and unit_listing() == renamed
+  })
+}
+
+test "both the original and the previous configuration are saved" {
+  with_mast(() => {
+    type_lines(start_relay(), "set hostname mast-4\ndelete dns", "list dns")
+    expect json.decode<state.Record>(read_file("state/trial.json") else "")
+      == state.Record { original: mast, previous: renamed, change: "delete dns" }
+  })
+}
+
+test "no trial is left open if the unit ends up as it was" {
+  with_mast(() => {
+    input = each("delete vpn\n", "set a 1\ndelete a\n", "rollback\n", "set hostname half-typ")
+    expect run_command("relay --state state good", input: input).exit_code == 0
+    expect unit_listing() == mast and not has_saved_trial()
+  })
+}
+
+test "a line that could be taken for something else isn't forwarded" {
+  with_mast(() => {
+    line = concat(["set a 1", [each(u8('\r'), 3, 0x7f, 0xff)], "delete radio\n"])
+    result = run_command("relay --state state good", input: line)
+    expect result.exit_code == 1
+      and result.stdout.contains("Not forwarded")
+      and unit_listing() == mast
+  })
+}
+
+test "a change is on trial even if the unit never answers it" {
+  with_mast(() => {
+    relay = start_relay(each("hanging", "dying"))
+    type_lines(relay, "delete hostname", "may or may not have taken effect")
+    expect unit_listing() != mast
+    expect relay.wait_for_exit(2m) == 3 and unit_listing() == mast
+  })
+}
+
+test "a trial that a killed relay left can't be confirmed by the next" {
+  with_mast(() => {
+    relay = start_relay()
+    type_lines(relay, "delete radio", "On trial")
+    expect run_command("relay --state state good").stderr.contains("another relay")
+
+    relay.signal(:kill)
+    _ = relay.wait_for_exit(1s)
+    expect run_command("relay --state state good", input: "confirm\n").exit_code == 3
+    expect unit_listing() == mast
+  })
+}

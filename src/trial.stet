@@ -1,0 +1,98 @@
+// Puts changes on trial, and confirms them.
+import ./commands
+import ./link { Link }
+import ./listing { Listing }
+import ./screen { announce }
+import ./state { Record, State }
+import ./undo
+
+// The changes that have been forwarded since the last confirmation.
+pub type Trial {
+  pub readonly original: Listing,
+  pub readonly deadline: MonotonicTime,
+  record: Record,
+}
+
+pub fn Trial.seconds_left(self) -> Int {
+  max(@deadline - Clock.monotonic(), 0s).ms().ceil_div(1000)
+}
+
+// Forwards one line. Only the listings say whether it's a change, so every line is treated as one
+// until they show otherwise. If this fails, the line wasn't forwarded.
+pub fn forward(edit open: Trial?, edit link: Link, state: State, line: Str, period: Duration) {
+  previous = link.read_listing()
+  original = copy (open?.original else previous)
+  previous.check_same_unit(original)
+
+  record = Record { original: original.text, previous: previous.text, change: line }
+  state.save(record)
+  current = type_and_list(edit link, state, line)
+
+  has_changed = current?.text != previous.text
+  deadline = if open is some(trial) and not has_changed {
+    trial.deadline
+  } else {
+    Clock.monotonic() + period
+  }
+
+  open = Trial { original, deadline, record }
+
+  if current is some(after) and has_changed {
+    opposite = commands.format_all(undo.plan(after.config, previous.config))
+    announce(state, "The opposite of `{line}` is:\n{opposite}")
+  }
+
+  if current?.text == original.text {
+    close(edit open, state) catch e { announce(state, "The trial couldn't be closed: {e}") }
+  }
+
+  if has_changed {
+    announce(
+      state,
+      if open is none {
+        "The unit is back as it was, so the trial is over."
+      } else {
+        "On trial. Confirm within {period}, or it's rolled back."
+      },
+    )
+  }
+}
+
+// Returns none if it's unknown what the line did.
+fn type_and_list(edit link: Link, state: State, line: Str) -> Listing? {
+  {
+    screen.show(link.type_line(line))
+    some(link.read_listing())
+  } catch e {
+    announce(state, "`{line}` may or may not have taken effect: {e}")
+    none
+  }
+}
+
+pub table Refusal | message: LogLine {
+  no_trial        | "no change is on trial"
+  too_late        | "the trial is over"
+}
+
+pub Refusal is Shown {
+  fn text(self) -> LogLine { @message }
+}
+
+pub fn confirm(edit open: Trial?, state: State, now: MonotonicTime) {
+  deadline = open?.deadline else fail Refusal.no_trial
+  if now >= deadline { fail Refusal.too_late }
+  close(edit open, state)
+}
+
+// The trial stays open until its record is surely gone, or a later run could undo a confirmed
+// change.
+fn close(edit open: Trial?, state: State) {
+  trial = open else return
+  state.clear() catch e {
+    // The file may have gone even so, and an open trial needs it.
+    state.save(trial.record)
+    fail e
+  }
+
+  open = none
+}
