@@ -1,8 +1,10 @@
 import cli
 import exec
 import io
+import sockets
+import tasks
 import ./link { Link }
-import ./inputs { Inputs }
+import ./inputs { Inputs, caught_signals }
 import ./listing { Listing }
 import ./relay
 import ./rollback
@@ -47,8 +49,8 @@ fn main() -> u8 {
 
 fn run(subcommand: Subcommand) -> u8 {
   match subcommand {
-    :relay(options) => relay_session(options)
-    :recover(options) => recover(options)
+    :relay(options) => supervise(options, is_interactive: true)
+    :recover(options) => supervise(options, is_interactive: false)
     :unit(flash, options) => {
       unit.run(flash.path(), options.delay)
       0
@@ -56,51 +58,33 @@ fn run(subcommand: Subcommand) -> u8 {
   }
 }
 
-fn relay_session(options: Options) -> u8 {
+fn supervise(options: Options, is_interactive: Bool) -> u8 {
   state = State.open(options.state.path())
-  var link = options.link()
-  if state.load() is some(record) { return resume(edit link, state, record, options) }
+  command = exec.any_program(options.program.setting(), options.arguments.texts())
+  var link = Link(command, options.answer_time), inputs = Inputs(is_reading: is_interactive)
 
-  screen.say(
-    "Connected to {link.read_listing().serial}. Type help for the commands, or Ctrl-D to leave."
-  )
-  var inputs = Inputs()
-  match relay.run(edit link, state, edit inputs, options.trial) {
-    :finished => 0
-    :finished_with_errors => 1
-    :roll_back(original, reason) => roll_back(edit link, state, original, reason, options)
-  }
-}
+  sockets.receive_signals(caught_signals, signals => {
+    ending: relay.Ending = if state.load() is some(record) {
+      // Its rollback may already have begun, so it gets no more time to be confirmed.
+      :roll_back(listing.parse(record.original), "an earlier trial was never confirmed")
+    } else if is_interactive {
+      relay.run(edit link, state, edit inputs, signals, options.trial)
+    } else {
+      screen.say("No trial was left open.")
+      :finished
+    }
 
-fn recover(options: Options) -> u8 {
-  state = State.open(options.state.path())
-  var link = options.link()
-  if state.load() is some(record) { return resume(edit link, state, record, options) }
-
-  screen.say("No trial was left open.")
-  0
-}
-
-// The rollback of a saved trial may already have begun, so it gets no more time to be confirmed.
-fn resume(edit link: Link, state: State, record: Record, options: Options) -> u8 {
-  original = listing.parse(record.original)
-  roll_back(edit link, state, original, "an earlier trial was never confirmed", options)
-}
-
-fn roll_back(
-  edit link: Link,
-  state: State,
-  original: Listing,
-  reason: Str,
-  options: Options,
-) -> u8 {
-  screen.announce(state, "Rolling back: {reason}.")
-  match rollback.run(edit link, state, original, options.retry_time) {
-    :restored => 3
-    :failed => 4
-  }
-}
-
-fn Options.link(self) -> Link {
-  Link(exec.any_program(@program.setting(), @arguments.texts()), @answer_time)
+    match ending {
+      :finished => 0
+      :finished_with_errors => 1
+      :roll_back(original, reason) => {
+        screen.announce(state, "Rolling back: {reason}.")
+        outcome = tasks.cancel_when(
+          () => rollback.run(edit link, state, original, options.retry_time),
+          () => relay.refuse_everything(inputs, signals),
+        )
+        if outcome is :restored { 3 } else { 4 }
+      }
+    }
+  })
 }

@@ -1,4 +1,5 @@
 // The technician's session, from the first line to the end of the last trial.
+import sockets { SignalQueue }
 import ./commands
 import ./inputs { Inputs }
 import ./link { Link }
@@ -19,13 +20,22 @@ const help = """
   status                    say how long is left
   """
 
-pub fn run(edit link: Link, state: State, edit inputs: Inputs, period: Duration) -> Ending {
+pub fn run(
+  edit link: Link,
+  state: State,
+  edit inputs: Inputs,
+  signals: SignalQueue,
+  period: Duration,
+) -> Ending {
+  say("Connected to {link.read_listing().serial}. Type help for the commands, or Ctrl-D to leave.")
+
   var relay = Relay { period }, has_keyboard = true
   while has_keyboard or relay.open is not none {
     if has_keyboard { screen.prompt(relay.prompt()) }
 
-    match inputs.next(relay.open?.deadline else MonotonicTime.distant_future()) {
+    match inputs.next(signals, relay.open?.deadline else MonotonicTime.distant_future()) {
       :time_up => return relay.ending("the trial ran out without a confirmation")
+      :interrupted => return relay.ending("the relay was told to stop")
       :line(bytes) if bytes.trim() == "rollback" and relay.open is not none => {
         return relay.ending("the technician asked for it")
       }
@@ -38,6 +48,19 @@ pub fn run(edit link: Link, state: State, edit inputs: Inputs, period: Duration)
   }
 
   relay.ending("the input has ended")
+}
+
+// Runs beside a rollback until it's canceled, so that the technician isn't left waiting for an
+// answer.
+pub fn refuse_everything(take inputs: Inputs, signals: SignalQueue) {
+  loop {
+    match inputs.next(signals, MonotonicTime.distant_future()) {
+      :line(_) => say("Refused: the rollback has started.")
+      :interrupted => say("The rollback has to finish first.")
+      :keyboard_closed => {}
+      :time_up => return
+    }
+  }
 }
 
 fn Relay.ending(self, reason: Str) -> Ending {

@@ -1,7 +1,10 @@
 import json
+import unix
 import server/scenarios { read_file, run_command, set_disk_fault, wait }
 import ./samples { mast }
-import ./scenes { has_saved_trial, start_relay, type_lines, unit_listing, with_mast }
+import ./scenes {
+  hang_up, was_logged, has_saved_trial, start_relay, type_lines, unit_listing, with_mast,
+}
 
 with scenarios
 
@@ -80,5 +83,48 @@ test "a trial that a killed relay left can't be confirmed by the next" {
     _ = relay.wait_for_exit(1s)
     expect run_command("relay --state state good", input: "confirm\n").exit_code == 3
     expect unit_listing() == mast
+  })
+}
+
+test "after a hangup, the trial runs its course and is rolled back" {
+  with_mast(() => {
+    relay = start_relay()
+    type_lines(relay, "delete radio", "On trial")
+    hang_up(relay)
+
+    expect relay.wait_for_exit(58s) is none and unit_listing() != mast
+    expect relay.wait_for_exit(5s) == 3 and unit_listing() == mast and was_logged("Rolled back.")
+  })
+}
+
+test "a confirmation that was typed ahead doesn't outlive the terminal" {
+  with_mast(() => {
+    relay = start_relay("slow")
+    relay.type_text("set hostname mast-4\nconfirm\n")
+    wait(1s)
+    hang_up(relay)
+    expect relay.wait_for_exit(2m) == 3 and unit_listing() == mast
+  })
+}
+
+test "a signal starts the rollback at once, and another doesn't stop it" {
+  with_mast(() => {
+    relay = start_relay("slow")
+    type_lines(relay, "delete dns", "On trial")
+    signal = each(unix.SignalKind.int, :term, :quit, :tstp)
+    relay.signal(signal)
+    wait(3s)
+    relay.signal(signal)
+    expect relay.wait_for_exit(5s) == 3 and unit_listing() == mast
+  })
+}
+
+test "a confirmation is refused while the rollback is being typed" {
+  with_mast(() => {
+    relay = start_relay("slow")
+    type_lines(relay, "delete radio\nrollback", "Rolling back")
+    type_lines(relay, "confirm", "Refused: the rollback has started.")
+    expect unit_listing() != mast
+    expect relay.wait_for_exit(1m) == 3 and unit_listing() == mast
   })
 }

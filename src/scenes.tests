@@ -31,3 +31,9 @@ pub fn type_lines(relay: HostProcess, lines: Str, expected: Str) {
   relay.type_text("{lines}\n")
   expect becomes_true(30s, () => relay.stdout()[seen..].contains(expected))
 }
+
+pub fn hang_up(relay: HostProcess) {
+  relay.close_input()
+  relay.close_output()
+  relay.signal(:hup)
+}

@@ -1,0 +1,91 @@
+#!/usr/bin/env python3
+"""Runs the built relay on a real pseudo-terminal, which is then frozen, hung up or interrupted."""
+import os
+import pty
+import select
+import signal
+import time
+from pathlib import Path
+
+PROGRAM = os.path.abspath(os.environ["PROGRAM"])
+ORIGINAL = """unit RU-1
+radio {
+  uplink {
+    channel = 36
+  }
+}
+rules [
+  1 allow crew
+  2 deny all
+]
+end
+"""
+
+
+def wait_until(condition):
+    give_up = time.monotonic() + 30
+    while not condition():
+        assert time.monotonic() < give_up, "gave up waiting"
+        time.sleep(0.02)
+
+
+class Relay:
+    """A relay in a folder of its own, and the technician's end of its terminal."""
+
+    def __init__(self, folder, trial):
+        os.mkdir(folder)
+        self.state = Path(folder, "state")
+        self.flash = Path(folder, "mast.cfg")
+        self.flash.write_text(ORIGINAL)
+        self.pid, self.terminal = pty.fork()
+        if self.pid == 0:
+            options = ["--state", self.state, "--trial", trial]
+            os.execv(PROGRAM, [PROGRAM, "relay", *options, PROGRAM, "unit", self.flash])
+
+    def __enter__(self):
+        self.type("", "radio> ")
+        return self
+
+    def __exit__(self, *_):
+        if self.pid:
+            os.kill(self.pid, signal.SIGKILL)
+
+    def type(self, keys, expected):
+        os.write(self.terminal, keys.encode())
+        seen = b""
+        while expected.encode() not in seen:
+            assert select.select([self.terminal], [], [], 30)[0], f"no {expected!r} in {seen}"
+            seen += os.read(self.terminal, 65536)
+
+    def has_logged(self, text):
+        return text in (self.state / "log").read_text()
+
+    def exit_code(self):
+        _, status = os.waitpid(self.pid, 0)
+        self.pid = None
+        return os.waitstatus_to_exitcode(status)
+
+    def expect_rolled_back(self):
+        assert self.exit_code() == 3
+        assert self.flash.read_text() == ORIGINAL
+        assert self.has_logged("Rolled back.")
+
+
+with Relay("hangup", "3s") as relay:
+    relay.type("delete radio\r", "[undo in")
+    assert (relay.state / "trial.json").stat().st_mode & 0o077 == 0
+    os.close(relay.terminal)
+    relay.expect_rolled_back()
+
+with Relay("frozen", "3s") as relay:
+    relay.type("move rules 2 1\r", "[undo in")
+    os.write(relay.terminal, b"\x13" + b"show\r" * 200)  # Ctrl-S stops all output.
+    wait_until(lambda: relay.has_logged("Rolled back."))
+    relay.type("\x11", "Rolled back.")  # Ctrl-Q lets the relay finish printing, and exit.
+    relay.expect_rolled_back()
+
+for name, key in [("ctrl-c", "\x03"), ("ctrl-z", "\x1a")]:
+    with Relay(name, "1h") as relay:
+        relay.type("set radio/uplink/channel 149\r", "[undo in")
+        relay.type(key, "Rolled back.")
+        relay.expect_rolled_back()
