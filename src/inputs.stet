@@ -1,46 +1,70 @@
 // Waits for the next thing that the relay has to act on.
+import net
 import sockets { SignalQueue }
 import tasks
 import unix
 
-pub type Event = line(List<u8>) | keyboard_closed | interrupted | time_up
+pub type Event = line(List<u8>) | caller(net.Conn) | keyboard_closed | interrupted | time_up
 
 // Left alone, each of these would end or suspend the relay with a change still on trial.
 pub const caught_signals: List<unix.SignalKind> = [:hup, :int, :term, :quit, :tstp]
 
-pub type Inputs { events: Deque<Event> = Deque(), unfinished_line: List<u8> = [], is_reading: Bool }
+// Where events come from, besides standard input.
+pub data Sources { signals: read SignalQueue, listener: read net.Conn }
 
-pub fn Inputs.new(is_reading: Bool) -> Inputs { Inputs { is_reading } }
+pub type Inputs {
+  lines: Deque<List<u8>> = Deque(),
 
-// The deadline comes before lines that are waiting, so no amount of typing can put it off. A
-// canceled task gets the events that were waiting, and then `:time_up`.
-pub fn Inputs.next(edit self, signals: SignalQueue, deadline: MonotonicTime) -> Event {
+  // This is never passed on without its newline: "channel 1" may be the start of "channel 149".
+  unfinished_line: List<u8> = [],
+  is_interrupted: Bool = false,
+  pub readonly has_keyboard: Bool,
+}
+
+pub fn Inputs.new(has_keyboard: Bool) -> Inputs { Inputs { has_keyboard } }
+
+// The deadline comes before anything that's waiting, so no amount of typing can put it off. A
+// canceled task gets the lines that were waiting, and then `:time_up`.
+pub fn Inputs.next(edit self, sources: Sources, deadline: MonotonicTime) -> Event {
+  had_keyboard = @has_keyboard
   loop {
     time_left = deadline - Clock.monotonic()
     if time_left <= 0s { return :time_up }
+    if replace(edit @is_interrupted, false) { return :interrupted }
+    if had_keyboard and not @has_keyboard { return :keyboard_closed }
 
     // With lines waiting, only take a quick look for something more urgent.
-    @gather(signals, if @events.is_empty() { time_left } else { 1ms })
-    if @events.pop_front() is some(event) { return event }
+    wait = if @lines.is_empty() { time_left } else { 1ms }
+    if @gather(sources, wait) is some(caller) { return :caller(caller) }
+    if @lines.pop_front() is some(line) { return :line(line) }
     if tasks.is_canceled() { return :time_up }
   }
 }
 
-fn Inputs.gather(edit self, signals: SignalQueue, wait: Duration) {
-  wants_typing = @is_reading and @events.is_empty()
-  (typing, signal) = tasks.race(() => read_typing(wants_typing), () => signals.next(wait))
+// Takes note of any typing or signal, and returns any new caller.
+fn Inputs.gather(edit self, sources: Sources, wait: Duration) -> net.Conn? {
+  wants_typing = @has_keyboard and @lines.is_empty()
+  (accepted, typing, signal) = tasks.race(
+    () => Net.accept(sources.listener),
+    () => read_typing(wants_typing),
+    () => sources.signals.next(wait),
+  )
 
   match typing {
     :ok(bytes) => @add_typing(bytes)
     :timed_out | :canceled => {}
-    :closed | :failed(_) | :malformed => @close_keyboard(:keyboard_closed)
+    :closed | :failed(_) | :malformed => @has_keyboard = false
   }
 
   if signal is some(kind) {
     // Lines that were typed ahead are dropped. One could confirm the very change that cut the link.
-    @events.retain(event => event is not :line(_))
-    @close_keyboard(if kind is :hup { :keyboard_closed } else { :interrupted })
+    @lines = Deque()
+    @has_keyboard = false
+    @is_interrupted = kind is not :hup
   }
+
+  :ok(caller) = take accepted else return none
+  caller
 }
 
 fn read_typing(is_wanted: Bool) -> Stdin.read {
@@ -52,15 +76,9 @@ fn read_typing(is_wanted: Bool) -> Stdin.read {
 fn Inputs.add_typing(edit self, bytes: [u8]) {
   for byte in bytes {
     if byte == '\n' {
-      @events.push_back(:line(replace(edit @unfinished_line, [])))
+      @lines.push_back(replace(edit @unfinished_line, []))
     } else {
       @unfinished_line.push(byte)
     }
   }
-}
-
-// An unfinished line is never passed on: "channel 1" may be the start of "channel 149".
-fn Inputs.close_keyboard(edit self, take cause: Event) {
-  @is_reading = false
-  @events.push_back(cause)
 }

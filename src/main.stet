@@ -4,7 +4,8 @@ import io
 import sockets
 import tasks
 import ./link { Link }
-import ./inputs { Inputs, caught_signals }
+import ./control
+import ./inputs { Inputs, Sources, caught_signals }
 import ./listing { Listing }
 import ./relay
 import ./rollback
@@ -15,6 +16,9 @@ import ./unit
 // Adds a trial period to a radio unit's configuration console.
 type Subcommand =
   | relay(Options)  // pass commands to the unit, and undo them unless they're confirmed
+  | confirm(CallOptions)  // tell a running relay to keep the changes on trial
+  | rollback(CallOptions)  // tell a running relay to undo them now
+  | status(CallOptions)  // ask a running relay how long is left
   | recover(Options)  // finish the rollback of a trial that was interrupted
   | unit(flash: cli.File, UnitOptions)  // simulate a radio unit, whose settings are in a file
 
@@ -27,6 +31,10 @@ data Options {
   arguments: cli.Rest,
 }
 
+data CallOptions {
+  state: cli.File,  // the relay's state folder
+}
+
 data UnitOptions {
   delay: Delay = 0s,  // how long each command takes
 }
@@ -35,6 +43,7 @@ type Period = Duration where it > 0s
 type Delay = Duration where it >= 0s
 
 Subcommand is cli.Cli
+CallOptions is cli.Cli { state as "--state FOLDER" }
 
 Options is cli.Cli {
   state as "--state FOLDER", program as "PROGRAM", arguments as "ARGUMENT"
@@ -50,6 +59,9 @@ fn main() -> u8 {
 fn run(subcommand: Subcommand) -> u8 {
   match subcommand {
     :relay(options) => supervise(options, is_interactive: true)
+    :confirm(options) => call_relay(options.state, :confirm)
+    :rollback(options) => call_relay(options.state, :rollback)
+    :status(options) => call_relay(options.state, :status)
     :recover(options) => supervise(options, is_interactive: false)
     :unit(flash, options) => {
       unit.run(flash.path(), options.delay)
@@ -58,17 +70,28 @@ fn run(subcommand: Subcommand) -> u8 {
   }
 }
 
+fn call_relay(folder: cli.File, request: control.Request) -> u8 {
+  reply = control.ask(folder.path(), request) catch e {
+    return io.report(1, "undo-unless: no relay answered, so see the log in {folder}: {e}")
+  }
+
+  screen.show(reply.message)
+  if reply.is_done { 0 } else { 1 }
+}
+
 fn supervise(options: Options, is_interactive: Bool) -> u8 {
   state = State.open(options.state.path())
+  listener = control.listen(options.state.path())
   command = exec.any_program(options.program.setting(), options.arguments.texts())
-  var link = Link(command, options.answer_time), inputs = Inputs(is_reading: is_interactive)
+  var link = Link(command, options.answer_time), inputs = Inputs(has_keyboard: is_interactive)
 
   sockets.receive_signals(caught_signals, signals => {
+    sources = Sources { signals, listener }
     ending: relay.Ending = if state.load() is some(record) {
       // Its rollback may already have begun, so it gets no more time to be confirmed.
       :roll_back(listing.parse(record.original), "an earlier trial was never confirmed")
     } else if is_interactive {
-      relay.run(edit link, state, edit inputs, signals, options.trial)
+      relay.run(edit link, state, edit inputs, sources, options.trial)
     } else {
       screen.say("No trial was left open.")
       :finished
@@ -81,7 +104,7 @@ fn supervise(options: Options, is_interactive: Bool) -> u8 {
         screen.announce(state, "Rolling back: {reason}.")
         outcome = tasks.cancel_when(
           () => rollback.run(edit link, state, original, options.retry_time),
-          () => relay.refuse_everything(inputs, signals),
+          () => relay.refuse_everything(inputs, sources),
         )
         if outcome is :restored { 3 } else { 4 }
       }

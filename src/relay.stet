@@ -1,7 +1,7 @@
 // The technician's session, from the first line to the end of the last trial.
-import sockets { SignalQueue }
 import ./commands
-import ./inputs { Inputs }
+import ./control { Reply, Request }
+import ./inputs { Inputs, Sources }
 import ./link { Link }
 import ./listing { Listing }
 import ./screen { announce, say }
@@ -12,7 +12,12 @@ import ./trial { Trial }
 // perhaps confirmed, without its beginning.
 pub type Ending = finished | finished_with_errors | roll_back(original: Listing, reason: Text)
 
-type Relay { period: Duration, open: Trial? = none, has_errors: Bool = false }
+type Relay {
+  period: Duration,
+  open: Trial? = none,
+  wants_rollback: Bool = false,
+  has_errors: Bool = false,
+}
 
 const help = """
   confirm                   keep the changes that are on trial
@@ -24,38 +29,40 @@ pub fn run(
   edit link: Link,
   state: State,
   edit inputs: Inputs,
-  signals: SignalQueue,
+  sources: Sources,
   period: Duration,
 ) -> Ending {
   say("Connected to {link.read_listing().serial}. Type help for the commands, or Ctrl-D to leave.")
 
-  var relay = Relay { period }, has_keyboard = true
-  while has_keyboard or relay.open is not none {
-    if has_keyboard { screen.prompt(relay.prompt()) }
+  var relay = Relay { period }
+  while not relay.wants_rollback and (inputs.has_keyboard or relay.open is not none) {
+    if inputs.has_keyboard { screen.prompt(relay.prompt()) }
 
-    match inputs.next(signals, relay.open?.deadline else MonotonicTime.distant_future()) {
+    match inputs.next(sources, relay.open?.deadline else MonotonicTime.distant_future()) {
       :time_up => return relay.ending("the trial ran out without a confirmation")
       :interrupted => return relay.ending("the relay was told to stop")
-      :line(bytes) if bytes.trim() == "rollback" and relay.open is not none => {
-        return relay.ending("the technician asked for it")
-      }
       :line(bytes) => relay.handle_line(edit link, state, bytes)
-      :keyboard_closed => {
-        has_keyboard = false
-        if relay.open is not none { announce(state, "The input has ended. {relay.status()}") }
+      :caller(caller) => control.answer(caller, request => relay.handle_request(state, request))
+      :keyboard_closed => if relay.open is not none {
+        announce(state, "The input has ended. {relay.status()}")
       }
     }
   }
 
-  relay.ending("the input has ended")
+  relay.ending("the technician asked for it")
 }
 
 // Runs beside a rollback until it's canceled, so that the technician isn't left waiting for an
 // answer.
-pub fn refuse_everything(take inputs: Inputs, signals: SignalQueue) {
+pub fn refuse_everything(take inputs: Inputs, sources: Sources) {
+  refusal = "Refused: the rollback has started."
   loop {
-    match inputs.next(signals, MonotonicTime.distant_future()) {
-      :line(_) => say("Refused: the rollback has started.")
+    match inputs.next(sources, MonotonicTime.distant_future()) {
+      :line(_) => say(refusal)
+      :caller(caller) => control.answer(caller, request => match request {
+        :confirm => Reply { is_done: false, message: refusal }
+        :rollback | :status => Reply { is_done: true, message: "The rollback has started." }
+      })
       :interrupted => say("The rollback has to finish first.")
       :keyboard_closed => {}
       :time_up => return
@@ -74,10 +81,13 @@ fn Relay.handle_line(edit self, edit link: Link, state: State, bytes: [u8]) {
     return @complain("Not forwarded: the line has a control character")
   }
 
+  if Request.from_name(line) is some(request) {
+    reply = @handle_request(state, request)
+    return if reply.is_done { say(reply.message) } else { @complain(reply.message) }
+  }
+
   match line {
     "" => {}
-    "status" | "rollback" => say(@status())
-    "confirm" => @confirm(state) catch e { @complain("Not confirmed: {e}") }
     "show" => screen.show(link.read_listing().text) catch e { @complain("No listing: {e}") }
     else => {
       trial.forward(edit @open, edit link, state, line, @period) catch e {
@@ -89,9 +99,26 @@ fn Relay.handle_line(edit self, edit link: Link, state: State, bytes: [u8]) {
   }
 }
 
-fn Relay.confirm(edit self, state: State) {
-  trial.confirm(edit @open, state, Clock.monotonic())
-  announce(state, "Confirmed. The changes are kept.")
+// A request means the same whether it's typed at the relay or sent from another terminal.
+fn Relay.handle_request(edit self, state: State, request: Request) -> Reply {
+  match request {
+    :confirm => @confirm(state)
+    :rollback if @open is not none => {
+      @wants_rollback = true
+      Reply { is_done: true, message: "The rollback is starting." }
+    }
+    :rollback | :status => Reply { is_done: true, message: @status() }
+  }
+}
+
+fn Relay.confirm(edit self, state: State) -> Reply {
+  trial.confirm(edit @open, state, Clock.monotonic()) catch e {
+    return Reply { is_done: false, message: "Not confirmed: {e}" }
+  }
+
+  message = "Confirmed. The changes are kept."
+  screen.log(state, message)
+  Reply { is_done: true, message }
 }
 
 fn Relay.complain(edit self, message: Str) {

@@ -47,5 +47,10 @@ pub fn say(message: Str) { show(message.lines().map(line => "* {line}").join("\n
 // Says something, and logs it for a technician who is no longer there to see it.
 pub fn announce(state: State, message: Str) {
   say(message)
+  log(state, message)
+}
+
+// A full disk mustn't stop a rollback, so a failure is only reported.
+pub fn log(state: State, message: Str) {
   state.log(message) catch e { say("The log couldn't be written: {e}") }
 }

@@ -4,6 +4,8 @@ import os
 import pty
 import select
 import signal
+import subprocess
+import termios
 import time
 from pathlib import Path
 
@@ -76,6 +78,18 @@ with Relay("hangup", "3s") as relay:
     assert (relay.state / "trial.json").stat().st_mode & 0o077 == 0
     os.close(relay.terminal)
     relay.expect_rolled_back()
+
+with Relay("reconnect", "1h") as relay:
+    long_value = "x" * 100_000  # This is far more than a terminal's usual limit on a line.
+    modes = termios.tcgetattr(relay.terminal)
+    modes[3] &= ~(termios.ICANON | termios.ECHO)
+    termios.tcsetattr(relay.terminal, termios.TCSANOW, modes)
+    relay.type(f"set certificate {long_value}\r", "[undo in")
+    os.close(relay.terminal)
+    wait_until(lambda: relay.has_logged("The input has ended."))
+    subprocess.run([PROGRAM, "confirm", "--state", relay.state], check=True)
+    assert relay.exit_code() == 0
+    assert f"certificate = {long_value}\n" in relay.flash.read_text()
 
 with Relay("frozen", "3s") as relay:
     relay.type("move rules 2 1\r", "[undo in")

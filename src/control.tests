@@ -1,0 +1,65 @@
+import sim
+import server/scenarios { CommandResult, run_command, wait }
+import ./samples { mast }
+import ./scenes { hang_up, start_relay, type_lines, unit_listing, was_logged, with_mast }
+
+with scenarios
+
+test "a technician who was cut off confirms from another terminal" {
+  with_mast(() => {
+    relay = start_relay()
+    type_lines(relay, "set hostname mast-4", "On trial")
+    hang_up(relay)
+    wait(20s)
+
+    expect run_command("status --state state").stdout == "The rollback starts in 40s.\n"
+    expect run_command("confirm --state state")
+      == CommandResult { stdout: "Confirmed. The changes are kept.\n" }
+    expect relay.wait_for_exit(1s) == 0 and unit_listing() == mast.replace("mast-3", "mast-4")
+  })
+}
+
+test "another terminal can start the rollback, and then can't confirm" {
+  with_mast(() => {
+    relay = start_relay("slow")
+    type_lines(relay, "delete radio", "On trial")
+    expect run_command("rollback --state state").exit_code == 0
+    expect run_command("confirm --state state")
+      == CommandResult { exit_code: 1, stdout: "Refused: the rollback has started.\n" }
+    expect relay.wait_for_exit(30s) == 3 and unit_listing() == mast
+  })
+}
+
+test "a confirmation fails without a relay, or without a trial" {
+  with_mast(() => {
+    alone = run_command("confirm --state state")
+    expect alone.exit_code == 1 and alone.stderr.contains("no relay answered")
+
+    type_lines(start_relay(), "status", "No change")
+    expect run_command("confirm --state state")
+      == CommandResult { exit_code: 1, stdout: "Not confirmed: no change is on trial\n" }
+  })
+}
+
+test "when callers race each other and the deadline, the change stays only if one confirmed it" {
+  with_mast(() => {
+    relay = start_relay()
+    type_lines(relay, "set hostname mast-4", "On trial")
+    hang_up(relay)
+
+    requests = ["confirm", "confirm", each("rollback", "status")]
+    results = simulate(only: [], () => {
+      wait(59s + 100ms * Sim.below(12))
+      tasks.map(requests, request => run_command("{request} --state state"))
+    })
+
+    confirmations = results[..2].count(result => result.exit_code == 0)
+    exit_code = relay.wait_for_exit(1m)
+    if confirmations == 0 {
+      expect exit_code == 3 and unit_listing() == mast
+    } else {
+      expect confirmations == 1 and exit_code == 0 and not was_logged("Rolling back")
+      expect unit_listing() == mast.replace("mast-3", "mast-4")
+    }
+  })
+}
