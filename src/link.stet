@@ -37,15 +37,24 @@ pub fn Link.new(take command: Command, answer_time: Duration) -> Link {
 
 // Asks for a new listing. This opens the console if it's new, or was closed after a failure.
 pub fn Link.read_listing(edit self) -> Listing {
+  // Nothing is cached: the listing is the unit's answer to a `show` that this call typed.
+  claim if succeeds {
+    last Link.ask(_, line) returned answer and line == "show" and result.text == answer
+  }
+
   if @session is none { @session = open(@command) }
   @skip_earlier_output()
-  listing.parse(@type_line("show"))
+  listing.parse(@ask("show"))
 }
 
 // Types one line, and returns the unit's answer. After a failure the unit may still have obeyed.
 pub fn Link.type_line(edit self, line: Str) -> Text {
   require commands.can_be_typed(line)
 
+  @ask(line)
+}
+
+fn Link.ask(edit self, line: Str) -> Text {
   output = @exchange(line, ends_with_prompt).into_text() else fail Problem.garbled
   answer = output.trim_suffix(commands.prompt)
   answer.trim_prefix("{line}\n")  // Some consoles echo what's typed.

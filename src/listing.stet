@@ -24,6 +24,8 @@ pub fn Listing.check_same_unit(self, earlier: Listing) {
 // This is strict, since a rollback would delete whatever had been skipped in the original. Every
 // name and value that it accepts can be typed back.
 pub fn parse(text: Str) -> Listing {
+  claim if succeeds { result.text == text }
+
   lines = text.trim_end().lines()
   serial = parse_heading(lines) else fail BadListing { line_number: 1 }
 

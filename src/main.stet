@@ -11,7 +11,18 @@ import ./relay
 import ./rollback
 import ./screen
 import ./state { Record, State }
+import ./trial
 import ./unit
+
+// Every change reaches the unit through one of these two, whose claims say when.
+claim never uses Link.type_line except [trial.forward, rollback.run]
+
+// Nothing is confirmed or forwarded once a rollback has started.
+claim before trial.confirm(_, _, _) { rollback.run never called }
+claim before trial.forward(_, _, _, _, _) { rollback.run never called }
+
+// Nothing else discards a saved trial.
+claim never uses State.clear except [trial.confirm, trial.forward, rollback.run]
 
 // Adds a trial period to a radio unit's configuration console.
 type Subcommand =

@@ -21,6 +21,24 @@ const retry_pause = 5s
 // A unit may be restarting, so this starts new attempts until `retry_time` has passed. Each plans
 // from a new listing, since it's unknown how much of the last one took effect.
 pub fn run(edit link: Link, state: State, original: Listing, retry_time: Duration) -> Outcome {
+  // Success is reported only when the latest listing matches, and nothing was typed after it.
+  claim before report_success(_) {
+    last Link.read_listing returned fresh and fresh.text == original.text
+  }
+
+  claim if result is :restored {
+    after Link.type_line(_, _) returned _ { Link.read_listing returned _ }
+  }
+
+  claim if result is :restored {
+    after Link.type_line(_, _) failed _ { Link.read_listing returned _ }
+  }
+
+  claim (result is :restored) == (report_success called)
+
+  // Until then, the original stays on disk.
+  claim before State.clear(_) { report_success called }
+
   last_start = Clock.monotonic() + retry_time
   while not attempt(edit link, state, original) {
     if Clock.monotonic() + retry_pause > last_start or tasks.sleep(retry_pause) is not :woke {
@@ -29,12 +47,16 @@ pub fn run(edit link: Link, state: State, original: Listing, retry_time: Duratio
     }
   }
 
-  announce(state, "Rolled back. A fresh listing matches the original.")
+  report_success(state)
   state.clear() catch e {
     announce(state, "The next run may repeat this rollback: {e}")
   }
 
   :restored
+}
+
+fn report_success(state: State) {
+  announce(state, "Rolled back. A fresh listing matches the original.")
 }
 
 fn attempt(edit link: Link, state: State, original: Listing) -> Bool {

@@ -40,6 +40,12 @@ pub fn State.open(folder: Path) -> State {
 fn State.record_path(self) -> Path { "{@folder}/trial.json" }
 
 pub fn State.save(self, record: Record) {
+  // It succeeds only once the whole record has been written and synced.
+  claim if succeeds { io.save returned _ }
+  claim before io.save(_, contents, is_durable) {
+    is_durable and contents == json.encode(record).bytes
+  }
+
   tasks.limit_waits(save_time, () => io.save(@record_path(), json.encode(record)))
 }
 
@@ -50,6 +56,8 @@ pub fn State.load(self) -> Record? {
 
 // If this fails, the record may be gone all the same.
 pub fn State.clear(self) {
+  claim if succeeds { io.remove(durable: true) returned _ }
+
   tasks.limit_waits(save_time, () => io.remove(@record_path()))
 }
 

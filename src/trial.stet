@@ -20,6 +20,32 @@ pub fn Trial.seconds_left(self) -> Int {
 // Forwards one line. Only the listings say whether it's a change, so every line is treated as one
 // until they show otherwise. If this fails, the line wasn't forwarded.
 pub fn forward(edit open: Trial?, edit link: Link, state: State, line: Str, period: Duration) {
+  // The line is typed only once a new listing has been saved, along with the trial's original.
+  claim before Link.type_line(_, typed) {
+    typed == line
+      and last Link.read_listing returned listed
+      and last State.save(_, saved) returned _
+      and saved.previous == listed.text
+      and saved.original
+        == if old open is some(earlier) { earlier.original.text } else { listed.text }
+  }
+
+  claim Link.type_line.calls.size == if succeeds { 1 } else { 0 }
+
+  // Afterward a trial is open, unless the unit was seen to have nothing to undo.
+  claim if succeeds {
+    any State.save(_, saved) returned _ {
+      match open {
+        some(trial) => trial.original.text == saved.original
+        none => last Link.read_listing returned listed
+          and listed.text == saved.original
+          and Link.read_listing.calls.size == 2
+      }
+    }
+  }
+
+  claim if fails { identical(open, old open) }
+
   previous = link.read_listing()
   original = copy (open?.original else previous)
   previous.check_same_unit(original)
@@ -79,6 +105,17 @@ pub Refusal is Shown {
 }
 
 pub fn confirm(edit open: Trial?, state: State, now: MonotonicTime) {
+  // A confirmation counts only before the deadline, and leaves nothing that could be rolled back.
+  claim if succeeds { old open is some(trial) and now < trial.deadline }
+  claim if succeeds {
+    open is none and State.clear returned _ and State.save never called
+  }
+
+  claim if fails { identical(open, old open) }
+
+  // Only a failing disk can stop one that comes in time.
+  claim if old open is some(trial) and now < trial.deadline { succeeds or State.clear failed }
+
   deadline = open?.deadline else fail Refusal.no_trial
   if now >= deadline { fail Refusal.too_late }
   close(edit open, state)
