@@ -29,6 +29,10 @@ pub table Refusal | message: Str {
 
 // Only the entries of a list have an order. The items of a section are told apart by their names.
 pub type Config { pub readonly items: Map<Address, Item> = Map() }
+  // Every item is at the top, or in a section that exists.
+  claim every address, _ in @items {
+    if parent(address) is some(section) { @items.get(section) is some(:section) }
+  }
 
 pub fn Config.new() -> Config { Config {} }
 
@@ -46,6 +50,19 @@ pub table is_same_kind(first: Item, second: Item) -> Bool {
   :value(_) | :value(_) => true
   :list(_)  | :list(_)  => true
   _         | _         => false
+}
+
+// Returns every item's address, in the order of a listing.
+pub fn Config.addresses(self) -> List<Address> {
+  claim every address in result { @items.has(address) }
+  claim every address, _ in @items { result.has(address) }
+
+  // A section comes before its contents.
+  claim every index, address in result {
+    if parent(address) is some(section) { result[..index].has(section) }
+  }
+
+  @items.keys().sorted()
 }
 
 pub fn Config.apply(edit self, change: Change) {
@@ -84,6 +101,8 @@ pub fn Config.apply(edit self, change: Change) {
 
 // Adds the item, unless one of its kind is there already.
 fn Config.make(edit self, address: Address, take item: Item) {
+  proved require if parent(address) is some(section) { @items.get(section) is some(:section) }
+
   match @items.get(address) {
     some(existing) => if not is_same_kind(existing, item) { fail Refusal.wrong_kind }
     none => @items[address] = item

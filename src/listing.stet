@@ -90,7 +90,7 @@ fn Reader.add(edit self, change: config.Change) {
 // Items are sorted by name, so equal configurations have the same listing.
 pub fn format(serial: Str, settings: Config) -> Text {
   var text = "unit {serial}\n", open_sections = 0
-  for address in settings.items.keys().sorted() {
+  for address in settings.addresses() {
     depth = address.size - 1
     item = settings.items[address]
     text.add(closing_braces(depth, open_sections))
