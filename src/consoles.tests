@@ -13,6 +13,7 @@ pub type Behavior =
   | noisy      // garbles its answer to a change
   | slow       // takes 2 s over each change
   | forgetful  // accepts `insert`, and does nothing
+  | counting   // only says how many changes it has been sent
   | stubborn   // refuses `insert`
   | hanging    // obeys `delete`, and then stops answering
   | dying      // exits after obeying any change
@@ -23,19 +24,22 @@ pub fn run(name: Str) -> u8 {
 }
 
 fn serve(behavior: Behavior) {
+  unit.check_flash("mast.cfg")
   if behavior is :stale { io.write_stdout(mast.replace("mast-3", "stale")) }
   io.write_stdout(prompt)
 
-  var input = io.stdin()
+  var input = io.stdin(), change_count = 0
   while input.read_line() is some(bytes) {
     line = bytes.utf8_lossy()
     verb = commands.first_word(line).0
     is_change = verb is not "show" | "echo"
+    if is_change { change_count += 1 }
     if behavior is :slow and is_change { _ = tasks.sleep(2s) }
 
     answer: Text = match (behavior, verb) {
       (:forgetful, "insert") => ""
       (:stubborn, "insert") => "error: the list is locked\n"
+      (:counting, _) if is_change => "this is change {change_count}\n"
       (:echoing, _) => "{line}\n{unit.answer("mast.cfg", line)}".replace("\n", "\r\n")
       else => unit.answer("mast.cfg", line)
     }

@@ -1,4 +1,5 @@
 // The folder in which the relay keeps an open trial, and a log of what it has done.
+import cores
 import io
 import json { Json }
 import system
@@ -46,7 +47,7 @@ pub fn State.save(self, record: Record) {
     is_durable and contents == json.encode(record).bytes
   }
 
-  tasks.limit_waits(save_time, () => io.save(@record_path(), json.encode(record)))
+  on_disk(save_time, () => io.save(@record_path(), json.encode(record)))
 }
 
 pub fn State.load(self) -> Record? {
@@ -58,11 +59,16 @@ pub fn State.load(self) -> Record? {
 pub fn State.clear(self) {
   claim if succeeds { io.remove(durable: true) returned _ }
 
-  tasks.limit_waits(save_time, () => io.remove(@record_path()))
+  on_disk(save_time, () => io.remove(@record_path()))
 }
 
 pub fn State.log(self, message: Str) {
   now = Clock.now()
   lines = message.lines().map(line => "{now} {line}\n").join("")
-  tasks.limit_waits(log_time, () => io.append_lines("{@folder}/log", lines))
+  on_disk(log_time, () => io.append_lines("{@folder}/log", lines))
+}
+
+// A time limit alone can't interrupt a call on a mount that has hung.
+fn on_disk(limit: Duration, work: fn() fails io.Error) {
+  tasks.limit_waits(limit, () => cores.without_blocking(work))
 }

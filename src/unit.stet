@@ -22,7 +22,7 @@ const help = """
 
 // Answers commands until the input ends. Each takes `delay`, as on a slow serial line.
 pub fn run(flash: Path, delay: Duration) {
-  _ = listing.parse(io.read_text(flash))
+  check_flash(flash)
   io.write_stdout(commands.prompt)
 
   var input = io.stdin()
@@ -30,6 +30,13 @@ pub fn run(flash: Path, delay: Duration) {
     _ = tasks.sleep(delay)
     io.write_stdout(answer(flash, line.utf8_lossy().trim()) + commands.prompt)
   }
+}
+
+// An earlier session may have died before its last change was synced. This finishes the job, so
+// that the unit never lists a setting that a power cut would take back.
+pub fn check_flash(flash: Path) {
+  _ = listing.parse(io.read_text(flash))
+  io.sync_parent(flash)
 }
 
 pub fn answer(flash: Path, line: Str) -> Text {

@@ -1,0 +1,74 @@
+// The whole program, while its disk and its machine fail.
+import server/scenarios { power_loss, run_command, set_disk_fault, write_file }
+import ./samples { mast }
+import ./scenes { has_saved_trial, start_relay, type_lines, unit_listing, with_mast }
+
+with scenarios
+
+const changes = "set hostname mast-4\ndelete radio/stage\n"
+
+test "whatever fails, an unconfirmed change is undone by the relay or by the next run" {
+  with_mast(() => {
+    result = simulate(() => run_command("relay --state state --trial 5s good", input: changes))
+    if result.stdout.contains("Rolled back") { expect unit_listing() == mast }
+
+    expect run_command("recover --state state good").exit_code is 0 | 3
+    expect unit_listing() == mast and not has_saved_trial()
+  })
+}
+
+test "whatever fails, a change that was called confirmed is never undone" {
+  with_mast(() => {
+    result = simulate(
+      () => run_command("relay --state state good", input: "set hostname mast-4\nconfirm\n")
+    )
+    confirmed = unit_listing()
+
+    expect run_command("recover --state state good").exit_code is 0 | 3
+    if result.stdout.contains("Confirmed") { expect unit_listing() == confirmed }
+  })
+}
+
+test "a trial outlasts a power cut" {
+  with_mast(() => {
+    type_lines(start_relay(), changes, "section radio/stage")
+    power_loss()
+    expect unit_listing() != mast
+    expect run_command("recover --state state good").exit_code == 3 and unit_listing() == mast
+  })
+}
+
+test "nothing is forwarded while the disk can't save, and the relay works again once it can" {
+  with_mast(() => {
+    relay = start_relay("counting")
+    type_lines(relay, "status", "No change")
+
+    set_disk_fault(each(:full, :error))
+    type_lines(relay, "delete radio", "Not forwarded")
+
+    set_disk_fault(:ok)
+    type_lines(relay, "delete radio", "this is change 1")
+  })
+}
+
+test "a state folder that hangs stops a confirmation, but not the rollback" {
+  with_mast(() => {
+    relay = start_relay()
+    type_lines(relay, "delete radio", "On trial")
+    set_disk_fault(:stalled("state"))
+    relay.type_text("confirm\n")
+
+    expect relay.wait_for_exit(5m) == 3 and unit_listing() == mast
+    expect relay.stdout().contains("Not confirmed")
+  })
+}
+
+test "a damaged record stops the relay, and is left for a person to look at" {
+  with_mast(() => {
+    expect run_command("relay --state state good").exit_code == 0
+    write_file("state/trial.json", "?")
+    result = run_command("relay --state state good", input: changes)
+    expect result.exit_code == 1 and result.stderr.contains("is damaged")
+    expect unit_listing() == mast and has_saved_trial()
+  })
+}
