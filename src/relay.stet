@@ -1,7 +1,7 @@
 // The technician's session, from the first line to the end of the last trial.
 import ./commands
 import ./control { Reply, Request }
-import ./inputs { Inputs, Sources }
+import ./inputs { Event, Inputs, Sources }
 import ./link { Link }
 import ./listing { Listing }
 import ./screen { announce, say }
@@ -36,9 +36,7 @@ pub fn run(
 
   var relay = Relay { period }
   while not relay.wants_rollback and (inputs.has_keyboard or relay.open is not none) {
-    if inputs.has_keyboard { screen.prompt(relay.prompt()) }
-
-    match inputs.next(sources, relay.open?.deadline else MonotonicTime.distant_future()) {
+    match relay.next_event(edit inputs, sources) {
       :time_up => return relay.ending("the trial ran out without a confirmation")
       :interrupted => return relay.ending("the relay was told to stop")
       :line(bytes) => relay.handle_line(edit link, state, bytes)
@@ -68,6 +66,16 @@ pub fn refuse_everything(take inputs: Inputs, sources: Sources) {
       :time_up => return
     }
   }
+}
+
+fn Relay.next_event(self, edit inputs: Inputs, sources: Sources) -> Event {
+  is_prompting = inputs.has_keyboard
+  if is_prompting { screen.prompt(@prompt()) }
+  event = inputs.next(sources, @open?.deadline else MonotonicTime.distant_future())
+
+  // Nobody pressed Enter, so the prompt's line is still open.
+  if is_prompting and event is not :line(_) { screen.prompt("\n") }
+  event
 }
 
 fn Relay.ending(self, reason: Str) -> Ending {

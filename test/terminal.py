@@ -101,5 +101,5 @@ with Relay("frozen", "3s") as relay:
 for name, key in [("ctrl-c", "\x03"), ("ctrl-z", "\x1a")]:
     with Relay(name, "1h") as relay:
         relay.type("set radio/uplink/channel 149\r", "[undo in")
-        relay.type(key, "Rolled back.")
+        relay.type(key, "\n* Rolling back")
         relay.expect_rolled_back()
