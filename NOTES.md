@@ -6,6 +6,8 @@
 - **Does a hangup start the rollback at once?** Here it doesn't. The trial runs to its end, since a
   good change, such as a new address, can also cut a session. The technician can come back on
   another terminal and confirm.
+- **Should a `confirm` that was typed ahead count?** Here it does, so that scripts work, unless a
+  hangup or another signal comes first. So pasting `confirm` along with a change skips its trial.
 
 ## Rules that must always hold
 1. My change never reaches the unit until the configuration from before it is safely on disk.
@@ -16,3 +18,26 @@
 5. I'm only told that a rollback succeeded when a fresh listing matches the original.
 6. Once a rollback has started, I can't confirm.
 7. Once I'm told that a change is confirmed, it's never undone.
+
+## Other rules
+- All the changes since the last confirmation are one trial, and are kept or undone together.
+- Each line that changes the unit, or whose effect is unknown, starts the period again. Others don't.
+- If the technician puts everything back by hand, the trial ends by itself.
+- A rollback also undoes what anyone else changed on the unit during the trial.
+- A rollback ends the session, so that the rest of a pasted script isn't applied by itself.
+- Ctrl-C, Ctrl-Z, Ctrl-\ and SIGTERM start the rollback at once, and can't stop it. The end of the
+  input is treated as a hangup.
+- The relay finishes its exchange with the unit before it takes up a confirmation, a signal or the
+  deadline. A confirmation that has waited past the deadline is refused.
+- A line isn't forwarded if it has a control character, isn't UTF-8 or lacks its newline.
+- A line that the unit refuses doesn't affect the exit code, and nor does output that's lost.
+- A rollback that fails is tried again every 5 seconds, for `--retry-time`. When the unit refuses a
+  command, that attempt skips the rest for that item, and goes on with the other items.
+- A trial's changes and its rollback are never typed into a unit with another serial number.
+- If the disk fails during a confirmation, it's refused and the trial goes on. The saved copy may
+  be gone, though, and then only the running relay can roll that trial back.
+- A full or hung disk doesn't stop a rollback. A save gets 30 seconds, and a log entry 2.
+- A damaged trial.json stops the relay from starting. Removing that file abandons the trial.
+- A state folder has one relay at a time, which answers only its own user. Its files are private,
+  since they and the log have the unit's keys in them. The log is never trimmed.
+- The state folder holds a Unix socket, so a relative path to it can have only about 90 bytes.
