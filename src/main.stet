@@ -3,14 +3,14 @@ import exec
 import io
 import sockets
 import tasks
-import ./link { Link }
 import ./control
 import ./inputs { Inputs, Sources, caught_signals }
-import ./listing { Listing }
+import ./link { Link }
+import ./listing
 import ./relay
 import ./rollback
 import ./screen
-import ./state { Record, State }
+import ./state { State }
 import ./trial
 import ./unit
 
