@@ -63,3 +63,26 @@ test "when callers race each other and the deadline, the change stays only if on
     }
   })
 }
+
+test "a caller who connects in time has to confirm in time too" {
+  with_mast(() => {
+    relay = start_relay()
+    type_lines(relay, "status", "No change")
+    relay.type_text("set hostname mast-4\n")
+    relay.close_input()
+    wait(59.5s)
+    caller = net.connect_at("state/socket")
+
+    is_late = each(false, true)
+    wait(if is_late { 600ms } else { 400ms })
+    caller.add("confirm\n")
+    reply = json.decode<Reply>(read_line(caller))
+    if is_late {
+      expect reply == Reply { is_done: false, message: "Not confirmed: the trial is over" }
+      expect relay.wait_for_exit(5s) == 3 and unit_listing() == mast
+    } else {
+      expect reply.is_done and relay.wait_for_exit(5s) == 0
+      expect unit_listing() == mast.replace("mast-3", "mast-4")
+    }
+  })
+}

@@ -18,7 +18,7 @@ import ./unit
 claim never uses Link.type_line except [trial.forward, rollback.run]
 
 // Nothing is confirmed or forwarded once a rollback has started.
-claim before trial.confirm(_, _, _) { rollback.run never called }
+claim before trial.confirm(_, _) { rollback.run never called }
 claim before trial.forward(_, _, _, _, _) { rollback.run never called }
 
 // Nothing else discards a saved trial.

@@ -120,7 +120,9 @@ fn Relay.handle_request(edit self, state: State, request: Request) -> Reply {
 }
 
 fn Relay.confirm(edit self, state: State) -> Reply {
-  trial.confirm(edit @open, state, Clock.monotonic()) catch e {
+  claim result.is_done == (trial.confirm returned _)
+
+  trial.confirm(edit @open, state) catch e {
     return Reply { is_done: false, message: "Not confirmed: {e}" }
   }
 

@@ -104,9 +104,13 @@ pub Refusal is Shown {
   fn text(self) -> LogLine { @message }
 }
 
-pub fn confirm(edit open: Trial?, state: State, now: MonotonicTime) {
+// This reads the clock itself, so that no caller can hand it a time that has passed.
+pub fn confirm(edit open: Trial?, state: State) {
   // A confirmation counts only before the deadline, and leaves nothing that could be rolled back.
-  claim if succeeds { old open is some(trial) and now < trial.deadline }
+  claim before State.clear(_) {
+    old open is some(trial) and last Clock.monotonic returned now and now < trial.deadline
+  }
+
   claim if succeeds {
     open is none and State.clear returned _ and State.save never called
   }
@@ -114,10 +118,12 @@ pub fn confirm(edit open: Trial?, state: State, now: MonotonicTime) {
   claim if fails { identical(open, old open) }
 
   // Only a failing disk can stop one that comes in time.
-  claim if old open is some(trial) and now < trial.deadline { succeeds or State.clear failed }
+  claim if fails and old open is some(trial) {
+    State.clear failed or any Clock.monotonic() returned now { now >= trial.deadline }
+  }
 
   deadline = open?.deadline else fail Refusal.no_trial
-  if now >= deadline { fail Refusal.too_late }
+  if Clock.monotonic() >= deadline { fail Refusal.too_late }
   close(edit open, state)
 }
 
