@@ -28,7 +28,7 @@
 - Ctrl-C, Ctrl-Z, Ctrl-\ and SIGTERM start the rollback at once, and can't stop it. The end of the
   input is treated as a hangup.
 - The relay finishes its exchange with the unit before it takes up a confirmation, a signal or the
-  deadline. A confirmation that has waited past the deadline is refused.
+  deadline. A confirmation or a line that has waited past the deadline is refused.
 - A line isn't forwarded if it has a control character, isn't UTF-8 or lacks its newline.
 - A line that the unit refuses doesn't affect the exit code, and nor does output that's lost.
 - A rollback that fails is tried again every 5 seconds, for `--retry-time`. When the unit refuses a

@@ -26,6 +26,17 @@ pub fn Inputs.new(has_keyboard: Bool) -> Inputs { Inputs { has_keyboard } }
 // The deadline comes before anything that's waiting, so no amount of typing can put it off. A
 // canceled task gets the lines that were waiting, and then `:time_up`.
 pub fn Inputs.next(edit self, sources: Sources, deadline: MonotonicTime) -> Event {
+  // A line is given out only if the clock, read after the last wait, is short of the deadline.
+  claim if result is :line(_) { last Clock.monotonic returned now and now < deadline }
+  claim if result is :line(_) {
+    after Inputs.gather(_, _, _) returned _ { Clock.monotonic called }
+  }
+
+  // No wait starts after the deadline, or is meant to outlast it by more than a quick look.
+  claim before Inputs.gather(_, _, wait) {
+    last Clock.monotonic returned now and now < deadline and wait <= max(deadline - now, 1ms)
+  }
+
   had_keyboard = @has_keyboard
   loop {
     time_left = deadline - Clock.monotonic()
@@ -36,6 +47,9 @@ pub fn Inputs.next(edit self, sources: Sources, deadline: MonotonicTime) -> Even
     // With lines waiting, only take a quick look for something more urgent.
     wait = if @lines.is_empty() { time_left } else { 1ms }
     if @gather(sources, wait) is some(caller) { return :caller(caller) }
+
+    // A process that was held up wakes late, and a change would then start the period again.
+    if Clock.monotonic() >= deadline { return :time_up }
     if @lines.pop_front() is some(line) { return :line(line) }
     if tasks.is_canceled() { return :time_up }
   }

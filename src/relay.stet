@@ -32,6 +32,10 @@ pub fn run(
   sources: Sources,
   period: Duration,
 ) -> Ending {
+  // Nothing is forwarded or confirmed once the time is up, or the relay has been told to stop.
+  claim before trial.forward(_, _, _, _, _) { not is_over() }
+  claim before trial.confirm(_, _) { not is_over() }
+
   say("Connected to {link.read_listing().serial}. Type help for the commands, or Ctrl-D to leave.")
 
   var relay = Relay { period }
@@ -48,6 +52,10 @@ pub fn run(
   }
 
   relay.ending("the technician asked for it")
+}
+
+spec fn is_over() -> Bool {
+  Inputs.next returned :time_up or Inputs.next returned :interrupted
 }
 
 // Runs beside a rollback until it's canceled, so that the technician isn't left waiting for an
@@ -69,6 +77,10 @@ pub fn refuse_everything(take inputs: Inputs, sources: Sources) {
 }
 
 fn Relay.next_event(self, edit inputs: Inputs, sources: Sources) -> Event {
+  claim before Inputs.next(_, _, deadline) {
+    if @open is some(open) { deadline == open.deadline }
+  }
+
   is_prompting = inputs.has_keyboard
   if is_prompting { screen.prompt(@prompt()) }
   event = inputs.next(sources, @open?.deadline else MonotonicTime.distant_future())

@@ -128,3 +128,31 @@ test "a confirmation is refused while the rollback is being typed" {
     expect relay.wait_for_exit(1m) == 3 and unit_listing() == mast
   })
 }
+
+test "a pasted script doesn't put the deadline off" {
+  with_mast(() => {
+    relay = start_relay("slow")
+    type_lines(relay, "set hostname mast-4", "On trial")
+
+    // These change nothing, and would keep the unit busy for 200 s.
+    relay.type_text("delete vpn\n".repeat(100))
+    expect relay.wait_for_exit(58s) is none and unit_listing() == renamed
+    expect relay.wait_for_exit(7s) == 3 and unit_listing() == mast
+  })
+}
+
+test "a line that's read after the deadline doesn't revive the trial" {
+  with_mast(() => {
+    relay = start_relay()
+    type_lines(relay, "set hostname mast-4", "On trial")
+    wait(1s)
+
+    // The relay is held up in the middle of its wait, as on a machine that's overloaded.
+    relay.signal(:stop)
+    wait(each(30s, 2m))
+    relay.type_text("delete dns\nconfirm\n")
+    wait(1m)
+    relay.signal(:cont)
+    expect relay.wait_for_exit(5s) == 3 and unit_listing() == mast
+  })
+}
