@@ -51,6 +51,12 @@ pub fn Link.read_listing(edit self) -> Listing {
 pub fn Link.type_line(edit self, line: Str) -> Text {
   require commands.can_be_typed(line)
 
+  // Just that line is sent, once, and to the console that gave the latest listing. One that was
+  // opened again could lead to another unit.
+  claim before Link.exchange(_, sent, _) { sent == line }
+  claim Link.exchange.calls.size == 1
+  claim never uses open
+
   @ask(line)
 }
 

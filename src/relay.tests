@@ -1,6 +1,6 @@
 import json
 import unix
-import server/scenarios { read_file, run_command, set_disk_fault, wait }
+import server/scenarios { read_file, run_command, wait, write_file }
 import ./samples { mast }
 import ./scenes {
   hang_up, was_logged, has_saved_trial, start_relay, type_lines, unit_listing, with_mast,
@@ -154,5 +154,21 @@ test "a line that's read after the deadline doesn't revive the trial" {
     wait(1m)
     relay.signal(:cont)
     expect relay.wait_for_exit(5s) == 3 and unit_listing() == mast
+  })
+}
+
+test "a trial's next change isn't typed into another unit" {
+  with_mast(() => {
+    relay = start_relay()
+    type_lines(relay, "set hostname mast-4", "On trial")
+
+    other_unit = mast.replace("RU-0042", "RU-0099")
+    write_file("mast.cfg", other_unit)
+    type_lines(relay, "delete radio", "Not forwarded: the console leads to another unit, RU-0099")
+    expect unit_listing() == other_unit
+
+    // The trial is still open when its own unit is plugged back in.
+    write_file("mast.cfg", renamed)
+    expect relay.wait_for_exit(65s) == 3 and unit_listing() == mast
   })
 }

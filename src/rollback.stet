@@ -39,6 +39,11 @@ pub fn run(edit link: Link, state: State, original: Listing, retry_time: Duratio
   // Until then, the original stays on disk.
   claim before State.clear(_) { report_success called }
 
+  // Nothing is typed into another unit.
+  claim before Link.type_line(_, _) {
+    last Link.read_listing returned listed and listed.serial == original.serial
+  }
+
   last_start = Clock.monotonic() + retry_time
   while not attempt(edit link, state, original) {
     if Clock.monotonic() + retry_pause > last_start or tasks.sleep(retry_pause) is not :woke {

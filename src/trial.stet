@@ -30,6 +30,13 @@ pub fn forward(edit open: Trial?, edit link: Link, state: State, line: Str, peri
         == if old open is some(earlier) { earlier.original.text } else { listed.text }
   }
 
+  // It's typed only into the unit that the trial began on.
+  claim before Link.type_line(_, _) {
+    if old open is some(earlier) {
+      last Link.read_listing returned listed and listed.serial == earlier.original.serial
+    }
+  }
+
   claim Link.type_line.calls.size == if succeeds { 1 } else { 0 }
 
   // Afterward a trial is open, unless the unit was seen to have nothing to undo.
