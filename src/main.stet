@@ -22,7 +22,8 @@ claim before trial.confirm(_, _) { rollback.run never called }
 claim before trial.forward(_, _, _, _, _) { rollback.run never called }
 
 // Nothing else discards a saved trial.
-claim never uses State.clear except [trial.confirm, trial.forward, rollback.run]
+claim never uses State.clear except [trial.close, rollback.run]
+claim never uses trial.close except [trial.confirm, trial.forward]
 
 // Adds a trial period to a radio unit's configuration console.
 type Subcommand =

@@ -1,5 +1,5 @@
 // The whole program, while its disk and its machine fail.
-import server/scenarios { power_loss, run_command, set_disk_fault, write_file }
+import server/scenarios { main_host, power_loss, run_command, set_disk_fault, wait, write_file }
 import ./samples { mast }
 import ./scenes { has_saved_trial, start_relay, type_lines, unit_listing, with_mast }
 
@@ -60,6 +60,22 @@ test "a state folder that hangs stops a confirmation, but not the rollback" {
 
     expect relay.wait_for_exit(5m) == 3 and unit_listing() == mast
     expect relay.stdout().contains("Not confirmed")
+  })
+}
+
+test "a trial is still on disk after a confirmation that the disk failed" {
+  with_mast(() => {
+    relay = start_relay()
+    type_lines(relay, "delete radio", "On trial")
+    wait(1s)
+
+    // The file is removed, and then the sync of its folder fails.
+    main_host().edit_disk(disk => { disk.failing_syncs = 1 })
+    type_lines(relay, "confirm", "Not confirmed")
+    expect has_saved_trial()
+
+    power_loss()
+    expect run_command("recover --state state good").exit_code == 3 and unit_listing() == mast
   })
 }
 

@@ -12,6 +12,8 @@ pub type Trial {
   pub readonly deadline: MonotonicTime,
   record: Record,
 }
+  // This run and a later one would roll back to the same listing.
+  claim @record.original == @original.text
 
 pub fn Trial.seconds_left(self) -> Int {
   max(@deadline - Clock.monotonic(), 0s).ms().ceil_div(1000)
@@ -49,6 +51,14 @@ pub fn forward(edit open: Trial?, edit link: Link, state: State, line: Str, peri
           and Link.read_listing.calls.size == 2
       }
     }
+  }
+
+  // Only then is the record removed.
+  claim before State.clear(_) {
+    Link.read_listing.calls.size == 2
+      and last Link.read_listing returned listed
+      and last State.save(_, saved) returned _
+      and listed.text == saved.original
   }
 
   claim if fails { identical(open, old open) }
@@ -137,9 +147,14 @@ pub fn confirm(edit open: Trial?, state: State) {
 // The trial stays open until its record is surely gone, or a later run could undo a confirmed
 // change.
 fn close(edit open: Trial?, state: State) {
+  claim if State.clear returned _ { open is none } else { identical(open, old open) }
+
+  // The file may have gone even if its removal failed, and an open trial needs it.
+  claim after State.clear(_) failed _ { State.save called }
+  claim before State.save(_, saved) { old open is some(trial) and saved == trial.record }
+
   trial = open else return
   state.clear() catch e {
-    // The file may have gone even so, and an open trial needs it.
     state.save(trial.record)
     fail e
   }
