@@ -26,9 +26,20 @@ pub fn listen(folder: Path) -> net.Conn { net.listen_at(socket_path(folder)) }
 // Passes the caller's request to `handle`, and sends back its reply. Another user, or a caller who
 // sends no request, is hung up on.
 pub fn answer(take caller: net.Conn, handle: fn(Request) -> Reply) {
-  :known(peer) = Sockets.peer_credentials(caller) else return
-  if peer.user != Process.user() { return }
+  // Nothing is read, carried out or sent until the kernel has said that the caller is our own user.
+  claim before serve(_, _) {
+    last Sockets.peer_credentials returned :known(peer)
+      and last Process.user returned user
+      and peer.user == user
+  }
 
+  claim never uses Net except [serve]
+
+  :known(peer) = Sockets.peer_credentials(caller) else return
+  if peer.user == Process.user() { serve(caller, handle) }
+}
+
+fn serve(caller: net.Conn, handle: fn(Request) -> Reply) {
   line = tasks.uncanceled(call_time, () => read_line(caller)) catch error.Error(_) { return }
   reply = handle(Request.from_name(line) else return)
 

@@ -86,3 +86,40 @@ test "a caller who connects in time has to confirm in time too" {
     }
   })
 }
+
+test "only the relay's own user is answered" {
+  with_mast(() => {
+    :ok(ours, theirs) = Sockets.pair() else panic("the fake has sockets")
+    user = each(some(Process.user()), Process.user() + 1, none)
+    Sockets.peer_credentials.answer_next(match user {
+      some(id) => :known(sockets.Credentials { process: 7, user: id, group: Process.group() })
+      none => :unknown
+    })
+
+    var requests = List<Request>()
+    theirs.add("confirm\n")
+    answer(ours, request => {
+      requests.push(request)
+      Reply { is_done: true, message: "kept" }
+    })
+
+    if user == Process.user() {
+      expect requests == [:confirm] and read_line(theirs) == `{"is_done":true,"message":"kept"}`
+    } else {
+      expect requests.is_empty()
+      expect read_line(theirs) fails _
+    }
+  })
+}
+
+test "a caller who sends no request confirms nothing, and doesn't stop the rollback" {
+  with_mast(() => {
+    relay = start_relay()
+    type_lines(relay, "set hostname mast-4", "On trial")
+    wait(59s)
+    caller = net.connect_at("state/socket")
+    caller.add(each("", "confirm", "yes\n"))
+    expect relay.wait_for_exit(3s) == 3 and unit_listing() == mast
+    expect read_line(caller) fails _
+  })
+}
