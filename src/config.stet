@@ -1,4 +1,5 @@
 // A unit's nested configuration, and the changes that can be made to it.
+import ./model { after_action, after_change, held }
 
 // The names that lead from the top of a configuration to one item, as in radio/uplink/channel.
 pub type Address = List<Text> where it.size > 0
@@ -37,11 +38,18 @@ pub type Config { pub readonly items: Map<Address, Item> = Map() }
 pub fn Config.new() -> Config { Config {} }
 
 pub fn parent(address: Address) -> Address? {
+  claim match result {
+    some(section) => section.is_prefix_of(address) and section.size + 1 == address.size
+    none => address.size == 1
+  }
+
   if address.size == 1 { none } else { copy address[..address.size - 1] }
 }
 
 // Whether `address` is `outer`, or something inside it.
 pub fn is_within(address: Address, outer: Address) -> Bool {
+  claim result == outer.is_prefix_of(address)
+
   address.first_items(outer.size) == outer
 }
 
@@ -66,6 +74,16 @@ pub fn Config.addresses(self) -> List<Address> {
 }
 
 pub fn Config.apply(edit self, change: Change) {
+  // A change is refused only if its section is missing, or its action doesn't suit the item.
+  claim succeeds
+    == ((parent(change.address) is not some(section) or held(old self, section) is :section)
+      and after_action(held(old self, change.address), change.action) is not :refused)
+
+  claim every other: Address {
+    found = held(old self, other)
+    held(self, other) == if succeeds { after_change(found, other, change) } else { found }
+  }
+
   address = change.address
   if parent(address) is some(section) and @items.get(section) is not some(:section) {
     fail Refusal.no_parent
