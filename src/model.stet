@@ -38,3 +38,12 @@ pub spec fn after_change(found: Held, address: Address, change: Change) -> Held 
   if address == change.address { return after_action(found, change.action) }
   if change.action is :delete and change.address.is_prefix_of(address) { :nothing } else { found }
 }
+
+pub spec fn after_actions(found: Held, actions: [Action]) -> Held {
+  last = actions.last() else return found
+  after_action(after_actions(found, actions[..actions.size - 1]), last)
+}
+
+pub proof fn actions_join(found: Held, first: [Action], second: [Action]) {
+  claim after_actions(found, first + second) == after_actions(after_actions(found, first), second)
+}

@@ -1,6 +1,6 @@
 // Works out the changes that turn a configuration back into an earlier one.
-import diff
 import ./config { Action, Address, Change, Config, Item }
+import ./lists
 
 pub fn plan(current: Config, original: Config) -> List<Change> {
   claim has_parents_first(result, current, original)
@@ -39,7 +39,7 @@ spec fn is_needed(change: Change, current: Config, original: Config) -> Bool {
     and (change.action is not :delete or not is_kept(change.address, current, original))
 }
 
-// This says nothing of a list's entries, whose edits come from a diff that's only tested.
+// This says nothing of a list's entries, which `lists.edits` has a claim about.
 spec fn restores(changes: [Change], address: Address, current: Config, original: Config) -> Bool {
   wanted = original.items.get(address) else return true
   current.items.get(address) == wanted or match wanted {
@@ -95,29 +95,10 @@ fn restore_item(address: Address, current: Config, original: Config) -> List<Cha
     :section => [:make_section]
     :value(value) => [:set(value)]
     :list(entries) => match found {
-      some(:list(found_entries)) => list_edits(found_entries, entries)
-      else => [Action.make_list] + list_edits([], entries)
+      some(:list(found_entries)) => lists.edits(found_entries, entries)
+      else => [Action.make_list] + lists.edits([], entries)
     }
   }
 
   actions.map(action => Change { address, action })
-}
-
-// Entries that are already in order stay put, and the insertions come before any removal. So the
-// crew's firewall rule is never out of the list, even if the rollback is cut short while moving it.
-fn list_edits(current: [Text], original: [Text]) -> List<Action> {
-  claim every action in result { action is not :delete }
-
-  var insertions = List<Action>(), removals = List<Action>()
-
-  // Once the insertions are done, the list has one entry for each of these differences.
-  for index, difference in diff.items(current, original) {
-    match difference {
-      :same(_, _) => {}
-      :added(source) => insertions.push(:insert(index + 1, original[source]))
-      :removed(_) => removals.push(:remove(index + 1 - removals.size))
-    }
-  }
-
-  insertions + removals
 }
