@@ -64,6 +64,7 @@ pub table is_same_kind(first: Item, second: Item) -> Bool {
 pub fn Config.addresses(self) -> List<Address> {
   claim every address in result { @items.has(address) }
   claim every address, _ in @items { result.has(address) }
+  claim every index, address in result { not result[..index].has(address) }
 
   // A section comes before its contents.
   claim every index, address in result {

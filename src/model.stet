@@ -47,3 +47,52 @@ pub spec fn after_actions(found: Held, actions: [Action]) -> Held {
 pub proof fn actions_join(found: Held, first: [Action], second: [Action]) {
   claim after_actions(found, first + second) == after_actions(after_actions(found, first), second)
 }
+
+pub spec fn after_changes(start: Config, changes: [Change], address: Address) -> Held {
+  last = changes.last() else return held(start, address)
+  after_change(after_changes(start, changes[..changes.size - 1], address), address, last)
+}
+
+// When its turn comes, each change is in a section that exists, and suits its item.
+pub spec fn are_accepted(start: Config, changes: [Change]) -> Bool {
+  last = changes.last() else return true
+  earlier = changes[..changes.size - 1]
+  are_accepted(start, earlier)
+    and has_section(start, earlier, last.address)
+    and after_changes(start, changes, last.address) is not :refused
+}
+
+pub spec fn has_section(start: Config, changes: [Change], address: Address) -> Bool {
+  section = config.parent(address) else return true
+  after_changes(start, changes, section) is :section
+}
+
+pub proof fn start_is_accepted(start: Config, changes: [Change], count: Int) {
+  require are_accepted(start, changes) and 0 <= count <= changes.size
+  claim are_accepted(start, changes[..count])
+}
+
+// Changes to one item that don't delete it leave every other item alone.
+pub proof fn one_item(start: Config, earlier: [Change], address: Address, added: [Change]) {
+  require are_accepted(start, earlier) and has_section(start, earlier, address)
+  require every change in added { change.address == address and change.action is not :delete }
+
+  spec outcome = after_actions(after_changes(start, earlier, address), actions_of(added))
+
+  require outcome is not :refused
+
+  claim are_accepted(start, earlier + added)
+  claim every other: Address {
+    after_changes(start, earlier + added, other)
+      == if other == address { outcome } else { after_changes(start, earlier, other) }
+  }
+
+  if not added.is_empty() {
+    rest = added[..added.size - 1]
+    prove actions_of(added)[..added.size - 1] == actions_of(rest)
+    prove (earlier + added)[..earlier.size + added.size - 1] == earlier + rest
+    one_item(start, earlier, address, rest)
+  }
+}
+
+pub spec fn actions_of(changes: [Change]) -> [Action] { changes.map(change => change.action) }
