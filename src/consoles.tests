@@ -15,6 +15,7 @@ pub type Behavior =
   | forgetful  // accepts `insert`, and does nothing
   | counting   // only says how many changes it has been sent
   | stubborn   // refuses `insert`
+  | cramped    // refuses `section radio/uplink`
   | hanging    // obeys `delete`, and then stops answering
   | dying      // exits after obeying any change
 
@@ -39,6 +40,7 @@ fn serve(behavior: Behavior) {
     answer: Text = match (behavior, verb) {
       (:forgetful, "insert") => ""
       (:stubborn, "insert") => "error: the list is locked\n"
+      (:cramped, _) if line == "section radio/uplink" => "error: no room\n"
       (:counting, _) if is_change => "this is change {change_count}\n"
       (:echoing, _) => "{line}\n{unit.answer("mast.cfg", line)}".replace("\n", "\r\n")
       else => unit.answer("mast.cfg", line)

@@ -44,6 +44,10 @@ pub fn run(edit link: Link, state: State, original: Listing, retry_time: Duratio
     last Link.read_listing returned listed and listed.serial == original.serial
   }
 
+  // Every line is covered by the claims of these two.
+  claim never uses Link.type_line except [type_change]
+  claim never uses type_change except [restore]
+
   last_start = Clock.monotonic() + retry_time
   while not attempt(edit link, state, original) {
     if Clock.monotonic() + retry_pause > last_start or tasks.sleep(retry_pause) is not :woke {
@@ -74,6 +78,28 @@ fn attempt(edit link: Link, state: State, original: Listing) -> Bool {
 }
 
 fn restore(edit link: Link, state: State, original: Listing) {
+  // The plan leads from a new listing to the original, and is what gets typed.
+  claim before undo.plan(from, to) {
+    last Link.read_listing returned listed
+      and identical(from, listed.config)
+      and identical(to, original.config)
+  }
+
+  claim before type_changes(_, _, changes) {
+    last undo.plan returned planned and changes == planned
+  }
+
+  // Nothing is typed inside a section until the unit has accepted the command that restores it,
+  // unless that section has been there all along.
+  claim before type_change(_, _, change) {
+    if config.parent(change.address) is some(section) {
+      was_made(section)
+        or (last Link.read_listing returned listed
+          and listed.config.items.get(section) is some(:section)
+          and original.config.items.get(section) is some(:section))
+    }
+  }
+
   current = link.read_listing()
   current.check_same_unit(original)
 
@@ -89,15 +115,75 @@ fn restore(edit link: Link, state: State, original: Listing) {
 // Once a command is refused, the rest for that item are skipped, since they rely on its section
 // being there or on its list's positions. The other items are still worth restoring.
 fn type_changes(edit link: Link, state: State, changes: [Change]) {
-  var refused = List<Address>()
-  for change in changes {
-    if refused.any(address => config.is_within(change.address, address)) { continue }
-
-    line = commands.format(change)
-    answer = link.type_line(line)
-    if answer.starts_with(commands.error_prefix) {
-      announce(state, "The unit refused `{line}`: {answer.trim_prefix(commands.error_prefix)}")
-      refused.push(change.address)
+  // Until a refusal, the changes are typed in order, and none is left out. Nothing else ever is.
+  claim before type_change(_, _, change) {
+    if type_change returned false {
+      changes.has(change)
+    } else {
+      changes.get(type_change.calls.size) == change
     }
   }
+
+  claim if succeeds {
+    type_change returned false or type_change.calls.size == changes.size
+  }
+
+  // Nothing more is typed for an item that was refused, or for anything inside it.
+  claim before type_change(_, _, change) {
+    every type_change(_, _, earlier) returned is_accepted {
+      is_accepted or not earlier.address.is_prefix_of(change.address)
+    }
+  }
+
+  // A change waits for the unit to accept its section, if that's made earlier in the list.
+  claim before type_change(_, _, change) {
+    if config.parent(change.address) is some(section) and not was_made(section) {
+      any index, planned in changes {
+        planned == change and not undo.does(changes[..index], section, :make_section)
+      }
+    }
+  }
+
+  var refused = List<Address>()
+  for index, change in changes {
+    invariant if refused.is_empty() {
+      type_change.calls.size == index
+    } else {
+      type_change returned false
+    }
+
+    invariant every type_change(_, _, earlier) returned is_accepted {
+      is_accepted or refused.has(earlier.address)
+    }
+
+    invariant every done in changes[..index] {
+      if done.action is :make_section {
+        was_made(done.address) or any address in refused { address.is_prefix_of(done.address) }
+      }
+    }
+
+    if refused.any(address => config.is_within(change.address, address)) { continue }
+    if not type_change(edit link, state, change) { refused.push(change.address) }
+  }
+}
+
+spec fn was_made(section: Address) -> Bool {
+  any type_change(_, _, change) returned true {
+    change.address == section and change.action is :make_section
+  }
+}
+
+// Returns whether the unit accepted the change.
+fn type_change(edit link: Link, state: State, change: Change) -> Bool {
+  claim before Link.type_line(_, line) { line == commands.format(change) }
+  claim Link.type_line.calls.size == 1
+  claim if succeeds {
+    last Link.type_line returned answer and result == not answer.starts_with(commands.error_prefix)
+  }
+
+  line = commands.format(change)
+  answer = link.type_line(line)
+  reason = answer.strip_prefix(commands.error_prefix) else return true
+  announce(state, "The unit refused `{line}`: {reason}")
+  false
 }

@@ -70,6 +70,27 @@ test "after a refusal, that list is left alone and the rest is restored" {
   })
 }
 
+test "nested sections are restored at the first attempt" {
+  with_mast(() => {
+    interrupt_trial("delete radio\ndelete firewall\nset firewall off\n")
+    expect run_command("recover --state state --retry-time 0s good").exit_code == 3
+    expect unit_listing() == mast and not was_logged("refused")
+  })
+}
+
+test "nothing is typed inside a section that the unit refused" {
+  with_mast(() => {
+    interrupt_trial("delete radio/uplink\n")
+    without_uplink = unit_listing()
+    _ = run_command("unit mast.cfg", input: "delete radio\n")
+
+    result = run_command("recover --state state --retry-time 0s cramped")
+    expect result.stdout.lines().filter(line => line.contains("refused"))
+      == ["* The unit refused `section radio/uplink`: no room"]
+    expect result.exit_code == 4 and unit_listing() == without_uplink
+  })
+}
+
 test "one unit's configuration is never typed into another" {
   with_mast(() => {
     interrupt_trial("")

@@ -90,7 +90,7 @@ spec fn kept(address: Address, current: Config, original: Config) -> Held {
   if is_kept(address, current, original) { held(current, address) } else { :nothing }
 }
 
-spec fn does(changes: [Change], address: Address, action: Action) -> Bool {
+pub spec fn does(changes: [Change], address: Address, action: Action) -> Bool {
   any change in changes { change.address == address and change.action == action }
 }
 
