@@ -92,6 +92,24 @@ fn call_relay(folder: cli.File, request: control.Request) -> u8 {
 }
 
 fn supervise(options: Options, is_interactive: Bool) -> u8 {
+  // A trial that an earlier run left is never offered for confirmation.
+  claim before relay.run(_, _, _, _, _) { last State.load returned none }
+
+  // A rollback is handed the original of that trial, or of the one that this session left open.
+  claim before rollback.run(_, _, original, _) {
+    (last State.load returned some(record) and original.text == record.original)
+      or (last relay.run returned :roll_back(wanted, _) and identical(original, wanted))
+  }
+
+  // Either trial does get its rollback, and the exit code says how that went.
+  claim if succeeds {
+    (rollback.run called) == (State.load returned some(_) or relay.run returned :roll_back(_, _))
+  }
+
+  claim if fails { relay.run never returned :roll_back(_, _) }
+  claim if succeeds { (result == 3) == (rollback.run returned :restored) }
+  claim if succeeds { (result == 4) == (rollback.run returned :failed) }
+
   state = State.open(options.state.path())
   listener = control.listen(options.state.path())
   command = exec.any_program(options.program.setting(), options.arguments.texts())

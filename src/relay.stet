@@ -6,7 +6,7 @@ import ./link { Link }
 import ./listing { Listing }
 import ./screen { announce, say }
 import ./state { State }
-import ./trial { Trial }
+import ./trial { Trial, is_on_trial, is_settled }
 
 // A rollback ends the session. Otherwise the rest of a pasted script would go on to be applied, and
 // perhaps confirmed, without its beginning.
@@ -36,10 +36,19 @@ pub fn run(
   claim before trial.forward(_, _, _, _, _) { not is_over() }
   claim before trial.confirm(_, _) { not is_over() }
 
+  // The session ends without a rollback only if every line's trial was closed after it was typed.
+  claim if fails or result is not :roll_back(_, _) { is_settled() }
+
+  // A rollback goes back to an original that was saved since the last trial was closed, and so
+  // never to one from before a confirmation.
+  claim if succeeds and result is :roll_back(original, _) { is_on_trial(original) }
+
   say("Connected to {link.read_listing().serial}. Type help for the commands, or Ctrl-D to leave.")
 
   var relay = Relay { period }
   while not relay.wants_rollback and (inputs.has_keyboard or relay.open is not none) {
+    invariant if relay.open is some(open) { is_on_trial(open.original) } else { is_settled() }
+
     match relay.next_event(edit inputs, sources) {
       :time_up => return relay.ending("the trial ran out without a confirmation")
       :interrupted => return relay.ending("the relay was told to stop")

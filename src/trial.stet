@@ -19,6 +19,20 @@ pub fn Trial.seconds_left(self) -> Int {
   max(@deadline - Clock.monotonic(), 0s).ms().ceil_div(1000)
 }
 
+// A trial was closed after each line that has been typed.
+pub spec fn is_settled() -> Bool {
+  after Link.type_line(_, _) returned _ { State.clear returned _ }
+    and after Link.type_line(_, _) failed _ { State.clear returned _ }
+}
+
+// This original has been saved, and no trial has been closed since.
+pub spec fn is_on_trial(original: Listing) -> Bool {
+  any State.save(_, saved) returned _ { saved.original == original.text }
+    and after State.clear(_) returned _ {
+      any State.save(_, saved) returned _ { saved.original == original.text }
+    }
+}
+
 // Forwards one line. Only the listings say whether it's a change, so every line is treated as one
 // until they show otherwise. If this fails, the line wasn't forwarded.
 pub fn forward(edit open: Trial?, edit link: Link, state: State, line: Str, period: Duration) {
@@ -61,6 +75,18 @@ pub fn forward(edit open: Trial?, edit link: Link, state: State, line: Str, peri
       and listed.text == saved.original
   }
 
+  claim (State.clear returned _) == (succeeds and open is none)
+  claim if succeeds and open is none { is_settled() }
+
+  // A line that was seen to change nothing leaves the deadline alone. Any other starts the period.
+  claim if succeeds and open is some(trial) {
+    if old open is some(earlier) and is_seen_unchanged() {
+      trial.deadline == earlier.deadline
+    } else {
+      any Clock.monotonic() returned now { trial.deadline == now + period }
+    }
+  }
+
   claim if fails { identical(open, old open) }
 
   previous = link.read_listing()
@@ -101,6 +127,11 @@ pub fn forward(edit open: Trial?, edit link: Link, state: State, line: Str, peri
   }
 }
 
+spec fn is_seen_unchanged() -> Bool {
+  last type_and_list returned some(listed)
+    and any State.save(_, saved) returned _ { saved.previous == listed.text }
+}
+
 // Returns none if it's unknown what the line did.
 fn type_and_list(edit link: Link, state: State, line: Str) -> Listing? {
   {
@@ -132,7 +163,7 @@ pub fn confirm(edit open: Trial?, state: State) {
     open is none and State.clear returned _ and State.save never called
   }
 
-  claim if fails { identical(open, old open) }
+  claim if fails { identical(open, old open) and State.clear never returned _ }
 
   // Only a failing disk can stop one that comes in time.
   claim if fails and old open is some(trial) {
