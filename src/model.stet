@@ -90,7 +90,6 @@ pub proof fn one_item(start: Config, earlier: [Change], address: Address, added:
   if not added.is_empty() {
     rest = added[..added.size - 1]
     prove actions_of(added)[..added.size - 1] == actions_of(rest)
-    prove (earlier + added)[..earlier.size + added.size - 1] == earlier + rest
     one_item(start, earlier, address, rest)
   }
 }

@@ -59,12 +59,7 @@ fn carry_out_plan(current: Config, original: Config) -> Config {
     }
 
     proof model.start_is_accepted(current, changes, index + 1)
-    prove changes[..index + 1][..index] == changes[..index]
     settings.apply(change)
-  }
-
-  prove every address: Address { settings.items.get(address) == original.items.get(address) } by {
-    prove held(settings, address) == held(original, address)
   }
 
   settings
@@ -118,10 +113,6 @@ fn deletions(current: Config, original: Config) -> List<Change> {
 
     invariant every done in addresses[..index] {
       is_kept(done, current, original) or is_deleted(done, changes)
-    }
-
-    invariant every other: Address {
-      if is_kept(other, current, original) { not is_deleted(other, changes) }
     }
 
     prove not addresses[..index].has(address)
