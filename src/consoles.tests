@@ -10,6 +10,7 @@ pub type Behavior =
   | good
   | echoing    // repeats what's typed, and ends lines with CR LF
   | stale      // begins with a listing that's left over from an earlier session
+  | repeating  // after a change, first repeats its answers to the last `echo` and `show`
   | noisy      // garbles its answer to a change
   | slow       // takes 2 s over each change
   | forgetful  // accepts `insert`, and does nothing
@@ -29,13 +30,14 @@ fn serve(behavior: Behavior) {
   if behavior is :stale { io.write_stdout(mast.replace("mast-3", "stale")) }
   io.write_stdout(prompt)
 
-  var input = io.stdin(), change_count = 0
+  var input = io.stdin(), change_count = 0, answers = List<Text>(), was_change = false
   while input.read_line() is some(bytes) {
     line = bytes.utf8_lossy()
     verb = commands.first_word(line).0
     is_change = verb is not "show" | "echo"
     if is_change { change_count += 1 }
     if behavior is :slow and is_change { _ = tasks.sleep(2s) }
+    if behavior is :repeating and was_change { repeat(answers.last_items(2)) }
 
     answer: Text = match (behavior, verb) {
       (:forgetful, "insert") => ""
@@ -50,5 +52,15 @@ fn serve(behavior: Behavior) {
     if behavior is :dying and is_change { return }
     if behavior is :hanging and verb == "delete" { _ = tasks.sleep(24h) }
     io.write_stdout(answer + prompt)
+
+    if not is_change { answers.push(answer) }
+    was_change = is_change
+  }
+}
+
+fn repeat(answers: [Text]) {
+  for answer in answers {
+    io.write_stdout(answer + prompt)
+    _ = tasks.sleep(100ms)
   }
 }

@@ -42,6 +42,8 @@ pub fn Link.read_listing(edit self) -> Listing {
     last Link.ask(_, line) returned answer and line == "show" and result.text == answer
   }
 
+  claim before Link.ask(_, _) { Link.skip_earlier_output returned _ }
+
   if @session is none { @session = open(@command) }
   @skip_earlier_output()
   listing.parse(@ask("show"))

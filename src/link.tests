@@ -40,6 +40,10 @@ test "echoes and leftover output aren't taken for answers" {
     == "error: no such item\n{mast}"
 }
 
+test "an earlier listing that comes again isn't taken for a fresh one" {
+  expect output_of("repeating 'set hostname mast-4'") == mast.replace("mast-3", "mast-4")
+}
+
 test "a console that stops answering is opened again" {
   expect output_of("hanging 'delete hostname'")
     == "the unit didn't answer in time\n{mast.replace("hostname = mast-3\n", "")}"

@@ -1,4 +1,5 @@
 import ./samples { Step, after_steps, mast }
+import ./undo
 
 test "the example is read, and written back the same" {
   read = parse(mast)
@@ -26,9 +27,24 @@ test "a line that doesn't belong is refused" {
     ("a/b = 1", 2),
     ("a = 1\na = 2", 3),
     ("a [\n2 x\n]", 3),
+    ("a [\n1\n]", 3),
+    ("a [\n1 x\ty\n]", 3),
     ("a [\n}", 3),
     ("a \{\n]", 3),
     ("a \{", 3),
   )
   expect parse("unit RU-1\n{body}\nend\n") fails e and e.line_number == line_number
+}
+
+test "a listing needs a serial number" {
+  expect parse("{each("unit ", "unit RU 1", "RU-1")}\nend\n") fails BadListing { line_number: 1 }
+}
+
+test "any value or entry that's read can be typed back" (text: Text) {
+  body = each("a = {text}", "a [\n1 {text}\n]")
+  original = (parse("unit RU-1\n{body}\nend\n") catch BadListing(_) { return }).config
+  for change in undo.plan(Config(), original) {
+    line = commands.format(change)
+    expect commands.can_be_typed(line) and commands.parse(line) == change
+  }
 }
