@@ -12,6 +12,7 @@ pub type Behavior =
   | stale      // begins with a listing that's left over from an earlier session
   | repeating  // after a change, first repeats its answers to the last `echo` and `show`
   | noisy      // garbles its answer to a change
+  | flashy     // answers a change with an escape sequence
   | slow       // takes 2 s over each change
   | forgetful  // accepts `insert`, and does nothing
   | counting   // only says how many changes it has been sent
@@ -43,6 +44,7 @@ fn serve(behavior: Behavior) {
       (:forgetful, "insert") => ""
       (:stubborn, "insert") => "error: the list is locked\n"
       (:cramped, _) if line == "section radio/uplink" => "error: no room\n"
+      (:flashy, _) if is_change => "\u{1b}[2Jcleared\n"
       (:counting, _) if is_change => "this is change {change_count}\n"
       (:echoing, _) => "{line}\n{unit.answer("mast.cfg", line)}".replace("\n", "\r\n")
       else => unit.answer("mast.cfg", line)

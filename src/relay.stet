@@ -32,7 +32,8 @@ pub fn run(
   sources: Sources,
   period: Duration,
 ) -> Ending {
-  // Nothing is forwarded or confirmed once the time is up, or the relay has been told to stop.
+  // Nothing is forwarded or confirmed after the deadline, a signal to stop or a request to roll
+  // back.
   claim before trial.forward(_, _, _, _, _) { not is_over() }
   claim before trial.confirm(_, _) { not is_over() }
 
@@ -48,6 +49,7 @@ pub fn run(
   var relay = Relay { period }
   while not relay.wants_rollback and (inputs.has_keyboard or relay.open is not none) {
     invariant if relay.open is some(open) { is_on_trial(open.original) } else { is_settled() }
+    invariant relay.wants_rollback or not was_rollback_asked()
 
     match relay.next_event(edit inputs, sources) {
       :time_up => return relay.ending("the trial ran out without a confirmation")
@@ -64,7 +66,13 @@ pub fn run(
 }
 
 spec fn is_over() -> Bool {
-  Inputs.next returned :time_up or Inputs.next returned :interrupted
+  Inputs.next returned :time_up or Inputs.next returned :interrupted or was_rollback_asked()
+}
+
+spec fn was_rollback_asked() -> Bool {
+  any Relay.handle_request(relay, _, request) returned _ {
+    request is :rollback and relay.open is not none
+  }
 }
 
 // Runs beside a rollback until it's canceled, so that the technician isn't left waiting for an

@@ -172,3 +172,60 @@ test "a trial's next change isn't typed into another unit" {
     expect relay.wait_for_exit(65s) == 3 and unit_listing() == mast
   })
 }
+
+test "nothing that was typed ahead of a signal is confirmed" {
+  with_mast(() => {
+    relay = start_relay("slow")
+    relay.type_text("set hostname mast-4\nconfirm\n")
+    wait(1s)
+    relay.signal(each(unix.SignalKind.int, :term, :quit, :tstp))
+    expect relay.wait_for_exit(10s) == 3 and unit_listing() == mast
+  })
+}
+
+test "the rest of a script is refused after its rollback" {
+  with_mast(() => {
+    script = each("", "confirm\n") + "set hostname mast-4\nrollback\ndelete dns\nconfirm\n"
+    result = run_command("relay --state state good", input: script)
+    expect result.stdout.count("Refused: the rollback has started.") == 2
+    expect result.exit_code == 3 and unit_listing() == mast
+  })
+}
+
+test "without a trial, a rollback does nothing and a confirmation is an error" {
+  with_mast(() => {
+    script = "rollback\nset hostname mast-4\nconfirm\n"
+    expect run_command("relay --state state good", input: script).exit_code == 0
+    expect unit_listing() == renamed
+    expect run_command("relay --state state good", input: "confirm\n").exit_code == 1
+  })
+}
+
+test "a line that arrives in pieces is forwarded whole" {
+  with_mast(() => {
+    relay = start_relay()
+    relay.type_text("set hostname mast")
+    wait(5s)
+    expect unit_listing() == mast
+    type_lines(relay, "-4", "On trial")
+    expect unit_listing() == renamed
+  })
+}
+
+test "a listing that fails doesn't end the trial" {
+  with_mast(() => {
+    relay = start_relay()
+    type_lines(relay, "set hostname mast-4", "On trial")
+    write_file("mast.cfg", "?")
+    type_lines(relay, "show", "No listing")
+    write_file("mast.cfg", renamed)
+    expect relay.wait_for_exit(65s) == 3 and unit_listing() == mast
+  })
+}
+
+test "the unit's answer can't control the technician's terminal" {
+  with_mast(() => {
+    output = run_command("relay --state state flashy", input: "delete vpn\n").stdout
+    expect output.contains("[2Jcleared") and not output.has(0x1b)
+  })
+}
