@@ -23,6 +23,13 @@ test "a damaged record isn't taken for a missing one" {
   expect state.load() fails Problem(:damaged("state/trial.json"))
 }
 
+test "a record that can't be read isn't taken for a missing one" {
+  state = State.open("state")
+  state.save(Record { original: "a", previous: "b", change: "c" })
+  Fs.denied.push("state/trial.json")
+  expect state.load() fails io.Error { reason: :denied, .. }
+}
+
 test "each line of the log has its time" {
   state = State.open("state")
   now = Clock.now()

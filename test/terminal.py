@@ -73,9 +73,12 @@ class Relay:
         assert self.has_logged("Rolled back.")
 
 
+os.umask(0)  # The relay has to make its files private by itself.
+
 with Relay("hangup", "3s") as relay:
     relay.type("delete radio\r", "[undo in")
-    assert (relay.state / "trial.json").stat().st_mode & 0o077 == 0
+    for path in [relay.state, relay.state / "trial.json", relay.state / "log"]:
+        assert path.stat().st_mode & 0o077 == 0, f"{path} isn't private"
     os.close(relay.terminal)
     relay.expect_rolled_back()
 
