@@ -88,3 +88,56 @@ test "a damaged record stops the relay, and is left for a person to look at" {
     expect unit_listing() == mast and has_saved_trial()
   })
 }
+
+type Hostname = Int where 3 <= it <= 5
+type Step = rename(Hostname) | confirm | call_confirm | pause | crash
+type Steps = List<Step> where it.size <= 12
+
+// What the unit should have now and after a rollback, and how long the trial has been running.
+data Expected { current: Hostname = 3, confirmed: Hostname = 3, waited: Duration = 0s }
+
+fn mast_named(number: Hostname) -> Text { mast.replace("mast-3", "mast-{number}") }
+
+test "any session agrees with a plain model" (steps: Steps) {
+  with_mast(() => {
+    var relay = start_relay(), expected = Expected {}
+    for step in steps + [:pause, :pause, :pause] {
+      match step {
+        :rename(number) => {
+          relay.type_text("set hostname mast-{number}\n")
+          if number != expected.current { expected.waited = 0s }
+          expected.current = number
+        }
+        :confirm => {
+          relay.type_text("confirm\n")
+          expected.confirmed = expected.current
+        }
+        :call_confirm => {
+          is_accepted = run_command("confirm --state state").exit_code == 0
+          expect is_accepted == (expected.current != expected.confirmed)
+          expected.confirmed = expected.current
+        }
+        :pause => {
+          wait(21s)
+          expected.waited += 21s
+          if expected.waited > 1m and expected.current != expected.confirmed {
+            expect relay.wait_for_exit(1s) == 3
+            relay = start_relay()
+            expected.current = expected.confirmed
+          }
+        }
+        :crash => {
+          power_loss()
+          exit_code = run_command("recover --state state good").exit_code
+          expect exit_code == if expected.current == expected.confirmed { 0 } else { 3 }
+          relay = start_relay()
+          expected.current = expected.confirmed
+        }
+      }
+
+      wait(500ms)
+      expect unit_listing() == mast_named(expected.current)
+      expect has_saved_trial() == (expected.current != expected.confirmed)
+    }
+  })
+}
