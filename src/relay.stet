@@ -32,8 +32,11 @@ pub fn run(
   sources: Sources,
   period: Duration,
 ) -> Ending {
-  // Nothing is forwarded or confirmed after the deadline, a signal to stop or a request to roll
-  // back.
+  // Each trial gets the period that was asked for, and every wait for input has its deadline.
+  claim before trial.forward(_, _, _, _, given) { given == period }
+  claim never uses Inputs.next except [Relay.next_event]
+
+  // Nothing is forwarded or confirmed once a rollback is due.
   claim before trial.forward(_, _, _, _, _) { not is_over() }
   claim before trial.confirm(_, _) { not is_over() }
 

@@ -44,9 +44,10 @@ pub fn run(edit link: Link, state: State, original: Listing, retry_time: Duratio
     last Link.read_listing returned listed and listed.serial == original.serial
   }
 
-  // Every line is covered by the claims of these two.
+  // Every line is covered by the claims of these three.
   claim never uses Link.type_line except [type_change]
-  claim never uses type_change except [restore]
+  claim never uses type_change except [type_changes]
+  claim never uses type_changes except [restore]
 
   last_start = Clock.monotonic() + retry_time
   while not attempt(edit link, state, original) {
