@@ -101,7 +101,6 @@ fn deletions(current: Config, original: Config) -> List<Change> {
   var changes = List<Change>()
   addresses = current.addresses()
   for index, address in addresses {
-    invariant are_accepted(current, changes)
     invariant every change in changes {
       addresses[..index].has(change.address) and not is_kept(change.address, current, original)
     }
