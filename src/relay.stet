@@ -141,6 +141,10 @@ fn Relay.handle_line(edit self, edit link: Link, state: State, bytes: [u8]) {
 
 // A request means the same whether it's typed at the relay or sent from another terminal.
 fn Relay.handle_request(edit self, state: State, request: Request) -> Reply {
+  // Only a request to confirm does so, and its reply says whether that worked.
+  claim (trial.confirm called) == (request is :confirm)
+  claim if request is :confirm { result.is_done == (trial.confirm returned _) }
+
   match request {
     :confirm => @confirm(state)
     :rollback if @open is not none => {
@@ -152,8 +156,6 @@ fn Relay.handle_request(edit self, state: State, request: Request) -> Reply {
 }
 
 fn Relay.confirm(edit self, state: State) -> Reply {
-  claim result.is_done == (trial.confirm returned _)
-
   trial.confirm(edit @open, state) catch e {
     return Reply { is_done: false, message: "Not confirmed: {e}" }
   }
