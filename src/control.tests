@@ -123,3 +123,18 @@ test "a caller who sends no request confirms nothing, and doesn't stop the rollb
     expect read_line(caller) fails _
   })
 }
+
+test "a confirmation from another terminal doesn't overtake a signal to stop" {
+  with_mast(() => {
+    relay = start_relay("slow")
+    relay.type_text("set hostname mast-4\n")
+    wait(1s)
+
+    // All of these arrive while the relay is busy with the unit.
+    if each(false, true) { relay.signal(:hup) }
+    relay.signal(:int)
+    expect run_command("confirm --state state")
+      == CommandResult { exit_code: 1, stdout: "Refused: the rollback has started.\n" }
+    expect relay.wait_for_exit(10s) == 3 and unit_listing() == mast
+  })
+}
