@@ -32,6 +32,14 @@ pub fn Inputs.next(edit self, sources: Sources, deadline: MonotonicTime) -> Even
     after Inputs.gather(_, _, _) returned _ { Clock.monotonic called }
   }
 
+  // No line or caller goes ahead of a signal to stop, whether that's been read or is still queued.
+  claim if result is :line(_) | :caller(_) {
+    not old @is_interrupted and not was_told_to_stop() and last SignalQueue.next returned none
+  }
+
+  // Nor is such a signal forgotten.
+  claim if was_told_to_stop() { result is :interrupted or @is_interrupted }
+
   // No wait starts after the deadline, or is meant to outlast it by more than a quick look.
   claim before Inputs.gather(_, _, wait) {
     last Clock.monotonic returned now and now < deadline and wait <= max(deadline - now, 1ms)
@@ -53,6 +61,10 @@ pub fn Inputs.next(edit self, sources: Sources, deadline: MonotonicTime) -> Even
     if @lines.pop_front() is some(line) { return :line(line) }
     if tasks.is_canceled() { return :time_up }
   }
+}
+
+spec fn was_told_to_stop() -> Bool {
+  any SignalQueue.next(_, _) returned some(signal) { signal is not :hup }
 }
 
 // Takes note of any typing or signal, and returns any new caller.
