@@ -17,6 +17,7 @@ pub type Inputs {
 
   // This is never passed on without its newline: "channel 1" may be the start of "channel 149".
   unfinished_line: List<u8> = [],
+  caller: net.Conn? = none,
   is_interrupted: Bool = false,
   pub readonly has_keyboard: Bool,
 }
@@ -46,20 +47,24 @@ pub fn Inputs.next(edit self, sources: Sources, deadline: MonotonicTime) -> Even
   }
 
   had_keyboard = @has_keyboard
+  var has_looked = false
   loop {
+    while sources.signals.next(0s) is some(signal) { @add_signal(signal) }
+
+    // A process that was held up wakes late, and a change would then start the period again.
     time_left = deadline - Clock.monotonic()
     if time_left <= 0s { return :time_up }
     if replace(edit @is_interrupted, false) { return :interrupted }
     if had_keyboard and not @has_keyboard { return :keyboard_closed }
+    if @caller.take() is some(caller) { return :caller(caller) }
+    if has_looked {
+      if @lines.pop_front() is some(line) { return :line(line) }
+      if tasks.is_canceled() { return :time_up }
+    }
 
     // With lines waiting, only take a quick look for something more urgent.
-    wait = if @lines.is_empty() { time_left } else { 1ms }
-    if @gather(sources, wait) is some(caller) { return :caller(caller) }
-
-    // A process that was held up wakes late, and a change would then start the period again.
-    if Clock.monotonic() >= deadline { return :time_up }
-    if @lines.pop_front() is some(line) { return :line(line) }
-    if tasks.is_canceled() { return :time_up }
+    @gather(sources, if @lines.is_empty() { time_left } else { 1ms })
+    has_looked = true
   }
 }
 
@@ -67,8 +72,8 @@ spec fn was_told_to_stop() -> Bool {
   any SignalQueue.next(_, _) returned some(signal) { signal is not :hup }
 }
 
-// Takes note of any typing or signal, and returns any new caller.
-fn Inputs.gather(edit self, sources: Sources, wait: Duration) -> net.Conn? {
+// Takes note of any typing, signal or new caller.
+fn Inputs.gather(edit self, sources: Sources, wait: Duration) {
   wants_typing = @has_keyboard and @lines.is_empty()
   (accepted, typing, signal) = tasks.race(
     () => Net.accept(sources.listener),
@@ -82,15 +87,16 @@ fn Inputs.gather(edit self, sources: Sources, wait: Duration) -> net.Conn? {
     :closed | :failed(_) | :malformed => @has_keyboard = false
   }
 
-  if signal is some(kind) {
-    // Lines that were typed ahead are dropped. One could confirm the very change that cut the link.
-    @lines = Deque()
-    @has_keyboard = false
-    @is_interrupted = kind is not :hup
-  }
+  if signal is some(kind) { @add_signal(kind) }
+  :ok(caller) = take accepted else return
+  @caller = caller
+}
 
-  :ok(caller) = take accepted else return none
-  caller
+fn Inputs.add_signal(edit self, signal: unix.SignalKind) {
+  // Lines that were typed ahead are dropped. One could confirm the very change that cut the link.
+  @lines = Deque()
+  @has_keyboard = false
+  if signal is not :hup { @is_interrupted = true }
 }
 
 fn read_typing(is_wanted: Bool) -> Stdin.read {

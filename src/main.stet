@@ -132,9 +132,10 @@ fn supervise(options: Options, is_interactive: Bool) -> u8 {
       :finished_with_errors => 1
       :roll_back(original, reason) => {
         screen.announce(state, "Rolling back: {reason}.")
-        outcome = tasks.cancel_when(
+        outcome = tasks.cancel_when_with(
+          edit inputs,
           () => rollback.run(edit link, state, original, options.retry_time),
-          () => relay.refuse_everything(inputs, sources),
+          (edit lent) => relay.refuse_everything(edit lent, sources),
         )
         if outcome is :restored { 3 } else { 4 }
       }

@@ -80,7 +80,7 @@ spec fn was_rollback_asked() -> Bool {
 
 // Runs beside a rollback until it's canceled, so that the technician isn't left waiting for an
 // answer.
-pub fn refuse_everything(take inputs: Inputs, sources: Sources) {
+pub fn refuse_everything(edit inputs: Inputs, sources: Sources) {
   refusal = "Refused: the rollback has started."
   loop {
     match inputs.next(sources, MonotonicTime.distant_future()) {
