@@ -1,5 +1,6 @@
 import json
-import server/scenarios { CommandResult, run_command, write_file }
+import net
+import server/scenarios { CommandResult, main_host, run_command, write_file }
 import ./samples { mast }
 import ./scenes { has_saved_trial, unit_listing, was_logged, with_mast }
 
@@ -97,5 +98,26 @@ test "one unit's configuration is never typed into another" {
     write_file("mast.cfg", "unit RU-0099\nend\n")
     expect run_command("recover --state state good").exit_code == 4
     expect unit_listing() == "unit RU-0099\nend\n" and was_logged("another unit, RU-0099")
+  })
+}
+
+test "a saved trial is rolled back even if the socket can't be made" {
+  with_mast(() => {
+    interrupt_trial(three_changes)
+    _in_the_way = net.listen_at("state/socket")
+    expect run_command("{each("recover", "relay")} --state state good").exit_code == 3
+    expect unit_listing() == mast
+
+    // A new session does need it, or a technician who was cut off couldn't confirm.
+    expect run_command("relay --state state good", input: "delete dns\nconfirm\n").exit_code == 1
+    expect unit_listing() == mast
+  })
+}
+
+test "a saved trial is rolled back even if the disk can't sync the state folder" {
+  with_mast(() => {
+    interrupt_trial(three_changes)
+    main_host().edit_disk(disk => { disk.failing_syncs = 1 })
+    expect run_command("recover --state state good").exit_code == 3 and unit_listing() == mast
   })
 }
