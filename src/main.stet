@@ -110,6 +110,11 @@ fn supervise(options: Options, is_interactive: Bool) -> u8 {
   claim if succeeds { (result == 3) == (rollback.run returned :restored) }
   claim if succeeds { (result == 4) == (rollback.run returned :failed) }
 
+  // Once its folder is open, only being unreadable keeps a saved trial from its rollback.
+  claim if fails {
+    State.open failed or State.load returned none or State.load failed or listing.parse failed
+  }
+
   state = State.open(options.state.path())
   listener = control.listen(options.state.path())
   command = exec.any_program(options.program.setting(), options.arguments.texts())

@@ -121,3 +121,12 @@ test "a saved trial is rolled back even if the disk can't sync the state folder"
     expect run_command("recover --state state good").exit_code == 3 and unit_listing() == mast
   })
 }
+
+test "a saved trial is rolled back whichever write to the disk fails" {
+  with_mast(() => {
+    interrupt_trial("set hostname mast-4\n")
+    writes_that_work = each(0..12)
+    main_host().edit_disk(disk => { disk.failing_changes = [writes_that_work] })
+    expect run_command("recover --state state good").exit_code == 3 and unit_listing() == mast
+  })
+}
