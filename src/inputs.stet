@@ -10,7 +10,7 @@ pub type Event = line(List<u8>) | caller(net.Conn) | keyboard_closed | interrupt
 pub const caught_signals: List<unix.SignalKind> = [:hup, :int, :term, :quit, :tstp]
 
 // Where events come from, besides standard input.
-pub data Sources { signals: read SignalQueue, listener: read net.Conn }
+pub data Sources { signals: read SignalQueue, listener: read net.Conn? }
 
 pub type Inputs {
   lines: Deque<List<u8>> = Deque(),
@@ -76,7 +76,7 @@ spec fn was_told_to_stop() -> Bool {
 fn Inputs.gather(edit self, sources: Sources, wait: Duration) {
   wants_typing = @has_keyboard and @lines.is_empty()
   (accepted, typing, signal) = tasks.race(
-    () => Net.accept(sources.listener),
+    () => accept_caller(sources),
     () => read_typing(wants_typing),
     () => sources.signals.next(wait),
   )
@@ -97,6 +97,12 @@ fn Inputs.add_signal(edit self, signal: unix.SignalKind) {
   @lines = Deque()
   @has_keyboard = false
   if signal is not :hup { @is_interrupted = true }
+}
+
+fn accept_caller(sources: Sources) -> Net.accept {
+  if sources.listener is some(listener) { return Net.accept(listener) }
+  _ = tasks.sleep(forever)
+  :canceled
 }
 
 fn read_typing(is_wanted: Bool) -> Stdin.read {

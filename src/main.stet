@@ -116,13 +116,20 @@ fn supervise(options: Options, is_interactive: Bool) -> u8 {
   }
 
   state = State.open(options.state.path())
-  listener = control.listen(options.state.path())
+  saved = state.load()
+  listener = some(control.listen(options.state.path())) catch e {
+    // The socket needs a disk that can be written, and a rollback mustn't.
+    if saved is none { fail e }
+    screen.say("Other terminals can't reach this run: {e}")
+    none
+  }
+
   command = exec.any_program(options.program.setting(), options.arguments.texts())
   var link = Link(command, options.answer_time), inputs = Inputs(has_keyboard: is_interactive)
 
   sockets.receive_signals(caught_signals, signals => {
     sources = Sources { signals, listener }
-    ending: relay.Ending = if state.load() is some(record) {
+    ending: relay.Ending = if saved is some(record) {
       // Its rollback may already have begun, so it gets no more time to be confirmed.
       :roll_back(listing.parse(record.original), "an earlier trial was never confirmed")
     } else if is_interactive {

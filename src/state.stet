@@ -33,7 +33,9 @@ pub type State { folder: Path, lock: io.Lock }
 
 pub fn State.open(folder: Path) -> State {
   system.private_file_modes()  // A configuration has keys and passwords in it.
-  io.make_private_folders(folder)
+
+  // A folder with a trial in it was synced before, and a failing sync mustn't stop the rollback.
+  io.make_private_folders(folder, durable: not io.exists("{folder}/trial.json"))
   lock = io.lock("{folder}/", 0s) catch io.Error { reason: :busy, .. } { fail Problem.in_use }
   State { folder, lock }
 }
