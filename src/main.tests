@@ -141,3 +141,21 @@ test "any session agrees with a plain model" (steps: Steps) {
     }
   })
 }
+
+test "a line that wasn't forwarded leaves no trial for a later run" {
+  with_mast(() => {
+    relay = start_relay()
+    type_lines(relay, "status", "No change")
+
+    // The record gets its name, and then the sync of its folder fails.
+    set_disk_fault(:error_after(1))
+    type_lines(relay, "delete radio", "Not forwarded")
+    set_disk_fault(:ok)
+    relay.close_input()
+    expect relay.wait_for_exit(1s) == 1
+
+    _ = run_command("unit mast.cfg", input: "set hostname mast-4\n")
+    expect run_command("recover --state state good").exit_code == 0
+    expect unit_listing() == mast_named(4)
+  })
+}
