@@ -89,6 +89,9 @@ pub fn forward(edit open: Trial?, edit link: Link, state: State, line: Str, peri
 
   claim if fails { identical(open, old open) }
 
+  // A save that fails may still have left a record, which mustn't stay without an open trial.
+  claim if open is none { after State.save(_, _) failed _ { State.clear called } }
+
   previous = link.read_listing()
   original = copy (open?.original else previous)
   previous.check_same_unit(original)
