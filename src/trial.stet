@@ -67,15 +67,16 @@ pub fn forward(edit open: Trial?, edit link: Link, state: State, line: Str, peri
     }
   }
 
-  // Only then is the record removed.
+  // Only then is the record removed, unless nothing has been typed that it could undo.
   claim before State.clear(_) {
-    Link.read_listing.calls.size == 2
-      and last Link.read_listing returned listed
-      and last State.save(_, saved) returned _
-      and listed.text == saved.original
+    (old open is none and Link.type_line never called)
+      or (Link.read_listing.calls.size == 2
+        and last Link.read_listing returned listed
+        and last State.save(_, saved) returned _
+        and listed.text == saved.original)
   }
 
-  claim (State.clear returned _) == (succeeds and open is none)
+  claim if succeeds or open is not none { (State.clear returned _) == (open is none) }
   claim if succeeds and open is none { is_settled() }
 
   // A line that was seen to change nothing leaves the deadline alone. Any other starts the period.
@@ -90,17 +91,29 @@ pub fn forward(edit open: Trial?, edit link: Link, state: State, line: Str, peri
   claim if fails { identical(open, old open) }
 
   // A save that fails may still have left a record, which mustn't stay without an open trial.
-  claim if open is none { after State.save(_, _) failed _ { State.clear called } }
+  claim if open is none {
+    after State.save(_, _) failed _ { State.clear called }
+  }
 
   previous = link.read_listing()
   original = copy (open?.original else previous)
   previous.check_same_unit(original)
 
   record = Record { original: original.text, previous: previous.text, change: line }
-  state.save(record)
+  state.save(record) catch e {
+    if open is none {
+      close(edit open, state) catch problem {
+        announce(state, "The next run may roll the unit back to how it is now: {problem}")
+      }
+    }
+
+    fail e
+  }
+
   current = type_and_list(edit link, state, line)
 
   has_changed = current?.text != previous.text
+  prove has_changed == not is_seen_unchanged()
   deadline = if open is some(trial) and not has_changed {
     trial.deadline
   } else {
@@ -184,12 +197,14 @@ fn close(edit open: Trial?, state: State) {
   claim if State.clear returned _ { open is none } else { identical(open, old open) }
 
   // The file may have gone even if its removal failed, and an open trial needs it.
-  claim after State.clear(_) failed _ { State.save called }
+  claim if old open is not none {
+    after State.clear(_) failed _ { State.save called }
+  }
+
   claim before State.save(_, saved) { old open is some(trial) and saved == trial.record }
 
-  trial = open else return
   state.clear() catch e {
-    state.save(trial.record)
+    if open is some(trial) { state.save(trial.record) }
     fail e
   }
 
