@@ -159,3 +159,17 @@ test "a line that wasn't forwarded leaves no trial for a later run" {
     expect unit_listing() == mast_named(4)
   })
 }
+
+test "a rollback that fails leaves its original on disk, even after a failed confirmation" {
+  with_mast(() => {
+    relay = start_relay("stubborn")
+    type_lines(relay, "delete dns", "On trial")
+    wait(1s)
+
+    // The file is removed, and then both that removal's sync and the new save fail.
+    main_host().edit_disk(disk => { disk.failing_syncs = 2 })
+    type_lines(relay, "confirm", "Not confirmed")
+    expect relay.wait_for_exit(2m) == 4 and relay.stdout().contains("The original is still saved")
+    expect run_command("recover --state state good").exit_code == 3 and unit_listing() == mast
+  })
+}
