@@ -39,6 +39,10 @@ pub fn run(edit link: Link, state: State, original: Listing, retry_time: Duratio
   // Until then, the original stays on disk.
   claim before State.clear(_) { report_success called }
 
+  // It never gives up while the only copy might be the one in memory, without trying to save that.
+  claim if result is :failed { State.save called }
+  claim every State.save(_, saved) returned _ { saved.original == original.text }
+
   // Nothing is typed into another unit.
   claim before Link.type_line(_, _) {
     last Link.read_listing returned listed and listed.serial == original.serial
