@@ -5,7 +5,7 @@ import ./config { Address, Change }
 import ./link { Link }
 import ./listing { Listing }
 import ./screen { announce }
-import ./state { State }
+import ./state { Record, State }
 import ./undo
 
 pub type Outcome = restored | failed
@@ -41,7 +41,7 @@ pub fn run(edit link: Link, state: State, original: Listing, retry_time: Duratio
 
   // It never gives up while the only copy might be the one in memory, without trying to save that.
   claim if result is :failed { State.save called }
-  claim every State.save(_, saved) returned _ { saved.original == original.text }
+  claim before State.save(_, saved) { saved.original == original.text }
 
   // Nothing is typed into another unit.
   claim before Link.type_line(_, _) {
@@ -56,7 +56,7 @@ pub fn run(edit link: Link, state: State, original: Listing, retry_time: Duratio
   last_start = Clock.monotonic() + retry_time
   while not attempt(edit link, state, original) {
     if Clock.monotonic() + retry_pause > last_start or tasks.sleep(retry_pause) is not :woke {
-      announce(state, "ROLLBACK FAILED. The original is still saved. Run recover to try again.")
+      report_failure(state, original)
       return :failed
     }
   }
@@ -71,6 +71,15 @@ pub fn run(edit link: Link, state: State, original: Listing, retry_time: Duratio
 
 fn report_success(state: State) {
   announce(state, "Rolled back. A fresh listing matches the original.")
+}
+
+// A confirmation that the disk failed may have removed the record, so this saves one again.
+fn report_failure(state: State, original: Listing) {
+  state.save(Record { original: original.text, previous: original.text, change: "" }) catch e {
+    return announce(state, "ROLLBACK FAILED. The original may not be saved, so check the unit: {e}")
+  }
+
+  announce(state, "ROLLBACK FAILED. The original is still saved. Run recover to try again.")
 }
 
 fn attempt(edit link: Link, state: State, original: Listing) -> Bool {

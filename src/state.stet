@@ -5,7 +5,7 @@ import json { Json }
 import system
 import tasks
 
-// This is on disk for as long as a trial is open.
+// This is on disk for as long as a trial is open. After a failed rollback, it has no `change`.
 pub data Record {
   original: Text,  // the listing from before the trial's first change, which a rollback restores
   previous: Text,  // the listing from just before `change`
