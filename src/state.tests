@@ -36,3 +36,22 @@ test "each line of the log has its time" {
   state.log("one\ntwo")
   expect io.read_text("state/log") == "{now} one\n{now} two\n"
 }
+
+test "a record isn't called saved or cleared once its folder has been moved or replaced" {
+  state = State.open("state")
+  record = Record { original: "a", previous: "b", change: "c" }
+  state.save(record)
+  io.rename("state", "moved")
+  if each(false, true) {
+    State.open("state").save(Record { ..record, original: "another's" })
+  }
+
+  expect state.clear() fails _
+  expect state.save(record) fails _
+  expect not io.exists("state") or io.read_text("state/trial.json").contains("another's")
+
+  io.remove_tree("state")
+  io.rename("moved", "state")
+  state.clear()
+  expect state.load() is none
+}
