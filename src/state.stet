@@ -1,5 +1,6 @@
 // The folder in which the relay keeps an open trial, and a log of what it has done.
 import cores
+import file_details
 import io
 import json { Json }
 import system
@@ -14,12 +15,13 @@ pub data Record {
 
 Record is Json { is_saved = true }
 
-pub type Problem = in_use | damaged(Text)
+pub type Problem = in_use | replaced | damaged(Text)
 
 pub Problem is Shown {
   fn text(self) -> LogLine {
     match self {
       :in_use => "another relay is using this state folder"
+      :replaced => "the state folder has been replaced by another"
       :damaged(path) => "{path} is damaged, so check the unit by hand, and then remove that file"
     }
   }
@@ -49,7 +51,7 @@ pub fn State.save(self, record: Record) {
     is_durable and contents == json.encode(record).bytes
   }
 
-  on_disk(save_time, () => io.save(@record_path(), json.encode(record)))
+  @change_record(path => io.save(path, json.encode(record)))
 }
 
 pub fn State.load(self) -> Record? {
@@ -61,7 +63,16 @@ pub fn State.load(self) -> Record? {
 pub fn State.clear(self) {
   claim if succeeds { io.remove(durable: true) returned _ }
 
-  on_disk(save_time, () => io.remove(@record_path()))
+  @change_record(path => io.remove(path))
+}
+
+// The path may no longer lead to the folder that's locked, and a removal there would still succeed.
+fn State.change_record(self, change: fn(Path) fails io.Error) {
+  on_disk(save_time, () => {
+    found = file_details.metadata_of(io.Folder.open_to_read(@folder))
+    if not found.is_same_file(file_details.metadata_of(@lock.file)) { fail Problem.replaced }
+    change(@record_path())
+  })
 }
 
 pub fn State.log(self, message: Str) {
@@ -71,6 +82,6 @@ pub fn State.log(self, message: Str) {
 }
 
 // A time limit alone can't interrupt a call on a mount that has hung.
-fn on_disk(limit: Duration, work: fn() fails io.Error) {
+fn on_disk<E>(limit: Duration, work: fn() fails E) {
   tasks.limit_waits(limit, () => cores.without_blocking(work))
 }
