@@ -229,3 +229,16 @@ test "the unit's answer can't control the technician's terminal" {
     expect output.contains("[2Jcleared") and not output.has(0x1b)
   })
 }
+
+test "no signal that can be caught leaves a change in place" {
+  with_mast(() => {
+    relay = start_relay()
+    type_lines(relay, "set hostname mast-4", "On trial")
+    signal = each(unix.SignalKind.all.filter(kind => kind.can_be_received))
+    relay.signal(signal)
+
+    is_harmless = signal is :hup | :winch | :chld | :cont
+    if is_harmless { expect relay.wait_for_exit(58s) is none }
+    expect relay.wait_for_exit(5s) == 3 and unit_listing() == mast
+  })
+}
