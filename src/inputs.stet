@@ -7,7 +7,8 @@ import unix
 pub type Event = line(List<u8>) | caller(net.Conn) | keyboard_closed | interrupted | time_up
 
 // Left alone, each of these would end or suspend the relay with a change still on trial.
-pub const caught_signals: List<unix.SignalKind> = [:hup, :int, :term, :quit, :tstp]
+pub const caught_signals: List<unix.SignalKind> =
+  unix.SignalKind.all.filter(kind => kind.can_be_received and kind is not :winch | :chld | :cont)
 
 // Where events come from, besides standard input.
 pub data Sources { signals: read SignalQueue, listener: read net.Conn? }
