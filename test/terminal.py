@@ -106,3 +106,15 @@ for name, key in [("ctrl-c", "\x03"), ("ctrl-z", "\x1a")]:
         relay.type("set radio/uplink/channel 149\r", "[undo in")
         relay.type(key, "\n* Rolling back")
         relay.expect_rolled_back()
+
+# In its usual modes, a terminal keeps just the first 4,095 bytes of a line.
+for size in [4094, 4096, 6000]:
+    for padding in ["", "  "]:
+        with Relay(f"long-{size}-{len(padding)}", "1h") as relay:
+            line = f"{padding}set certificate ".ljust(size, "x")
+            relay.type(f"{line}\r", "* ")
+            flash = relay.flash.read_text()
+            if size < 4095:
+                assert f"certificate = {line.split()[-1]}\n" in flash
+            else:
+                assert flash == ORIGINAL, "part of a line was forwarded"
