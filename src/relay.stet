@@ -19,6 +19,9 @@ type Relay {
   has_errors: Bool = false,
 }
 
+// In its usual modes, a terminal silently drops the rest of a line after this many bytes.
+const terminal_line_bytes = 4095
+
 const help = """
   confirm                   keep the changes that are on trial
   rollback                  undo them now, and end the session
@@ -116,6 +119,10 @@ fn Relay.ending(self, reason: Str) -> Ending {
 }
 
 fn Relay.handle_line(edit self, edit link: Link, state: State, bytes: [u8]) {
+  if bytes.size == terminal_line_bytes and Terminal.is_terminal(:input) {
+    return @complain("Not forwarded: the terminal may have cut this long line short, so pipe it in")
+  }
+
   line = bytes.trim().utf8() else return @complain("Not forwarded: the line isn't UTF-8")
   if not commands.can_be_typed(line) {
     return @complain("Not forwarded: the line has a control character")

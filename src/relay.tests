@@ -242,3 +242,11 @@ test "no signal that can be caught leaves a change in place" {
     expect relay.wait_for_exit(5s) == 3 and unit_listing() == mast
   })
 }
+
+test "a long line that's piped in is forwarded whole" {
+  with_mast(() => {
+    value = "x".repeat(each(4095, 6000) - "set hostname ".size)
+    result = run_command("relay --state state good", input: "set hostname {value}\nconfirm\n")
+    expect result.exit_code == 0 and unit_listing() == mast.replace("mast-3", value)
+  })
+}
