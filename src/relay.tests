@@ -250,3 +250,18 @@ test "a long line that's piped in is forwarded whole" {
     expect result.exit_code == 0 and unit_listing() == mast.replace("mast-3", value)
   })
 }
+
+test "typing that's dropped is reported, however the input ends" {
+  with_mast(() => {
+    relay = start_relay("slow")
+    signal = each(none, some(unix.SignalKind.hup), some(unix.SignalKind.term))
+    last_line = if signal is none { "set a 1" } else { each("set a 1", "set a 1\n") }
+    is_blank = each(false, true)
+    relay.type_text("delete vpn\n{if is_blank { "\n " } else { last_line }}")
+    wait(1s)
+    if signal is some(kind) { relay.signal(kind) } else { relay.close_input() }
+
+    expect relay.wait_for_exit(5s) == if is_blank { 0 } else { 1 }
+    expect relay.stdout().contains("Not forwarded") == not is_blank and unit_listing() == mast
+  })
+}
