@@ -21,6 +21,7 @@ pub type Inputs {
   caller: net.Conn? = none,
   is_interrupted: Bool = false,
   pub readonly has_keyboard: Bool,
+  pub readonly has_dropped_typing: Bool = false,
 }
 
 pub fn Inputs.new(has_keyboard: Bool) -> Inputs { Inputs { has_keyboard } }
@@ -85,7 +86,7 @@ fn Inputs.gather(edit self, sources: Sources, wait: Duration) {
   match typing {
     :ok(bytes) => @add_typing(bytes)
     :timed_out | :canceled => {}
-    :closed | :failed(_) | :malformed => @has_keyboard = false
+    :closed | :failed(_) | :malformed => @close_keyboard()
   }
 
   if signal is some(kind) { @add_signal(kind) }
@@ -94,10 +95,16 @@ fn Inputs.gather(edit self, sources: Sources, wait: Duration) {
 }
 
 fn Inputs.add_signal(edit self, signal: unix.SignalKind) {
-  // Lines that were typed ahead are dropped. One could confirm the very change that cut the link.
+  @close_keyboard()
+  if signal is not :hup { @is_interrupted = true }
+}
+
+// Lines that were typed ahead are dropped. One could confirm the very change that cut the link.
+fn Inputs.close_keyboard(edit self) {
+  @lines.push_back(replace(edit @unfinished_line, []))
+  if @lines.any(line => not line.trim().is_empty()) { @has_dropped_typing = true }
   @lines = Deque()
   @has_keyboard = false
-  if signal is not :hup { @is_interrupted = true }
 }
 
 fn accept_caller(sources: Sources) -> Net.accept {

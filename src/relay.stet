@@ -99,9 +99,9 @@ pub fn refuse_everything(edit inputs: Inputs, sources: Sources) {
   }
 }
 
-fn Relay.next_event(self, edit inputs: Inputs, sources: Sources) -> Event {
+fn Relay.next_event(edit self, edit inputs: Inputs, sources: Sources) -> Event {
   claim before Inputs.next(_, _, deadline) {
-    if @open is some(open) { deadline == open.deadline }
+    if old @open is some(open) { deadline == open.deadline }
   }
 
   is_prompting = inputs.has_keyboard
@@ -110,6 +110,11 @@ fn Relay.next_event(self, edit inputs: Inputs, sources: Sources) -> Event {
 
   // Nobody pressed Enter, so the prompt's line is still open.
   if is_prompting and event is not :line(_) { screen.prompt("\n") }
+
+  if is_prompting and inputs.has_dropped_typing {
+    @complain("Not forwarded: the input ended with a line unfinished or still waiting")
+  }
+
   event
 }
 

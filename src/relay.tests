@@ -49,7 +49,8 @@ test "both the original and the previous configuration are saved" {
 test "no trial is left open if the unit ends up as it was" {
   with_mast(() => {
     input = each("delete vpn\n", "set a 1\ndelete a\n", "rollback\n", "set hostname half-typ")
-    expect run_command("relay --state state good", input: input).exit_code == 0
+    exit_code = run_command("relay --state state good", input: input).exit_code
+    expect exit_code == if input.ends_with("\n") { 0 } else { 1 }
     expect unit_listing() == mast and not has_saved_trial()
   })
 }
