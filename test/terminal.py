@@ -39,10 +39,14 @@ class Relay:
         self.state = Path(folder, "state")
         self.flash = Path(folder, "mast.cfg")
         self.flash.write_text(ORIGINAL)
+        self.start(trial)
+
+    def start(self, trial, *wrapper):
         self.pid, self.terminal = pty.fork()
         if self.pid == 0:
             options = ["--state", self.state, "--trial", trial]
-            os.execv(PROGRAM, [PROGRAM, "relay", *options, PROGRAM, "unit", self.flash])
+            command = [*wrapper, PROGRAM, "relay", *options, PROGRAM, "unit", self.flash]
+            os.execvp(command[0], command)
 
     def __enter__(self):
         self.type("", "radio> ")
@@ -118,3 +122,16 @@ for size in [4094, 4096, 6000]:
                 assert f"certificate = {line.split()[-1]}\n" in flash
             else:
                 assert flash == ORIGINAL, "part of a line was forwarded"
+
+# The kernel stops a job that reads its terminal from the background, or writes to it after
+# `stty tostop`.
+for setting in ["-tostop", "tostop"]:
+    with Relay(f"background{setting}", "1h") as relay:
+        relay.type("delete radio\r", "[undo in")
+        os.kill(relay.pid, signal.SIGKILL)
+        relay.exit_code()
+
+        relay.start("1h", "sh", "-mc", f'stty {setting}; "$@" & exec sleep 60', "sh")
+        relay.type("meant for the shell\r", "")
+        wait_until(lambda: relay.has_logged("Rolled back."))
+        assert relay.flash.read_text() == ORIGINAL
