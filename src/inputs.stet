@@ -3,6 +3,7 @@ import net
 import sockets { SignalQueue }
 import tasks
 import unix
+import ./job
 
 pub type Event = line(List<u8>) | caller(net.Conn) | keyboard_closed | interrupted | time_up
 
@@ -14,6 +15,7 @@ pub const caught_signals: List<unix.SignalKind> =
 pub data Sources { signals: read SignalQueue, listener: read net.Conn? }
 
 pub type Inputs {
+  keyboard: job.Stream,
   lines: Deque<List<u8>> = Deque(),
 
   // This is never passed on without its newline: "channel 1" may be the start of "channel 149".
@@ -24,7 +26,7 @@ pub type Inputs {
   pub readonly has_dropped_typing: Bool = false,
 }
 
-pub fn Inputs.new(has_keyboard: Bool) -> Inputs { Inputs { has_keyboard } }
+pub fn Inputs.new(has_keyboard: Bool) -> Inputs { Inputs { keyboard: job.input(), has_keyboard } }
 
 // The deadline comes before anything that's waiting, so no amount of typing can put it off. A
 // canceled task gets the lines that were waiting, and then `:time_up`.
@@ -79,7 +81,7 @@ fn Inputs.gather(edit self, sources: Sources, wait: Duration) {
   wants_typing = @has_keyboard and @lines.is_empty()
   (accepted, typing, signal) = tasks.race(
     () => accept_caller(sources),
-    () => read_typing(wants_typing),
+    () => read_typing(@keyboard, wants_typing),
     () => sources.signals.next(wait),
   )
 
@@ -113,8 +115,8 @@ fn accept_caller(sources: Sources) -> Net.accept {
   :canceled
 }
 
-fn read_typing(is_wanted: Bool) -> Stdin.read {
-  if is_wanted { return Stdin.read(4096) }
+fn read_typing(keyboard: job.Stream, is_wanted: Bool) -> Stdin.read {
+  if is_wanted { return keyboard.read() }
   _ = tasks.sleep(forever)
   :canceled
 }

@@ -5,6 +5,7 @@ import printf
 import queue
 import system
 import tasks
+import ./job
 import ./state { State }
 
 pub shared port Outbox = queue.Queue<Text> { handle }
@@ -25,9 +26,10 @@ pub fn during(work: fn() -> u8) -> u8 {
 }
 
 fn write_messages() {
+  output = job.output()
   while queue.pop(outbox) is :ok(text) {
     // A terminal that has gone is no reason to stop the work. The log has what matters.
-    io.write_stdout(text) catch io.Error(_) { return queue.close(outbox) }
+    output.write(text) catch io.Error(_) { return queue.close(outbox) }
   }
 }
 

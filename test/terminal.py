@@ -125,6 +125,7 @@ for size in [4094, 4096, 6000]:
 
 # The kernel stops a job that reads its terminal from the background, or writes to it after
 # `stty tostop`.
+os.umask(0o022)  # Otherwise Stet's runtime writes a warning, which the relay can't hold back.
 for setting in ["-tostop", "tostop"]:
     with Relay(f"background{setting}", "1h") as relay:
         relay.type("delete radio\r", "[undo in")

@@ -1,0 +1,50 @@
+// The kernel stops a background job that reads its terminal, or writes to it after `stty tostop`.
+// Neither signal can be caught, and a relay that's stopped rolls nothing back. So the task that
+// wants the terminal waits for the foreground, while the others go on.
+import exec
+import io
+import net
+import tasks
+import unix
+
+// Nothing says when a job has moved between the foreground and the background.
+const check_every = 200ms
+
+pub type Stream { terminal: net.ConnId? }
+
+// Each of these may open a descriptor, so call it once.
+pub fn input() -> Stream { open(:input, Terminal.is_terminal(:input)) }
+pub fn output() -> Stream { open(:output, Terminal.is_terminal(:output)) }
+
+fn open(stream: exec.Stream, is_terminal: Bool) -> Stream {
+  if is_terminal and Exec.standard_stream(stream) is :ok(terminal) { return Stream { terminal } }
+  Stream { terminal: none }
+}
+
+// A read of a terminal soon times out, so that the next one can check again.
+pub fn Stream.read(self) -> Stdin.read {
+  terminal = @terminal else return Stdin.read(4096)
+  if is_in_background(terminal) {
+    _ = tasks.sleep(check_every)
+    return :timed_out
+  }
+
+  tasks.limit_waits(check_every, () => Stdin.read(4096))
+}
+
+pub fn Stream.write(self, text: Str) {
+  while @terminal is some(terminal) and stops_writers(terminal) {
+    if tasks.sleep(check_every) is not :woke { return }
+  }
+
+  io.write_stdout(text)
+}
+
+fn stops_writers(terminal: net.ConnId) -> Bool {
+  is_in_background(terminal) and Exec.modes(terminal) is :ok(modes) and modes.has(:tostop)
+}
+
+// A terminal that has hung up, or isn't this session's, has no foreground and stops nobody.
+fn is_in_background(terminal: net.ConnId) -> Bool {
+  Exec.foreground(terminal) is :ok(group) and group != unix.Process.identity().process_group
+}
