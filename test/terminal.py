@@ -34,12 +34,12 @@ def wait_until(condition):
 class Relay:
     """A relay in a folder of its own, and the technician's end of its terminal."""
 
-    def __init__(self, folder, trial):
+    def __init__(self, folder, trial, *wrapper):
         os.mkdir(folder)
         self.state = Path(folder, "state")
         self.flash = Path(folder, "mast.cfg")
         self.flash.write_text(ORIGINAL)
-        self.start(trial)
+        self.start(trial, *wrapper)
 
     def start(self, trial, *wrapper):
         self.pid, self.terminal = pty.fork()
@@ -85,6 +85,13 @@ with Relay("hangup", "3s") as relay:
         assert path.stat().st_mode & 0o077 == 0, f"{path} isn't private"
     os.close(relay.terminal)
     relay.expect_rolled_back()
+
+# With SIGHUP ignored, only a failed read tells the relay that its terminal has gone.
+with Relay("no-signal", "3s", "sh", "-c", 'trap "" HUP; exec "$@"', "sh") as relay:
+    relay.type("delete radio\r", "[undo in")
+    os.close(relay.terminal)
+    relay.expect_rolled_back()
+    assert relay.has_logged("The input has ended.")
 
 with Relay("reconnect", "1h") as relay:
     long_value = "x" * 100_000  # This is far more than a terminal's usual limit on a line.
