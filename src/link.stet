@@ -42,7 +42,7 @@ pub fn Link.read_listing(edit self) -> Listing {
     last Link.ask(_, line) returned answer and line == "show" and result.text == answer
   }
 
-  claim before Link.ask(_, _) { Link.skip_earlier_output returned _ }
+  claim before Link.ask(_, line) { line == "show" and Link.skip_earlier_output returned _ }
 
   if @session is none { @session = open(@command) }
   @skip_earlier_output()

@@ -17,6 +17,10 @@ import ./unit
 // Every change reaches the unit through one of these two, whose claims say when.
 claim never uses Link.type_line except [trial.forward, rollback.run]
 
+// Nothing else is sent to the unit, apart from what it takes to get a listing.
+claim never uses Link.exchange except [Link.type_line, Link.read_listing]
+claim never uses Net.write except [Link.exchange, control.answer, control.ask]
+
 // Nothing is confirmed or forwarded once a rollback has started.
 claim before trial.confirm(_, _) { rollback.run never called }
 claim before trial.forward(_, _, _, _, _) { rollback.run never called }

@@ -55,6 +55,9 @@ pub fn State.save(self, record: Record) {
 }
 
 pub fn State.load(self) -> Record? {
+  // Only a missing file means that there's no trial.
+  claim if succeeds and result is none { io.read failed io.Error { reason: :missing, .. } }
+
   saved = io.read(@record_path()) catch io.Error { reason: :missing, .. } { return none }
   json.decode<Record>(saved) catch json.Error(_) { fail Problem.damaged(@record_path().display()) }
 }
