@@ -8,6 +8,17 @@
   another terminal and confirm.
 - **Should a `confirm` that was typed ahead count?** Here it does, so that scripts work, unless a
   hangup or another signal comes first. So pasting `confirm` along with a change skips its trial.
+  One from another terminal also waits while the unit is busy, and then covers that change too. It
+  counts even if its caller has gone, and goes ahead of typed lines, even `rollback`. The
+  alternative is to refuse any that was sent before the latest change was reported.
+- **Should the time that the relay's machine spends asleep count?** Here it doesn't, so a trial goes
+  on where it was when a laptop wakes. The alternative is to roll back on waking.
+- **Which matters more, the limit on files or a disk that hangs in a rename?** Under package.stet's
+  limits, the runtime makes a save's rename on the main thread. If that one call hangs, the rollback
+  waits for it. The alternative is to let the program edit any file.
+- **Should a console that logged out while idle be opened again at once?** Here that costs the next
+  line, which isn't forwarded, or the rollback's first attempt. With a `--retry-time` of 5 seconds
+  or less, that's its only attempt.
 
 ## Rules that must always hold
 1. My change never reaches the unit until the configuration from before it is safely on disk.
@@ -25,19 +36,27 @@
 - If the technician puts everything back by hand, the trial ends by itself.
 - A rollback also undoes what anyone else changed on the unit during the trial.
 - A rollback ends the session, so that the rest of a pasted script isn't applied by itself.
-- Ctrl-C, Ctrl-Z, Ctrl-\ and SIGTERM start the rollback at once, and can't stop it. The end of the
-  input is treated as a hangup.
+- Ctrl-C, Ctrl-Z and any other signal that would end the relay and can be caught, apart from a
+  hangup, start the rollback at once, and can't stop it. The end of the input is treated as a hangup.
+- A relay in the background goes on with its trial or rollback. It reads nothing there, and after
+  `stty tostop` its output waits too. A warning from Stet's runtime at startup can then stop it.
 - The relay finishes its exchange with the unit before it takes up a confirmation, a signal or the
   deadline. A confirmation or a line that has waited past the deadline is refused.
-- A line isn't forwarded if it has a control character, isn't UTF-8 or lacks its newline.
+- A line isn't forwarded if it has a control character, isn't UTF-8 or lacks its newline. Nor is
+  one of 4,095 bytes from a terminal, which may have cut it short. Each makes the exit code 1 if
+  nothing is rolled back, as do waiting lines that a signal drops.
 - A line that the unit refuses doesn't affect the exit code, and nor does output that's lost.
 - A rollback that fails is tried again every 5 seconds, for `--retry-time`. When the unit refuses a
   command, that attempt skips the rest for that item, and goes on with the other items.
 - A trial's changes and its rollback are never typed into a unit with another serial number.
 - If the disk fails during a confirmation, it's refused and the trial goes on. The saved copy may
-  be gone, though, and then only the running relay can roll that trial back.
-- A full or hung disk doesn't stop a rollback. A save gets 30 seconds, and a log entry 2.
+  be gone, though, and then only the running relay can roll that trial back. If its rollback fails,
+  it tries to save the original again, and says whether it could.
+- A full or hung disk doesn't stop a running relay's rollback, but for the rename above. A save gets
+  30 seconds, and a log entry 2. A later run only has to lock the folder and read trial.json.
+- While the state folder is moved, removed or replaced, nothing is forwarded or confirmed.
 - A damaged trial.json stops the relay from starting. Removing that file abandons the trial.
 - A state folder has one relay at a time, which answers only its own user. Its files are private,
-  since they and the log have the unit's keys in them. The log is never trimmed.
+  since they and the log have the unit's keys in them. The log is never trimmed. A folder that was
+  already there keeps its mode, with a warning if that's open to others.
 - The state folder holds a Unix socket, so a relative path to it can have only about 90 bytes.
