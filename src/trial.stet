@@ -113,6 +113,8 @@ pub fn forward(edit open: Trial?, edit link: Link, state: State, line: Str, peri
   current = type_and_list(edit link, state, line)
 
   has_changed = current?.text != previous.text
+
+  // This ties the code to the claim on the deadline, whose search is otherwise near its limit.
   prove has_changed == not is_seen_unchanged()
   deadline = if open is some(trial) and not has_changed {
     trial.deadline
