@@ -25,6 +25,16 @@ pub fn start_relay(console: Str = "good") -> HostProcess {
   start_command("relay --state state --trial 1m --retry-time 20s {console}")
 }
 
+// The same at a terminal, and waits until it has connected.
+pub fn start_at_terminal(console: Str = "good") -> HostProcess {
+  relay = start_command("relay --state state --trial 1m {console}", has_terminal: true)
+  expect becomes_true(30s, () => relay.stdout().contains("Connected"))
+  relay
+}
+
+// The simulated unit's own console, where every command takes this long.
+pub fn unit_with_delay(delay: Duration) -> Text { "main unit --delay {delay} mast.cfg" }
+
 // Types the lines, and waits until the relay prints `expected` in answer.
 pub fn type_lines(relay: HostProcess, lines: Str, expected: Str) {
   seen = relay.stdout().size
