@@ -1,7 +1,11 @@
 // What becomes of typing and calls that arrive while the relay is busy.
-import server/scenarios { CommandResult, run_command, wait }
+import server/scenarios {
+  CommandResult, HostProcess, run_command, set_disk_fault, start_command, wait,
+}
 import ./samples { mast }
-import ./scenes { hang_up, start_at_terminal, type_lines, unit_listing, unit_with_delay, with_mast }
+import ./scenes {
+  hang_up, start_at_terminal, start_relay, type_lines, unit_listing, unit_with_delay, with_mast,
+}
 
 with scenarios
 
@@ -53,5 +57,118 @@ test "another terminal can confirm while the unit is only listing" {
     relay.type_text("show\n")
     wait(100ms)
     expect run_command("confirm --state state") == CommandResult { stdout: confirmed }
+  })
+}
+
+const no_trial = "Not confirmed: no change is on trial\n"
+
+// A mistake keeps the unit as busy as a change does, and changes nothing.
+type Typing = change | mistake | confirm
+type Step = enter(Typing) | call | let_unit_answer
+type Steps = List<Step> where it.size <= 16
+
+// A plain model, in which each confirmation remembers how many reports its sender had seen.
+data Model {
+  is_script: Bool,
+  reports: Int = 0,
+  reports_kept: Int = 0,
+  at_unit: Typing? = none,
+  typed: Deque<(Typing, Int)> = Deque(),
+  calls: Deque<Int> = Deque(),
+  typed_answers: List<Text> = [],
+  call_answers: List<Text> = [],
+}
+
+fn Model.step(edit self, step: Step) {
+  match step {
+    :enter(typing) => @typed.push_back((typing, @reports))
+    :call => @calls.push_back(@reports)
+    :let_unit_answer => if @at_unit.take() is some(:change) { @reports += 1 }
+  }
+
+  while @at_unit is none and @calls.pop_front() is some(seen) {
+    answer = @confirm(seen)
+    @call_answers.push(answer)
+  }
+
+  while @at_unit is none and @typed.pop_front() is some((typing, seen)) {
+    match typing {
+      :change | :mistake => @at_unit = typing
+      :confirm => {
+        answer = @confirm(if @is_script { @reports } else { seen })
+        @typed_answers.push(answer)
+      }
+    }
+  }
+}
+
+fn Model.confirm(edit self, reports_seen: Int) -> Text {
+  if @reports_kept == @reports { return no_trial }
+  if reports_seen < @reports { return too_early }
+  @reports_kept = @reports
+  confirmed
+}
+
+fn answers_shown(relay: HostProcess) -> List<Text> {
+  relay.stdout().lines().filter_map(line => {
+    answer = "{try line.cut_text("* ").1}\n"
+    if answer.lower_ascii().contains("confirmed") { some(answer) } else { none }
+  })
+}
+
+test "a confirmation keeps just what was reported before it" (steps: Steps, is_script: Bool) {
+  with_mast(() => {
+    relay = if is_script { start_relay("slow") } else { start_at_terminal("slow") }
+    type_lines(relay, "status", "No change")
+
+    var model = Model { is_script }, callers = List<HostProcess>()
+    for step in [Step.enter(:change)] + steps + List.filled(17, Step.let_unit_answer) {
+      model.step(step)
+      match step {
+        :enter(:change) => relay.type_text("append dns 10.9.9.9\n")
+        :enter(:mistake) => relay.type_text("delete vpn\n")
+        :enter(:confirm) => relay.type_text("confirm\n")
+        :call => callers.push(start_command("confirm --state state"))
+        :let_unit_answer => wait(2s)
+      }
+
+      wait(30ms)
+    }
+
+    expect answers_shown(relay) == model.typed_answers
+    expect callers.map(caller => caller.stdout()) == model.call_answers
+
+    hang_up(relay)
+    expect relay.wait_for_exit(2m) is not none
+    expect unit_listing().count("10.9.9.9") == model.reports_kept
+  })
+}
+
+test "a line whose effect is unknown has to be reported too" {
+  with_mast(() => {
+    relay = start_at_terminal(each("hanging", "dying", "noisy"))
+    type_lines(relay, "delete dns\nconfirm", too_early)
+    expect relay.stdout().contains("may or may not have taken effect")
+    type_lines(relay, "confirm", confirmed)
+  })
+}
+
+test "a confirmation counts from the first words of the report, however slow the log is" {
+  with_mast(() => {
+    relay = start_at_terminal(each("good", "dying"))
+    set_disk_fault(:slow(300ms))
+    type_lines(relay, "delete dns", "`delete dns`")
+    type_lines(relay, "confirm", confirmed)
+  })
+}
+
+test "lines that are pasted ahead of Ctrl-D are all forwarded" {
+  with_mast(() => {
+    relay = start_at_terminal("slow")
+    relay.type_text("set a 1\nset b 2\nset c 3\n")
+    relay.close_input()
+    wait(10s)
+    expect unit_listing().contains("a = 1\nb = 2\nc = 3\n")
+    expect relay.stdout().contains("The input has ended.")
   })
 }

@@ -6,6 +6,7 @@ import select
 import signal
 import subprocess
 import termios
+import threading
 import time
 from pathlib import Path
 
@@ -34,18 +35,19 @@ def wait_until(condition):
 class Relay:
     """A relay in a folder of its own, and the technician's end of its terminal."""
 
-    def __init__(self, folder, trial, *wrapper):
+    def __init__(self, folder, trial, *wrapper, delay="0s"):
         os.mkdir(folder)
         self.state = Path(folder, "state")
         self.flash = Path(folder, "mast.cfg")
         self.flash.write_text(ORIGINAL)
+        self.console = [PROGRAM, "unit", "--delay", delay, self.flash]
         self.start(trial, *wrapper)
 
     def start(self, trial, *wrapper):
         self.pid, self.terminal = pty.fork()
         if self.pid == 0:
             options = ["--state", self.state, "--trial", trial]
-            command = [*wrapper, PROGRAM, "relay", *options, PROGRAM, "unit", self.flash]
+            command = [*wrapper, PROGRAM, "relay", *options, *self.console]
             os.execvp(command[0], command)
 
     def __enter__(self):
@@ -62,9 +64,25 @@ class Relay:
         while expected.encode() not in seen:
             assert select.select([self.terminal], [], [], 30)[0], f"no {expected!r} in {seen}"
             seen += os.read(self.terminal, 65536)
+        return seen.decode()
+
+    def paste(self, pieces):
+        """Types the pieces as fast as the terminal takes them, while the test goes on."""
+
+        def write_all():
+            for piece in pieces:
+                os.write(self.terminal, piece.encode())
+
+        threading.Thread(target=write_all, daemon=True).start()
+
+    def turn_off(self, local_modes):
+        modes = termios.tcgetattr(self.terminal)
+        modes[3] &= ~local_modes
+        termios.tcsetattr(self.terminal, termios.TCSANOW, modes)
 
     def has_logged(self, text):
-        return text in (self.state / "log").read_text()
+        log = self.state / "log"
+        return log.exists() and text in log.read_text()
 
     def exit_code(self):
         _, status = os.waitpid(self.pid, 0)
@@ -87,17 +105,42 @@ with Relay("hangup", "3s") as relay:
     relay.expect_rolled_back()
 
 # With SIGHUP ignored, only a failed read tells the relay that its terminal has gone.
-with Relay("no-signal", "3s", "sh", "-c", 'trap "" HUP; exec "$@"', "sh") as relay:
+IGNORING_HANGUP = ["sh", "-c", 'trap "" HUP; exec "$@"', "sh"]
+with Relay("no-signal", "3s", *IGNORING_HANGUP) as relay:
     relay.type("delete radio\r", "[undo in")
     os.close(relay.terminal)
     relay.expect_rolled_back()
     assert relay.has_logged("The input has ended.")
 
+# The rest of a paste goes with the terminal then too.
+with Relay("no-signal-paste", "1h", *IGNORING_HANGUP, delay="100ms") as relay:
+    relay.type("".join(f"set a {number}\r" for number in range(20)), "On trial")
+    os.close(relay.terminal)
+    wait_until(lambda: relay.has_logged("The input has ended."))
+    assert "a = 19" not in relay.flash.read_text()
+
+# A paste can't confirm itself, even if it's more than the terminal can hold.
+for size in [0, 2, 200]:
+    for modes in [termios.ECHO, termios.ECHO | termios.ICANON]:
+        with Relay(f"paste-{size}-{modes}", "1h") as relay:
+            relay.turn_off(modes)
+            relay.paste(["delete radio\r" + (" " * 999 + "\r") * size + "confirm\r"])
+            assert "it was sent before" in relay.type("", "onfirmed")
+            relay.type("confirm\r", "Confirmed. The changes are kept.")
+
+# Typing that never stops doesn't put the rollback off.
+with Relay("flood", "2s") as relay:
+    relay.turn_off(termios.ECHO | termios.ICANON)
+    is_done = threading.Event()
+    relay.type("delete radio\r", "")
+    relay.paste("x" * 100 for _ in iter(is_done.is_set, True))
+    relay.type("", "Rolling back")
+    is_done.set()
+    relay.expect_rolled_back()
+
 with Relay("reconnect", "1h") as relay:
     long_value = "x" * 100_000  # This is far more than a terminal's usual limit on a line.
-    modes = termios.tcgetattr(relay.terminal)
-    modes[3] &= ~(termios.ICANON | termios.ECHO)
-    termios.tcsetattr(relay.terminal, termios.TCSANOW, modes)
+    relay.turn_off(termios.ICANON | termios.ECHO)
     relay.type(f"set certificate {long_value}\r", "[undo in")
     os.close(relay.terminal)
     wait_until(lambda: relay.has_logged("The input has ended."))
