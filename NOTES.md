@@ -6,11 +6,6 @@
 - **Does a hangup start the rollback at once?** Here it doesn't. The trial runs to its end, since a
   good change, such as a new address, can also cut a session. The technician can come back on
   another terminal and confirm.
-- **Should a `confirm` that was typed ahead count?** Here it does, so that scripts work, unless a
-  hangup or another signal comes first. So pasting `confirm` along with a change skips its trial.
-  One from another terminal also waits while the unit is busy, and then covers that change too. It
-  counts even if its caller has gone, and goes ahead of typed lines, even `rollback`. The
-  alternative is to refuse any that was sent before the latest change was reported.
 - **Should the time that the relay's machine spends asleep count?** Here it doesn't, so a trial goes
   on where it was when a laptop wakes. The alternative is to roll back on waking.
 - **Which matters more, the limit on files or a disk that hangs in a rename?** Under package.stet's
@@ -29,6 +24,8 @@
 5. I'm only told that a rollback succeeded when a fresh listing matches the original.
 6. Once a rollback has started, I can't confirm.
 7. Once I'm told that a change is confirmed, it's never undone.
+8. Unless it's in a script that I feed to the relay, a confirmation keeps only changes that were
+   reported before it arrived.
 
 ## Other rules
 - All the changes since the last confirmation are one trial, and are kept or undone together.
@@ -42,6 +39,13 @@
   `stty tostop` its output waits too. A warning from Stet's runtime at startup can then stop it.
 - The relay finishes its exchange with the unit before it takes up a confirmation, a signal or the
   deadline. A confirmation or a line that has waited past the deadline is refused.
+- A confirmation that arrived before the report of the latest line that changed the unit, or whose
+  effect is unknown, is refused. With no trial open, or past the deadline, it's told that instead.
+  A typed one arrives with its newline, and a call as it connects. Calls are held to this rule even
+  if the relay's own input is a script.
+- A change counts as reported once the relay has said so, even to a terminal that's frozen or gone.
+- Typing that doesn't pause holds a report up for at most a second. Every confirmation then counts
+  as early until the relay has caught up with that typing.
 - A line isn't forwarded if it has a control character, isn't UTF-8 or lacks its newline. Nor is
   one of 4,095 bytes from a terminal, which may have cut it short. Each makes the exit code 1 if
   nothing is rolled back, as do waiting lines that a signal drops.

@@ -5,7 +5,26 @@ import tasks
 import unix
 import ./job
 
-pub type Event = line(List<u8>) | caller(net.Conn) | keyboard_closed | interrupted | time_up
+// A line or a caller is early if it arrived before the latest change was reported. A line that
+// doesn't come from a terminal never is, so that scripts can confirm.
+pub type Event =
+  | line(bytes: List<u8>, is_early: Bool)
+  | caller(connection: net.Conn, is_early: Bool)
+  | keyboard_closed
+  | interrupted
+  | time_up
+
+// In its usual modes, a terminal holds this many bytes, and silently drops the rest of a longer
+// line.
+pub const terminal_bytes = 4095
+
+// How long to wait for what has already arrived, and for the rest of a paste that filled the
+// terminal.
+const quick_look = 1ms
+const refill_time = 100ms
+
+// Typing that never stops mustn't hold the relay up.
+const read_ahead_time = 1s
 
 // Left alone, each of these would end or suspend the relay with a change still on trial.
 pub const caught_signals: List<unix.SignalKind> =
@@ -20,7 +39,15 @@ pub type Inputs {
 
   // This is never passed on without its newline: "channel 1" may be the start of "channel 149".
   unfinished_line: List<u8> = [],
-  caller: net.Conn? = none,
+  has_read_end: Bool = false,
+  callers: Deque<net.Conn> = Deque(),
+
+  // How many at the front of each queue are early.
+  early_lines: Size = 0,
+  early_callers: Size = 0,
+
+  // Something early may still be unread, so everything counts as early for now.
+  is_behind: Bool = false,
   is_interrupted: Bool = false,
   pub readonly has_keyboard: Bool,
   pub readonly has_dropped_typing: Bool = false,
@@ -32,13 +59,13 @@ pub fn Inputs.new(has_keyboard: Bool) -> Inputs { Inputs { keyboard: job.input()
 // canceled task gets the lines that were waiting, and then `:time_up`.
 pub fn Inputs.next(edit self, sources: Sources, deadline: MonotonicTime) -> Event {
   // A line is given out only if the clock, read after the last wait, is short of the deadline.
-  claim if result is :line(_) { last Clock.monotonic returned now and now < deadline }
-  claim if result is :line(_) {
+  claim if result is :line(_, _) { last Clock.monotonic returned now and now < deadline }
+  claim if result is :line(_, _) {
     after Inputs.gather(_, _, _) returned _ { Clock.monotonic called }
   }
 
   // No line or caller goes ahead of a signal to stop, whether that's been read or is still queued.
-  claim if result is :line(_) | :caller(_) {
+  claim if result is :line(_, _) | :caller(_, _) {
     not old @is_interrupted and not was_told_to_stop() and last SignalQueue.next returned none
   }
 
@@ -54,22 +81,37 @@ pub fn Inputs.next(edit self, sources: Sources, deadline: MonotonicTime) -> Even
   var has_looked = false
   loop {
     while sources.signals.next(0s) is some(signal) { @add_signal(signal) }
+    if @has_keyboard and @is_typing_over() { @close_keyboard() }
 
     // A process that was held up wakes late, and a change would then start the period again.
     time_left = deadline - Clock.monotonic()
     if time_left <= 0s { return :time_up }
     if replace(edit @is_interrupted, false) { return :interrupted }
     if had_keyboard and not @has_keyboard { return :keyboard_closed }
-    if @caller.take() is some(caller) { return :caller(caller) }
+    if @callers.pop_front() is some(caller) {
+      return :caller(caller, count_off(edit @early_callers) or @is_behind)
+    }
+
     if has_looked {
-      if @lines.pop_front() is some(line) { return :line(line) }
+      if @lines.pop_front() is some(line) {
+        is_early = count_off(edit @early_lines) or @is_behind
+        return :line(line, is_early and @keyboard.is_terminal)
+      }
+
       if tasks.is_canceled() { return :time_up }
     }
 
     // With lines waiting, only take a quick look for something more urgent.
-    @gather(sources, if @lines.is_empty() { time_left } else { 1ms })
+    @gather(sources, if @lines.is_empty() and not @is_behind { time_left } else { quick_look })
     has_looked = true
   }
+}
+
+// Takes one off the count, and returns false if there was none left.
+fn count_off(edit count: Size) -> Bool {
+  if count == 0 { return false }
+  count -= 1
+  true
 }
 
 spec fn was_told_to_stop() -> Bool {
@@ -80,20 +122,67 @@ spec fn was_told_to_stop() -> Bool {
 fn Inputs.gather(edit self, sources: Sources, wait: Duration) {
   wants_typing = @has_keyboard and @lines.is_empty()
   (accepted, typing, signal) = tasks.race(
-    () => accept_caller(sources),
+    () => accept_caller(sources.listener),
     () => read_typing(@keyboard, wants_typing),
     () => sources.signals.next(wait),
   )
 
+  has_news = @add_arrivals(accepted, typing)
+  if not has_news and signal is none and @lines.is_empty() { @is_behind = false }
+  if signal is some(kind) { @add_signal(kind) }
+}
+
+// Marks all that has arrived by now as early. Call it just before a change is reported, with no
+// wait between the two.
+pub fn Inputs.mark_early(edit self, sources: Sources, deadline: MonotonicTime) {
+  // While it's behind, reading further ahead would only fill the memory.
+  if not @is_behind or @lines.is_empty() {
+    @is_behind = not @read_ahead(sources.listener, deadline)
+  }
+
+  @early_lines = @lines.size
+  @early_callers = @callers.size
+}
+
+// Takes in the callers, and the typing at a terminal, that the kernel is holding. Returns false if
+// they were still coming when it had to stop.
+fn Inputs.read_ahead(edit self, listener: read net.Conn?, deadline: MonotonicTime) -> Bool {
+  give_up = min(Clock.monotonic() + read_ahead_time, deadline)
+  var bytes_read = 0
+  loop {
+    wait = if bytes_read < terminal_bytes { quick_look } else { refill_time }
+    if wait > give_up - Clock.monotonic() { return false }
+
+    wants_typing = @keyboard.is_terminal and @has_keyboard and not @has_read_end
+    (accepted, typing, _) = tasks.race(
+      () => accept_caller(listener),
+      () => read_typing(@keyboard, wants_typing),
+      () => tasks.sleep(wait),
+    )
+
+    if typing is :ok(bytes) { bytes_read += bytes.size }
+    if not @add_arrivals(accepted, typing) { return true }
+  }
+}
+
+// Returns false if both waits ended with nothing.
+fn Inputs.add_arrivals(edit self, take accepted: Net.accept, typing: Stdin.read) -> Bool {
   match typing {
     :ok(bytes) => @add_typing(bytes)
     :timed_out | :canceled => {}
-    :closed | :failed(_) | :malformed => @close_keyboard()
+    :closed | :failed(_) | :malformed => @has_read_end = true
   }
 
-  if signal is some(kind) { @add_signal(kind) }
-  :ok(caller) = take accepted else return
-  @caller = caller
+  :ok(caller) = take accepted else return typing is not :timed_out | :canceled
+  @callers.push_back(caller)
+  true
+}
+
+// The end of the input waits its turn behind the lines, but a hangup doesn't. A terminal that has
+// hung up is no longer a terminal, even if no signal said so.
+fn Inputs.is_typing_over(self) -> Bool {
+  if @lines.is_empty() { return @has_read_end }
+  @keyboard.is_terminal and not Terminal.is_terminal(:input)
 }
 
 fn Inputs.add_signal(edit self, signal: unix.SignalKind) {
@@ -109,8 +198,8 @@ fn Inputs.close_keyboard(edit self) {
   @has_keyboard = false
 }
 
-fn accept_caller(sources: Sources) -> Net.accept {
-  if sources.listener is some(listener) { return Net.accept(listener) }
+fn accept_caller(listener: read net.Conn?) -> Net.accept {
+  if listener is some(socket) { return Net.accept(socket) }
   _ = tasks.sleep(forever)
   :canceled
 }

@@ -10,15 +10,18 @@ import unix
 // Nothing says when a job has moved between the foreground and the background.
 const check_every = 200ms
 
-pub type Stream { terminal: net.ConnId? }
+pub type Stream { pub readonly is_terminal: Bool, terminal: net.ConnId? }
 
 // Each of these may open a descriptor, so call it once.
 pub fn input() -> Stream { open(:input, Terminal.is_terminal(:input)) }
 pub fn output() -> Stream { open(:output, Terminal.is_terminal(:output)) }
 
 fn open(stream: exec.Stream, is_terminal: Bool) -> Stream {
-  if is_terminal and Exec.standard_stream(stream) is :ok(terminal) { return Stream { terminal } }
-  Stream { terminal: none }
+  if is_terminal and Exec.standard_stream(stream) is :ok(terminal) {
+    return Stream { is_terminal, terminal }
+  }
+
+  Stream { is_terminal, terminal: none }
 }
 
 // A read of a terminal soon times out, so that the next one can check again.

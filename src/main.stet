@@ -22,7 +22,7 @@ claim never uses Link.exchange except [Link.type_line, Link.read_listing]
 claim never uses Net.write except [Link.exchange, control.answer, control.ask]
 
 // Nothing is confirmed or forwarded once a rollback has started.
-claim before trial.confirm(_, _) { rollback.run never called }
+claim before trial.confirm(_, _, _) { rollback.run never called }
 claim before trial.forward(_, _, _, _, _) { rollback.run never called }
 
 // Nothing else discards a saved trial.

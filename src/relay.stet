@@ -1,12 +1,12 @@
 // The technician's session, from the first line to the end of the last trial.
 import ./commands
 import ./control { Reply, Request }
-import ./inputs { Event, Inputs, Sources }
+import ./inputs { Event, Inputs, Sources, terminal_bytes }
 import ./link { Link }
 import ./listing { Listing }
 import ./screen { announce, say }
 import ./state { State }
-import ./trial { Trial, is_on_trial, is_settled }
+import ./trial { Refusal, Trial, is_on_trial, is_settled }
 
 // A rollback ends the session. Otherwise the rest of a pasted script would go on to be applied, and
 // perhaps confirmed, without its beginning.
@@ -18,9 +18,6 @@ type Relay {
   wants_rollback: Bool = false,
   has_errors: Bool = false,
 }
-
-// In its usual modes, a terminal silently drops the rest of a line after this many bytes.
-const terminal_line_bytes = 4095
 
 const help = """
   confirm                   keep the changes that are on trial
@@ -41,7 +38,16 @@ pub fn run(
 
   // Nothing is forwarded or confirmed once a rollback is due.
   claim before trial.forward(_, _, _, _, _) { not is_over() }
-  claim before trial.confirm(_, _) { not is_over() }
+  claim before trial.confirm(_, _, _) { not is_over() }
+
+  // A confirmation meets an objection just when its line or its caller came early.
+  claim before trial.confirm(_, _, objection) {
+    last Inputs.next returned event
+      and (objection is none) == (event is :line(_, false) | :caller(_, false))
+  }
+
+  // What has arrived is marked as early after every change, before anything else is taken up.
+  claim before Inputs.next(_, _, _) { is_marked() }
 
   // The session ends without a rollback only if every line's trial was closed after it was typed.
   claim if fails or result is not :roll_back(_, _) { is_settled() }
@@ -56,12 +62,19 @@ pub fn run(
   while not relay.wants_rollback and (inputs.has_keyboard or relay.open is not none) {
     invariant if relay.open is some(open) { is_on_trial(open.original) } else { is_settled() }
     invariant relay.wants_rollback or not was_rollback_asked()
+    invariant is_marked()
 
     match relay.next_event(edit inputs, sources) {
       :time_up => return relay.ending("the trial ran out without a confirmation")
       :interrupted => return relay.ending("the relay was told to stop")
-      :line(bytes) => relay.handle_line(edit link, state, bytes)
-      :caller(caller) => control.answer(caller, request => relay.handle_request(state, request))
+      :line(bytes, is_early) => if relay.handle_line(edit link, state, bytes, is_early)
+          is some(report) {
+        inputs.mark_early(sources, relay.deadline())
+        announce(state, report)
+      }
+      :caller(caller, is_early) => control.answer(caller, request => {
+        relay.handle_request(state, request, objection_if(is_early))
+      })
       :keyboard_closed => if relay.open is not none {
         announce(state, "The input has ended. {relay.status()}")
       }
@@ -71,12 +84,16 @@ pub fn run(
   relay.ending("the technician asked for it")
 }
 
+spec fn is_marked() -> Bool {
+  after trial.forward(_, _, _, _, _) returned some(_) { Inputs.mark_early returned _ }
+}
+
 spec fn is_over() -> Bool {
   Inputs.next returned :time_up or Inputs.next returned :interrupted or was_rollback_asked()
 }
 
 spec fn was_rollback_asked() -> Bool {
-  any Relay.handle_request(relay, _, request) returned _ {
+  any Relay.handle_request(relay, _, request, _) returned _ {
     request is :rollback and relay.open is not none
   }
 }
@@ -87,8 +104,8 @@ pub fn refuse_everything(edit inputs: Inputs, sources: Sources) {
   refusal = "Refused: the rollback has started."
   loop {
     match inputs.next(sources, MonotonicTime.distant_future()) {
-      :line(_) => say(refusal)
-      :caller(caller) => control.answer(caller, request => match request {
+      :line(_, _) => say(refusal)
+      :caller(caller, _) => control.answer(caller, request => match request {
         :confirm => Reply { is_done: false, message: refusal }
         :rollback | :status => Reply { is_done: true, message: "The rollback has started." }
       })
@@ -106,10 +123,10 @@ fn Relay.next_event(edit self, edit inputs: Inputs, sources: Sources) -> Event {
 
   is_prompting = inputs.has_keyboard
   if is_prompting { screen.prompt(@prompt()) }
-  event = inputs.next(sources, @open?.deadline else MonotonicTime.distant_future())
+  event = inputs.next(sources, @deadline())
 
   // Nobody pressed Enter, so the prompt's line is still open.
-  if is_prompting and event is not :line(_) { screen.prompt("\n") }
+  if is_prompting and event is not :line(_, _) { screen.prompt("\n") }
 
   if is_prompting and inputs.has_dropped_typing {
     @complain("Not forwarded: the input ended with a line unfinished or still waiting")
@@ -118,47 +135,74 @@ fn Relay.next_event(edit self, edit inputs: Inputs, sources: Sources) -> Event {
   event
 }
 
+fn Relay.deadline(self) -> MonotonicTime { @open?.deadline else MonotonicTime.distant_future() }
+
 fn Relay.ending(self, reason: Str) -> Ending {
   if @open is some(open) { return :roll_back(open.original, reason) }
   if @has_errors { :finished_with_errors } else { :finished }
 }
 
-fn Relay.handle_line(edit self, edit link: Link, state: State, bytes: [u8]) {
-  if bytes.size == terminal_line_bytes and Terminal.is_terminal(:input) {
-    return @complain("Not forwarded: the terminal may have cut this long line short, so pipe it in")
-  }
+table BadLine       | message: Str {
+  cut_short         | "the terminal may have cut this long line short, so pipe it in"
+  not_utf8          | "the line isn't UTF-8"
+  control_character | "the line has a control character"
+}
 
-  line = bytes.trim().utf8() else return @complain("Not forwarded: the line isn't UTF-8")
-  if not commands.can_be_typed(line) {
-    return @complain("Not forwarded: the line has a control character")
+fn read_command(bytes: [u8]) -> Str {
+  if bytes.size == terminal_bytes and Terminal.is_terminal(:input) { fail BadLine.cut_short }
+  line = bytes.trim().utf8() else fail BadLine.not_utf8
+  if not commands.can_be_typed(line) { fail BadLine.control_character }
+  line
+}
+
+// Returns the report of a change, which hasn't been announced yet.
+fn Relay.handle_line(
+  edit self,
+  edit link: Link,
+  state: State,
+  bytes: [u8],
+  is_early: Bool,
+) -> Text? {
+  line = read_command(bytes) catch e {
+    @complain("Not forwarded: {e.message}")
+    return none
   }
 
   if Request.from_name(line) is some(request) {
-    reply = @handle_request(state, request)
-    return if reply.is_done { say(reply.message) } else { @complain(reply.message) }
+    reply = @handle_request(state, request, objection_if(is_early))
+    if reply.is_done { say(reply.message) } else { @complain(reply.message) }
+    return none
   }
 
   match line {
     "" => {}
     "show" => screen.show(link.read_listing().text) catch e { @complain("No listing: {e}") }
     else => {
-      trial.forward(edit @open, edit link, state, line, @period) catch e {
+      report = trial.forward(edit @open, edit link, state, line, @period) catch e {
         @complain("Not forwarded: {e}")
+        none
       }
 
       if line == "help" { screen.show(help) }
+      return report
     }
   }
+
+  none
+}
+
+fn objection_if(is_early: Bool) -> Refusal? {
+  if is_early { :too_early } else { none }
 }
 
 // A request means the same whether it's typed at the relay or sent from another terminal.
-fn Relay.handle_request(edit self, state: State, request: Request) -> Reply {
+fn Relay.handle_request(edit self, state: State, request: Request, objection: Refusal?) -> Reply {
   // Only a request to confirm does so, and its reply says whether that worked.
   claim (trial.confirm called) == (request is :confirm)
   claim if request is :confirm { result.is_done == (trial.confirm returned _) }
 
   match request {
-    :confirm => @confirm(state)
+    :confirm => @confirm(state, objection)
     :rollback if @open is not none => {
       @wants_rollback = true
       Reply { is_done: true, message: "The rollback is starting." }
@@ -167,8 +211,8 @@ fn Relay.handle_request(edit self, state: State, request: Request) -> Reply {
   }
 }
 
-fn Relay.confirm(edit self, state: State) -> Reply {
-  trial.confirm(edit @open, state) catch e {
+fn Relay.confirm(edit self, state: State, objection: Refusal?) -> Reply {
+  trial.confirm(edit @open, state, objection) catch e {
     return Reply { is_done: false, message: "Not confirmed: {e}" }
   }
 

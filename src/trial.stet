@@ -34,8 +34,15 @@ pub spec fn is_on_trial(original: Listing) -> Bool {
 }
 
 // Forwards one line. Only the listings say whether it's a change, so every line is treated as one
-// until they show otherwise. If this fails, the line wasn't forwarded.
-pub fn forward(edit open: Trial?, edit link: Link, state: State, line: Str, period: Duration) {
+// until they show otherwise. If this fails, the line wasn't forwarded. Returns the report of a
+// change, for the caller to announce.
+pub fn forward(
+  edit open: Trial?,
+  edit link: Link,
+  state: State,
+  line: Str,
+  period: Duration,
+) -> Text? {
   // The line is typed only once a new listing has been saved, along with the trial's original.
   claim before Link.type_line(_, typed) {
     typed == line
@@ -88,6 +95,9 @@ pub fn forward(edit open: Trial?, edit link: Link, state: State, line: Str, peri
     }
   }
 
+  // Only a line that was seen to change nothing goes without a report.
+  claim if succeeds { (result is none) == is_seen_unchanged() }
+
   claim if fails { identical(open, old open) }
 
   // A save that fails may still have left a record, which mustn't stay without an open trial.
@@ -110,7 +120,8 @@ pub fn forward(edit open: Trial?, edit link: Link, state: State, line: Str, peri
     fail e
   }
 
-  current = type_and_list(edit link, state, line)
+  var report = ""
+  current = type_and_list(edit link, line, edit report)
 
   has_changed = current?.text != previous.text
 
@@ -126,23 +137,19 @@ pub fn forward(edit open: Trial?, edit link: Link, state: State, line: Str, peri
 
   if current is some(after) and has_changed {
     opposite = commands.format_all(undo.plan(after.config, previous.config))
-    announce(state, "The opposite of `{line}` is:\n{opposite}")
+    report.add("The opposite of `{line}` is:\n{opposite}")
   }
 
   if current?.text == original.text {
     close(edit open, state) catch e { announce(state, "The trial couldn't be closed: {e}") }
   }
 
-  if has_changed {
-    announce(
-      state,
-      if open is none {
-        "The unit is back as it was, so the trial is over."
-      } else {
-        "On trial. Confirm within {period}, or it's rolled back."
-      },
-    )
+  if not has_changed { return none }
+  if open is none {
+    return "{report}The unit is back as it was, so the trial is over."
   }
+
+  "{report}On trial. Confirm within {period}, or it's rolled back."
 }
 
 spec fn is_seen_unchanged() -> Bool {
@@ -151,12 +158,12 @@ spec fn is_seen_unchanged() -> Bool {
 }
 
 // Returns none if it's unknown what the line did.
-fn type_and_list(edit link: Link, state: State, line: Str) -> Listing? {
+fn type_and_list(edit link: Link, line: Str, edit report: Text) -> Listing? {
   {
     screen.show(link.type_line(line))
     some(link.read_listing())
   } catch e {
-    announce(state, "`{line}` may or may not have taken effect: {e}")
+    report.add("`{line}` may or may not have taken effect: {e}\n")
     none
   }
 }
@@ -164,18 +171,22 @@ fn type_and_list(edit link: Link, state: State, line: Str) -> Listing? {
 pub table Refusal | message: LogLine {
   no_trial        | "no change is on trial"
   too_late        | "the trial is over"
+  too_early       | "it was sent before the latest change was reported"
 }
 
 pub Refusal is Shown {
   fn text(self) -> LogLine { @message }
 }
 
-// This reads the clock itself, so that no caller can hand it a time that has passed.
-pub fn confirm(edit open: Trial?, state: State) {
+// This reads the clock itself, so that no caller can hand it a time that has passed. An
+// `objection` is the caller's reason to refuse a confirmation that would otherwise count.
+pub fn confirm(edit open: Trial?, state: State, objection: Refusal?) {
   // A confirmation counts only before the deadline, and leaves nothing that could be rolled back.
   claim before State.clear(_) {
     old open is some(trial) and last Clock.monotonic returned now and now < trial.deadline
   }
+
+  claim before State.clear(_) { objection is none }
 
   claim if succeeds {
     open is none and State.clear returned _ and State.save never called
@@ -183,13 +194,14 @@ pub fn confirm(edit open: Trial?, state: State) {
 
   claim if fails { identical(open, old open) and State.clear never returned _ }
 
-  // Only a failing disk can stop one that comes in time.
-  claim if fails and old open is some(trial) {
+  // Only a failing disk can stop one that comes in time, with no objection.
+  claim if fails and objection is none and old open is some(trial) {
     State.clear failed or any Clock.monotonic() returned now { now >= trial.deadline }
   }
 
   deadline = open?.deadline else fail Refusal.no_trial
   if Clock.monotonic() >= deadline { fail Refusal.too_late }
+  if objection is some(refusal) { fail refusal }
   close(edit open, state)
 }
 
