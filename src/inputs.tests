@@ -11,6 +11,7 @@ with scenarios
 
 const confirmed = "Confirmed. The changes are kept.\n"
 const too_early = "Not confirmed: it was sent before the latest change was reported\n"
+const rollback_waiting = "Not confirmed: a rollback is waiting\n"
 
 test "a confirmation that's pasted along with its change is refused" {
   with_mast(() => {
@@ -170,5 +171,17 @@ test "lines that are pasted ahead of Ctrl-D are all forwarded" {
     wait(10s)
     expect unit_listing().contains("a = 1\nb = 2\nc = 3\n")
     expect relay.stdout().contains("The input has ended.")
+  })
+}
+
+test "another terminal's confirmation doesn't overtake a typed rollback" {
+  with_mast(() => {
+    relay = start_at_terminal(unit_with_delay(500ms))
+    type_lines(relay, "delete dns", "On trial")
+    relay.type_text("show\n{each("rollback", " rollback ")}\n")
+    wait(100ms)
+    expect run_command("confirm --state state")
+      == CommandResult { exit_code: 1, stdout: rollback_waiting }
+    expect relay.wait_for_exit(10s) == 3 and unit_listing() == mast
   })
 }
