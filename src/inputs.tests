@@ -1,4 +1,5 @@
 // What becomes of typing and calls that arrive while the relay is busy.
+import net
 import server/scenarios {
   CommandResult, HostProcess, run_command, set_disk_fault, start_command, wait,
 }
@@ -10,6 +11,7 @@ import ./scenes {
 with scenarios
 
 const confirmed = "Confirmed. The changes are kept.\n"
+const no_trial = "Not confirmed: no change is on trial\n"
 const too_early = "Not confirmed: it was sent before the latest change was reported\n"
 const rollback_waiting = "Not confirmed: a rollback is waiting\n"
 
@@ -61,10 +63,8 @@ test "another terminal can confirm while the unit is only listing" {
   })
 }
 
-const no_trial = "Not confirmed: no change is on trial\n"
-
 // A mistake keeps the unit as busy as a change does, and changes nothing.
-type Typing = change | mistake | confirm
+type Typing = change | mistake | confirm | rollback
 type Step = enter(Typing) | call | let_unit_answer
 type Steps = List<Step> where it.size <= 16
 
@@ -73,6 +73,7 @@ data Model {
   is_script: Bool,
   reports: Int = 0,
   reports_kept: Int = 0,
+  is_rolling_back: Bool = false,
   at_unit: Typing? = none,
   typed: Deque<(Typing, Int)> = Deque(),
   calls: Deque<Int> = Deque(),
@@ -88,13 +89,18 @@ fn Model.step(edit self, step: Step) {
   }
 
   while @at_unit is none and @calls.pop_front() is some(seen) {
-    answer = @confirm(seen)
+    is_behind_rollback = not @is_script and @typed.any(((typing, _)) => typing is :rollback)
+    answer = @confirm(seen, is_behind_rollback)
     @call_answers.push(answer)
   }
 
   while @at_unit is none and @typed.pop_front() is some((typing, seen)) {
     match typing {
       :change | :mistake => @at_unit = typing
+      :rollback => if @reports_kept < @reports {
+        @is_rolling_back = true
+        return
+      }
       :confirm => {
         answer = @confirm(if @is_script { @reports } else { seen })
         @typed_answers.push(answer)
@@ -103,8 +109,9 @@ fn Model.step(edit self, step: Step) {
   }
 }
 
-fn Model.confirm(edit self, reports_seen: Int) -> Text {
+fn Model.confirm(edit self, reports_seen: Int, is_behind_rollback: Bool = false) -> Text {
   if @reports_kept == @reports { return no_trial }
+  if is_behind_rollback { return rollback_waiting }
   if reports_seen < @reports { return too_early }
   @reports_kept = @reports
   confirmed
@@ -129,11 +136,13 @@ test "a confirmation keeps just what was reported before it" (steps: Steps, is_s
         :enter(:change) => relay.type_text("append dns 10.9.9.9\n")
         :enter(:mistake) => relay.type_text("delete vpn\n")
         :enter(:confirm) => relay.type_text("confirm\n")
+        :enter(:rollback) => relay.type_text("rollback\n")
         :call => callers.push(start_command("confirm --state state"))
         :let_unit_answer => wait(2s)
       }
 
       wait(30ms)
+      if model.is_rolling_back { break }
     }
 
     expect answers_shown(relay) == model.typed_answers
@@ -183,5 +192,18 @@ test "another terminal's confirmation doesn't overtake a typed rollback" {
     expect run_command("confirm --state state")
       == CommandResult { exit_code: 1, stdout: rollback_waiting }
     expect relay.wait_for_exit(10s) == 3 and unit_listing() == mast
+  })
+}
+
+test "a rollback that's typed while a caller is still sending comes first" {
+  with_mast(() => {
+    relay = start_at_terminal()
+    type_lines(relay, "delete dns", "On trial")
+    caller = net.connect_at("state/socket")
+    wait(100ms)
+    relay.type_text("rollback\n")
+    wait(100ms)
+    caller.add("confirm\n")
+    expect relay.wait_for_exit(5s) == 3 and unit_listing() == mast
   })
 }
