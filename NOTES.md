@@ -46,6 +46,9 @@
 - A change counts as reported once the relay has said so, even to a terminal that's frozen or gone.
 - Typing that doesn't pause holds a report up for at most a second. Every confirmation then counts
   as early until the relay has caught up with that typing.
+- A confirmation from another terminal is refused while a typed `rollback` is waiting at the relay's
+  terminal, and is told that even if it's also early. The relay reads ahead for up to a second to
+  find one. A `rollback` that's waiting in a script refuses nothing.
 - A line isn't forwarded if it has a control character, isn't UTF-8 or lacks its newline. Nor is
   one of 4,095 bytes from a terminal, which may have cut it short. Each makes the exit code 1 if
   nothing is rolled back, as do waiting lines that a signal drops.

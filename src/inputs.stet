@@ -122,7 +122,7 @@ spec fn was_told_to_stop() -> Bool {
 fn Inputs.gather(edit self, sources: Sources, wait: Duration) {
   wants_typing = @has_keyboard and @lines.is_empty()
   (accepted, typing, signal) = tasks.race(
-    () => accept_caller(sources.listener),
+    () => accept_caller(sources),
     () => read_typing(@keyboard, wants_typing),
     () => sources.signals.next(wait),
   )
@@ -137,16 +137,27 @@ fn Inputs.gather(edit self, sources: Sources, wait: Duration) {
 pub fn Inputs.mark_early(edit self, sources: Sources, deadline: MonotonicTime) {
   // While it's behind, reading further ahead would only fill the memory.
   if not @is_behind or @lines.is_empty() {
-    @is_behind = not @read_ahead(sources.listener, deadline)
+    @is_behind = not @read_ahead(deadline, () => accept_caller(sources))
   }
 
   @early_lines = @lines.size
   @early_callers = @callers.size
 }
 
+// Says whether such a line has been typed at a terminal, and not yet given out.
+pub fn Inputs.has_typed_ahead(
+  edit self,
+  deadline: MonotonicTime,
+  is_wanted: fn([u8]) -> Bool,
+) -> Bool {
+  if not @keyboard.is_terminal { return false }
+  _ = @read_ahead(deadline, accept_nobody)
+  @lines.any(line => is_wanted(line))
+}
+
 // Takes in the callers, and the typing at a terminal, that the kernel is holding. Returns false if
 // they were still coming when it had to stop.
-fn Inputs.read_ahead(edit self, listener: read net.Conn?, deadline: MonotonicTime) -> Bool {
+fn Inputs.read_ahead(edit self, deadline: MonotonicTime, accept: fn() -> Net.accept) -> Bool {
   give_up = min(Clock.monotonic() + read_ahead_time, deadline)
   var bytes_read = 0
   loop {
@@ -154,11 +165,8 @@ fn Inputs.read_ahead(edit self, listener: read net.Conn?, deadline: MonotonicTim
     if wait > give_up - Clock.monotonic() { return false }
 
     wants_typing = @keyboard.is_terminal and @has_keyboard and not @has_read_end
-    (accepted, typing, _) = tasks.race(
-      () => accept_caller(listener),
-      () => read_typing(@keyboard, wants_typing),
-      () => tasks.sleep(wait),
-    )
+    (accepted, typing, _) =
+      tasks.race(accept, () => read_typing(@keyboard, wants_typing), () => tasks.sleep(wait))
 
     if typing is :ok(bytes) { bytes_read += bytes.size }
     if not @add_arrivals(accepted, typing) { return true }
@@ -198,8 +206,11 @@ fn Inputs.close_keyboard(edit self) {
   @has_keyboard = false
 }
 
-fn accept_caller(listener: read net.Conn?) -> Net.accept {
-  if listener is some(socket) { return Net.accept(socket) }
+fn accept_caller(sources: Sources) -> Net.accept {
+  if sources.listener is some(listener) { Net.accept(listener) } else { accept_nobody() }
+}
+
+fn accept_nobody() -> Net.accept {
   _ = tasks.sleep(forever)
   :canceled
 }

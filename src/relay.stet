@@ -40,10 +40,13 @@ pub fn run(
   claim before trial.forward(_, _, _, _, _) { not is_over() }
   claim before trial.confirm(_, _, _) { not is_over() }
 
-  // A confirmation meets an objection just when its line or its caller came early.
+  // A confirmation meets an objection just when it came early, or is a caller's and a typed
+  // rollback was found waiting.
   claim before trial.confirm(_, _, objection) {
     last Inputs.next returned event
-      and (objection is none) == (event is :line(_, false) | :caller(_, false))
+      and (objection is none)
+        == (event is :line(_, false)
+          or (event is :caller(_, false) and last Inputs.has_typed_ahead returned false))
   }
 
   // What has arrived is marked as early after every change, before anything else is taken up.
@@ -73,7 +76,15 @@ pub fn run(
         announce(state, report)
       }
       :caller(caller, is_early) => control.answer(caller, request => {
-        relay.handle_request(state, request, objection_if(is_early))
+        would_overtake =
+          request is :confirm and inputs.has_typed_ahead(relay.deadline(), is_rollback)
+        objection: Refusal? = if would_overtake {
+          :rollback_waiting
+        } else {
+          objection_if(is_early)
+        }
+
+        relay.handle_request(state, request, objection)
       })
       :keyboard_closed => if relay.open is not none {
         announce(state, "The input has ended. {relay.status()}")
@@ -153,6 +164,11 @@ fn read_command(bytes: [u8]) -> Str {
   line = bytes.trim().utf8() else fail BadLine.not_utf8
   if not commands.can_be_typed(line) { fail BadLine.control_character }
   line
+}
+
+fn is_rollback(bytes: [u8]) -> Bool {
+  line = read_command(bytes) catch BadLine(_) { return false }
+  Request.from_name(line) is some(:rollback)
 }
 
 // Returns the report of a change, which hasn't been announced yet.

@@ -168,10 +168,11 @@ fn type_and_list(edit link: Link, line: Str, edit report: Text) -> Listing? {
   }
 }
 
-pub table Refusal | message: LogLine {
-  no_trial        | "no change is on trial"
-  too_late        | "the trial is over"
-  too_early       | "it was sent before the latest change was reported"
+pub table Refusal  | message: LogLine {
+  no_trial         | "no change is on trial"
+  too_late         | "the trial is over"
+  too_early        | "it was sent before the latest change was reported"
+  rollback_waiting | "a rollback is waiting"
 }
 
 pub Refusal is Shown {
