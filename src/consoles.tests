@@ -20,6 +20,7 @@ pub type Behavior =
   | cramped    // refuses `section radio/uplink`
   | hanging    // obeys `delete`, and then stops answering
   | dying      // exits after obeying any change
+  | sleepy     // logs out after 1 s without typing
 
 pub fn run(name: Str) -> u8 {
   serve(Behavior.from_name(name) else panic("no such console")) catch _ { return 1 }
@@ -32,7 +33,8 @@ fn serve(behavior: Behavior) {
   io.write_stdout(prompt)
 
   var input = io.stdin(), change_count = 0, answers = List<Text>(), was_change = false
-  while input.read_line() is some(bytes) {
+  idle_time = if behavior is :sleepy { 1s } else { forever }
+  while tasks.limit_waits(idle_time, () => input.read_line()) is some(bytes) {
     line = bytes.utf8_lossy()
     verb = commands.first_word(line).0
     is_change = verb is not "show" | "echo"

@@ -1,7 +1,8 @@
 import io
-import server/scenarios { run_command }
+import server/scenarios { run_command, start_command, wait }
 import ./consoles
 import ./samples { mast }
+import ./scenes { start_at_terminal, type_lines, unit_listing, with_mast }
 
 with scenarios
 
@@ -61,4 +62,24 @@ test "a value that looks like the prompt doesn't end a listing" {
 
 test "line noise is reported, and not patched up" {
   expect output_of("noisy 'delete vpn'") == "the unit's answer isn't UTF-8\n{mast}"
+}
+
+test "a console that logged out while idle loses no line" {
+  with_mast(() => {
+    relay = start_at_terminal("sleepy")
+    wait(2s)
+    type_lines(relay, "set hostname a\nappend dns 10.40.0.3", "remove dns 3")
+    type_lines(relay, "confirm", "Confirmed")
+    relay.close_input()
+    expect relay.wait_for_exit(1s) == 0
+    expect unit_listing() == mast.replace("mast-3", "a").replace("0.2\n", "0.2\n  3 10.40.0.3\n")
+  })
+}
+
+test "a console that logged out while idle doesn't cost a rollback its only attempt" {
+  with_mast(() => {
+    relay = start_command("relay --state state --trial 3s --retry-time 0s sleepy")
+    type_lines(relay, "delete dns", "On trial")
+    expect relay.wait_for_exit(4s) == 3 and unit_listing() == mast
+  })
 }
