@@ -21,6 +21,7 @@ pub type Behavior =
   | hanging    // obeys `delete`, and then stops answering
   | dying      // exits after obeying any change
   | sleepy     // logs out after 1 s without typing
+  | brief      // obeys as many commands as the file "lifetime" says, and exits without answering the last
 
 pub fn run(name: Str) -> u8 {
   serve(Behavior.from_name(name) else panic("no such console")) catch _ { return 1 }
@@ -29,6 +30,7 @@ pub fn run(name: Str) -> u8 {
 
 fn serve(behavior: Behavior) {
   unit.check_flash("mast.cfg")
+  if behavior is :brief { return serve_briefly() }
   if behavior is :stale { io.write_stdout(mast.replace("mast-3", "stale")) }
   io.write_stdout(prompt)
 
@@ -59,6 +61,20 @@ fn serve(behavior: Behavior) {
 
     if not is_change { answers.push(answer) }
     was_change = is_change
+  }
+}
+
+// Notes each session and each command in the file "transcript".
+fn serve_briefly() {
+  lifetime = io.read_text("lifetime").to_int() else panic("the test writes a number")
+  io.append_lines("transcript", "opened\n")
+
+  var input = io.stdin(), answer = ""
+  for _ in 0..lifetime {
+    io.write_stdout(answer + prompt)
+    line = (input.read_line() else return).utf8_lossy()
+    io.append_lines("transcript", "{line}\n")
+    answer = unit.answer("mast.cfg", line)
   }
 }
 

@@ -1,8 +1,8 @@
 import io
-import server/scenarios { run_command, start_command, wait }
+import server/scenarios { read_file, run_command, start_command, wait, write_file }
 import ./consoles
 import ./samples { mast }
-import ./scenes { start_at_terminal, type_lines, unit_listing, with_mast }
+import ./scenes { start_at_terminal, start_relay, type_lines, unit_listing, with_mast }
 
 with scenarios
 
@@ -81,5 +81,81 @@ test "a console that logged out while idle doesn't cost a rollback its only atte
     relay = start_command("relay --state state --trial 3s --retry-time 0s sleepy")
     type_lines(relay, "delete dns", "On trial")
     expect relay.wait_for_exit(4s) == 3 and unit_listing() == mast
+  })
+}
+
+table Typing | line: Str {
+  append     | "append dns 10.9.9.9"
+  delete     | "delete radio"
+  show       | "show"
+  confirm    | "confirm"
+}
+
+data Step { pauses_first: Bool, typing: Typing }
+type Steps = List<Step> where it.size <= 8
+
+// Returns the relay's exit code and output, and what the unit is left with.
+fn play(console: Str, steps: Steps) -> (Int?, Text, Text) {
+  write_file("mast.cfg", mast)
+  relay = start_command("relay --state state --trial 30s --retry-time 0s {console}")
+  for step in steps {
+    wait(if step.pauses_first { 2s } else { 100ms })
+    relay.type_text("{step.typing.line}\n")
+  }
+
+  wait(40s)
+  relay.close_input()
+  (relay.wait_for_exit(1s), relay.stdout(), unit_listing())
+}
+
+test "logging out while idle makes no difference to any session" (steps: Steps) {
+  with_mast(() => { expect play("sleepy", steps) == play("good", steps) })
+}
+
+fn count_in_transcript(line: Str) -> Int {
+  (read_file("transcript") else panic("the console has been opened")).count("{line}\n")
+}
+
+test "wherever a console closes, a line is typed once or is said not to be forwarded" {
+  with_mast(() => {
+    write_file("lifetime", "{each(3..=12)}")
+    relay = start_relay("brief")
+    type_lines(relay, "status", "No change")
+    write_file("lifetime", "{each(0..=7)}")
+
+    for line in ["append dns a", "append dns b", "append dns c"] {
+      seen = relay.stdout().size
+      relay.type_text("{line}\n")
+      wait(1s)
+      is_refused = relay.stdout()[seen..].contains("Not forwarded")
+      expect count_in_transcript(line) == if is_refused { 0 } else { 1 }
+    }
+  })
+}
+
+test "a console that stays closed is opened once for each line" {
+  with_mast(() => {
+    write_file("lifetime", each("3", "4"))
+    relay = start_relay("brief")
+    type_lines(relay, "status", "No change")
+    write_file("lifetime", each("0", "1", "2"))
+
+    type_lines(relay, "delete dns", "Not forwarded: the console closed")
+    expect count_in_transcript("opened") == 2
+    type_lines(relay, "show", "No listing: the console closed")
+    expect count_in_transcript("opened") == 3
+  })
+}
+
+test "a console that's opened again has to lead to the same unit" {
+  with_mast(() => {
+    relay = start_relay("sleepy")
+    type_lines(relay, "delete dns", "On trial")
+    wait(2s)
+
+    other_unit = unit_listing().replace("RU-0042", "RU-0099")
+    write_file("mast.cfg", other_unit)
+    type_lines(relay, "delete radio", "Not forwarded: the console leads to another unit")
+    expect relay.wait_for_exit(2m) == 4 and unit_listing() == other_unit
   })
 }
