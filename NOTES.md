@@ -11,9 +11,6 @@
 - **Which matters more, the limit on files or a disk that hangs in a rename?** Under package.stet's
   limits, the runtime makes a save's rename on the main thread. If that one call hangs, the rollback
   waits for it. The alternative is to let the program edit any file.
-- **Should a console that logged out while idle be opened again at once?** Here that costs the next
-  line, which isn't forwarded, or the rollback's first attempt. With a `--retry-time` of 5 seconds
-  or less, that's its only attempt.
 
 ## Rules that must always hold
 1. My change never reaches the unit until the configuration from before it is safely on disk.
@@ -26,6 +23,7 @@
 7. Once I'm told that a change is confirmed, it's never undone.
 8. Unless it's in a script that I feed to the relay, a confirmation keeps only changes that were
    reported before it arrived.
+9. A line of mine is never typed into the unit twice, however often the console is opened.
 
 ## Other rules
 - All the changes since the last confirmation are one trial, and are kept or undone together.
@@ -55,6 +53,10 @@
 - A line that the unit refuses doesn't affect the exit code, and nor does output that's lost.
 - A rollback that fails is tried again every 5 seconds, for `--retry-time`. When the unit refuses a
   command, that attempt skips the rest for that item, and goes on with the other items.
+- A console that had been working, and is found closed by `show` or by the listing that comes before
+  a line or a rollback's commands, is opened again at once, one time, with no error. One that has
+  only gone silent isn't. If it closes after that listing, the line's effect is unknown, or that
+  attempt at the rollback fails.
 - A trial's changes and its rollback are never typed into a unit with another serial number.
 - If the disk fails during a confirmation, it's refused and the trial goes on. The saved copy may
   be gone, though, and then only the running relay can roll that trial back. If its rollback fails,

@@ -21,7 +21,7 @@ pub type Behavior =
   | hanging    // obeys `delete`, and then stops answering
   | dying      // exits after obeying any change
   | sleepy     // logs out after 1 s without typing
-  | brief      // obeys as many commands as the file "lifetime" says, and exits without answering the last
+  | brief      // obeys as many commands as the file "lifetime" says, and exits at the last
 
 pub fn run(name: Str) -> u8 {
   serve(Behavior.from_name(name) else panic("no such console")) catch _ { return 1 }

@@ -35,8 +35,9 @@ pub fn Link.new(take command: Command, answer_time: Duration) -> Link {
   Link { command, answer_time }
 }
 
-// Asks for a new listing. This opens the console if it's new, or was closed after a failure.
-pub fn Link.read_listing(edit self) -> Listing {
+// Asks for a new listing. This opens the console if it's new, or was closed after a failure. A
+// console may also log out while it's idle, so `after_pause` opens one again that's found closed.
+pub fn Link.read_listing(edit self, after_pause: Bool = false) -> Listing {
   // Nothing is cached: the listing is the unit's answer to a `show` that this call typed.
   claim if succeeds {
     last Link.ask(_, line) returned answer and line == "show" and result.text == answer
@@ -44,6 +45,14 @@ pub fn Link.read_listing(edit self) -> Listing {
 
   claim before Link.ask(_, line) { line == "show" and Link.skip_earlier_output returned _ }
 
+  may_reopen = after_pause and @session is not none
+  @list() catch Problem(problem) {
+    if not may_reopen or problem is not :closed(_) { fail problem }
+    @list()
+  }
+}
+
+fn Link.list(edit self) -> Listing {
   if @session is none { @session = open(@command) }
   @skip_earlier_output()
   listing.parse(@ask("show"))

@@ -192,7 +192,9 @@ fn Relay.handle_line(
 
   match line {
     "" => {}
-    "show" => screen.show(link.read_listing().text) catch e { @complain("No listing: {e}") }
+    "show" => screen.show(link.read_listing(after_pause: true).text) catch e {
+      @complain("No listing: {e}")
+    }
     else => {
       report = trial.forward(edit @open, edit link, state, line, @period) catch e {
         @complain("Not forwarded: {e}")

@@ -114,7 +114,7 @@ fn restore(edit link: Link, state: State, original: Listing) {
     }
   }
 
-  current = link.read_listing()
+  current = link.read_listing(after_pause: true)
   current.check_same_unit(original)
 
   changes = undo.plan(current.config, original.config)

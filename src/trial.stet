@@ -105,7 +105,7 @@ pub fn forward(
     after State.save(_, _) failed _ { State.clear called }
   }
 
-  previous = link.read_listing()
+  previous = link.read_listing(after_pause: true)
   original = copy (open?.original else previous)
   previous.check_same_unit(original)
 
