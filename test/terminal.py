@@ -5,6 +5,7 @@ import pty
 import select
 import signal
 import subprocess
+import sys
 import termios
 import threading
 import time
@@ -35,12 +36,12 @@ def wait_until(condition):
 class Relay:
     """A relay in a folder of its own, and the technician's end of its terminal."""
 
-    def __init__(self, folder, trial, *wrapper, delay="0s"):
+    def __init__(self, folder, trial, *wrapper, delay="0s", console_wrapper=()):
         os.mkdir(folder)
         self.state = Path(folder, "state")
         self.flash = Path(folder, "mast.cfg")
         self.flash.write_text(ORIGINAL)
-        self.console = [PROGRAM, "unit", "--delay", delay, self.flash]
+        self.console = [*console_wrapper, PROGRAM, "unit", "--delay", delay, self.flash]
         self.start(trial, *wrapper)
 
     def start(self, trial, *wrapper):
@@ -137,6 +138,22 @@ with Relay("flood", "2s") as relay:
     relay.type("", "Rolling back")
     is_done.set()
     relay.expect_rolled_back()
+
+# A serial program discards its waiting input as it sets its terminal up.
+DISCARDING = """
+import os, subprocess, sys, termios, time
+time.sleep(0.5)
+termios.tcflush(0, termios.TCIFLUSH)
+unit = subprocess.Popen(sys.argv[2:], stdout=subprocess.PIPE)
+unit.stdout.read(len(sys.argv[1]))
+while output := unit.stdout.read1():
+    os.write(1, output)
+"""
+for left_out in ["", "radio> "]:
+    wrapper = [sys.executable, "-c", DISCARDING, left_out]
+    with Relay(f"discarding-{len(left_out)}", "1s", console_wrapper=wrapper) as relay:
+        relay.type("delete rules\r", "On trial")
+        relay.expect_rolled_back()
 
 with Relay("reconnect", "1h") as relay:
     long_value = "x" * 100_000  # This is far more than a terminal's usual limit on a line.
