@@ -1,6 +1,7 @@
 // Console programs for scenario tests. Each leads to the unit in mast.cfg, and is started by its
 // name.
 import io
+import json { Json }
 import tasks
 import ./commands { prompt }
 import ./samples { mast }
@@ -22,6 +23,20 @@ pub type Behavior =
   | dying      // exits after obeying any change
   | sleepy     // logs out after 1 s without typing
   | brief      // obeys as many commands as the file "lifetime" says, and exits at the last
+  | custom     // has the `Habits` in the file "habits"
+
+pub type FirstPrompt = at_once | when_ready | left_out
+pub type Discarding = nothing | while_starting | whenever_busy
+
+pub data Habits {
+  start_ms: Int,
+  answer_ms: Int,
+  first_prompt: FirstPrompt = :when_ready,
+  discards: Discarding = :nothing,
+  echoes: Bool = false,
+}
+
+pub Habits is Json
 
 pub fn run(name: Str) -> u8 {
   serve(Behavior.from_name(name) else panic("no such console")) catch _ { return 1 }
@@ -31,6 +46,7 @@ pub fn run(name: Str) -> u8 {
 fn serve(behavior: Behavior) {
   unit.check_flash("mast.cfg")
   if behavior is :brief { return serve_briefly() }
+  if behavior is :custom { return serve_with(json.decode<Habits>(io.read("habits"))) }
   if behavior is :stale { io.write_stdout(mast.replace("mast-3", "stale")) }
   io.write_stdout(prompt)
 
@@ -76,6 +92,39 @@ fn serve_briefly() {
     io.append_lines("transcript", "{line}\n")
     answer = unit.answer("mast.cfg", line)
   }
+}
+
+fn serve_with(habits: Habits) {
+  if habits.first_prompt is :at_once { io.write_stdout(prompt) }
+  var waiting = typing_during(habits.start_ms, habits.echoes)
+  if habits.discards is not :nothing { waiting.clear() }
+  if habits.first_prompt is :when_ready { io.write_stdout(prompt) }
+
+  loop {
+    while not waiting.has('\n') { waiting.add(read_typing(habits.echoes) else return) }
+    (line, rest) = waiting.cut('\n')
+
+    // The pause comes before the prompt, so that an echo can land in the middle of the answer.
+    io.write_stdout(unit.answer("mast.cfg", line))
+    waiting = "{rest else ""}{typing_during(habits.answer_ms, habits.echoes)}"
+    if habits.discards is :whenever_busy { waiting.clear() }
+    io.write_stdout(prompt)
+  }
+}
+
+fn typing_during(ms: Int, echoes: Bool) -> Text {
+  var typed = ""
+  tasks.limit_waits(Duration.from_ms(ms), () => {
+    while read_typing(echoes) is some(text) { typed.add(text) }
+  })
+
+  typed
+}
+
+fn read_typing(echoes: Bool) -> Text? {
+  :ok(bytes) = Stdin.read(4096) else return none
+  if echoes { io.write_stdout(bytes) }
+  bytes.utf8_lossy()
 }
 
 fn repeat(answers: [Text]) {

@@ -1,6 +1,7 @@
 import io
+import json
 import server/scenarios { read_file, run_command, start_command, wait, write_file }
-import ./consoles
+import ./consoles { Discarding, FirstPrompt, Habits }
 import ./samples { mast }
 import ./scenes { start_at_terminal, start_relay, type_lines, unit_listing, with_mast }
 
@@ -157,5 +158,74 @@ test "a console that's opened again has to lead to the same unit" {
     write_file("mast.cfg", other_unit)
     type_lines(relay, "delete radio", "Not forwarded: the console leads to another unit")
     expect relay.wait_for_exit(2m) == 4 and unit_listing() == other_unit
+  })
+}
+
+// The console keeps these habits through a session, and through the recovery of its last trial.
+fn expect_to_work(habits: Habits) {
+  with_mast(() => {
+    write_file("habits", json.encode(habits))
+    relay = start_command("relay --state state --trial 1h --answer-time 10s custom")
+    relay.type_text("append dns 10.9.9.9\n")
+    wait(3m)
+    expect relay.stdout().contains("remove dns 3") and unit_listing().count("10.9.9.9") == 1
+
+    relay.signal(:kill)
+    _ = relay.wait_for_exit(1s)
+    expect run_command("recover --state state --retry-time 0s custom").exit_code == 3
+    expect unit_listing() == mast
+  })
+}
+
+type Tenths = Int where 0 <= it <= 10
+
+test "a console that's ready in half the answer time connects, however it starts" (
+  start: Tenths,
+  answer: Tenths,
+  first_prompt: FirstPrompt,
+  discards: Discarding,
+  echoes: Bool,
+) {
+  expect_to_work(Habits {
+    start_ms: 500 * start,
+    answer_ms: 440 * answer,
+    first_prompt,
+    discards,
+    echoes,
+  })
+}
+
+test "a console that gives its first answer in time works, however slow it is" (
+  total: Tenths,
+  share: Tenths,
+  first_prompt: FirstPrompt,
+  echoes: Bool,
+) {
+  start_ms = 99 * total * share
+  expect_to_work(Habits { start_ms, answer_ms: 990 * total - start_ms, first_prompt, echoes })
+}
+
+test "a slow console works even if it ignores typing while it's busy" {
+  expect_to_work(Habits {
+    start_ms: 0,
+    answer_ms: each(2000, 4000, 6000, 9900),
+    discards: each(:nothing, :whenever_busy),
+    echoes: each(false, true),
+  })
+}
+
+test "a console that never answers fails after the answer time" {
+  with_mast(() => {
+    habits = Habits {
+      start_ms: 1_000_000,
+      answer_ms: 0,
+      first_prompt: each(FirstPrompt.all),
+      echoes: each(false, true),
+    }
+
+    write_file("habits", json.encode(habits))
+    relay = start_relay("custom")
+    expect relay.wait_for_exit(9.9s) is none and relay.wait_for_exit(200ms) == 1
+    expect relay.stderr().contains("the unit didn't answer in time")
   })
 }
