@@ -53,6 +53,9 @@
 - A line that the unit refuses doesn't affect the exit code, and nor does output that's lost.
 - A rollback that fails is tried again every 5 seconds, for `--retry-time`. When the unit refuses a
   command, that attempt skips the rest for that item, and goes on with the other items.
+- Whenever a console is opened, it's sent an `echo`, and until it answers, another at 30% and at 55%
+  of `--answer-time`. It needn't show a prompt first. It fails if it has answered none when that time
+  is up. One that was only slow then gets the full time for each of the others.
 - A console that had been working, and is found closed by `show` or by the listing that comes before
   a line or a rollback's commands, is opened again at once, one time, with no error. One that has
   only gone silent isn't. If it closes after that listing, the line's effect is unknown, or that

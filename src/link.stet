@@ -26,6 +26,13 @@ pub Problem is Shown {
   }
 }
 
+// How long to wait after each `echo` that greets a console, in percent of the answer time. The last
+// is typed just past half of it. There are few, since a slow unit has to answer them all.
+const greeting_waits = [30, 25, 45]
+
+// This much has room for every greeting's echo and answer. A banner before them can be any size.
+const greeting_bytes = 1024
+
 pub type Link { command: Command, answer_time: Duration, session: Session? = none }
 
 // Dropping a session kills its child, and closes its terminal.
@@ -43,7 +50,7 @@ pub fn Link.read_listing(edit self, after_pause: Bool = false) -> Listing {
     last Link.ask(_, line) returned answer and line == "show" and result.text == answer
   }
 
-  claim before Link.ask(_, line) { line == "show" and Link.skip_earlier_output returned _ }
+  claim never uses Link.ask except [Link.list]
 
   may_reopen = after_pause and @session is not none
   @list() catch Problem(problem) {
@@ -53,8 +60,18 @@ pub fn Link.read_listing(edit self, after_pause: Bool = false) -> Listing {
 }
 
 fn Link.list(edit self) -> Listing {
-  if @session is none { @session = open(@command) }
-  @skip_earlier_output()
+  claim before Link.ask(_, line) {
+    line == "show" and (Link.skip_earlier_output returned _ or greet returned true)
+  }
+
+  var is_caught_up = false
+  if @session is none {
+    session = open(@command)
+    is_caught_up = greet(session.terminal, @answer_time)
+    @session = session
+  }
+
+  if not is_caught_up { @skip_earlier_output() }
   listing.parse(@ask("show"))
 }
 
@@ -84,7 +101,7 @@ fn ends_with_prompt(output: [u8]) -> Bool {
 // Has the unit print a random word, and drops all that comes before it. A banner, or a late answer
 // to an earlier `show`, then can't be taken for a fresh listing.
 fn Link.skip_earlier_output(edit self) {
-  marker = codec.hex(Random.bytes(8))
+  marker = new_marker()
   ending = "{marker}\n{commands.prompt}"
   _ = @exchange(
     "echo {marker}",
@@ -92,13 +109,72 @@ fn Link.skip_earlier_output(edit self) {
   )
 }
 
+fn new_marker() -> Text { codec.hex(Random.bytes(8)) }
+
+// Skips a new console's earlier output. Its program may discard what's typed as it starts, and
+// needn't say when it's ready, so this asks again if no answer comes. Returns false if the console
+// answers, but may still owe an answer to the last `echo`.
+fn greet(terminal: net.ConnId, answer_time: Duration) -> Bool {
+  claim before Net.write(_, sent) {
+    last new_marker returned marker and sent == "echo {marker}\n".bytes
+  }
+
+  var markers = List<Text>(), output = List<u8>()
+  for percent in greeting_waits {
+    marker = new_marker()
+    _ = tasks.limit_waits(answer_time, () => Net.write(terminal, "echo {marker}\n"))
+    markers.push(marker)
+    if read_next_answer(terminal, edit output, markers, answer_time * percent / 100) { break }
+  }
+
+  if answered_up_to(output, markers) == 0 { fail Problem.silent }
+
+  // A unit that was only slow gets its full time for each of the others.
+  while answered_up_to(output, markers) < markers.size {
+    if not read_next_answer(terminal, edit output, markers, answer_time) { return false }
+  }
+
+  true
+}
+
+// Returns false if no later marker comes in time.
+fn read_next_answer(
+  terminal: net.ConnId,
+  edit output: List<u8>,
+  markers: [Text],
+  limit: Duration,
+) -> Bool {
+  answered = answered_up_to(output, markers)
+  tasks.limit_waits(limit, () => {
+    read_until(terminal, edit output, so_far => answered_up_to(so_far, markers) > answered)
+  }) catch :silent {
+    return false
+  }
+
+  true
+}
+
+// Counts the markers as far as the latest that has been answered.
+fn answered_up_to(output: [u8], markers: [Text]) -> Int {
+  // A console may echo a line at any time, even in the middle of its answer to an earlier one.
+  var answers = copy output.last_items(greeting_bytes)
+  for marker in markers { answers = answers.replace("echo {marker}\n", "") }
+
+  latest = markers.find_last_where(marker => answers.contains("{marker}\n{commands.prompt}"))
+  if latest is some(index) { index + 1 } else { 0 }
+}
+
 fn Link.exchange(edit self, line: Str, is_complete: fn([u8]) -> Bool) -> List<u8> {
   terminal = @session?.terminal else panic("a listing is read first, and again after a failure")
 
   // A console that echoes takes no more of a long line until its output is read, so do both at
   // once. If the write fails, no answer comes, and the read reports that.
-  (output, _) = tasks.limit_waits(@answer_time, () => {
-    tasks.all(() => read_until(terminal, is_complete), () => Net.write(terminal, "{line}\n"))
+  var output = List<u8>()
+  _ = tasks.limit_waits(@answer_time, () => {
+    tasks.all(
+      () => read_until(terminal, edit output, is_complete),
+      () => Net.write(terminal, "{line}\n"),
+    )
   }) catch problem {
     @session = none
     fail problem
@@ -107,8 +183,7 @@ fn Link.exchange(edit self, line: Str, is_complete: fn([u8]) -> Bool) -> List<u8
   output
 }
 
-fn read_until(terminal: net.ConnId, is_complete: fn([u8]) -> Bool) -> List<u8> {
-  var output = List<u8>()
+fn read_until(terminal: net.ConnId, edit output: List<u8>, is_complete: fn([u8]) -> Bool) {
   while not is_complete(output) {
     var chunk = List<u8>()
     match Net.read(terminal, edit chunk, 1 << 16) {
@@ -117,8 +192,6 @@ fn read_until(terminal: net.ConnId, is_complete: fn([u8]) -> Bool) -> List<u8> {
       :closed | :malformed => fail Problem.closed(output.utf8_lossy().lines().last() else "nothing")
     }
   }
-
-  output
 }
 
 // The child leads a session of its own, so neither Ctrl-C nor a hangup at the technician's terminal

@@ -19,7 +19,8 @@ claim never uses Link.type_line except [trial.forward, rollback.run]
 
 // Nothing else is sent to the unit, apart from what it takes to get a listing.
 claim never uses Link.exchange except [Link.type_line, Link.read_listing]
-claim never uses Net.write except [Link.exchange, control.answer, control.ask]
+claim never uses link.greet except [Link.read_listing]
+claim never uses Net.write except [Link.exchange, link.greet, control.answer, control.ask]
 
 // Nothing is confirmed or forwarded once a rollback has started.
 claim before trial.confirm(_, _, _) { rollback.run never called }
