@@ -207,3 +207,21 @@ test "a rollback that's typed while a caller is still sending comes first" {
     expect relay.wait_for_exit(5s) == 3 and unit_listing() == mast
   })
 }
+
+const too_long = "* Not forwarded: the line is too long\n"
+
+test "a line of over 1,048,576 bytes is refused once" {
+  with_mast(() => {
+    letters = "x".repeat(each(1_048_570, 1_048_571))
+    result =
+      run_command("relay --state state good", input: "set a {letters}\nset hostname b\nconfirm\n")
+    renamed = mast.replace("mast-3", "b")
+    if letters.size == 1_048_571 {
+      expect result.exit_code == 1 and result.stdout.count(too_long) == 1
+      expect unit_listing() == renamed
+    } else {
+      expect result.exit_code == 0
+      expect unit_listing() == renamed.replace("dns [", "a = {letters}\ndns [")
+    }
+  })
+}
