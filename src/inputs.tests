@@ -225,3 +225,17 @@ test "a line of over 1,048,576 bytes is refused once" {
     }
   })
 }
+
+test "a line that's too long does nothing but get its refusal, whatever is in it" {
+  with_mast(() => {
+    command = each("confirm", "rollback", "delete dns", "")
+    padding = " ".repeat(each(1_048_577 - command.size, 1_048_577, 2 * 1_048_577))
+    line = if each(false, true) { command + padding } else { padding + command }
+    rest = each("", "\nset hostname b\n")
+
+    result = run_command("relay --state state good", input: "set a 1\n{line}{rest}")
+    without = run_command("relay --state state good", input: "set a 1\n{rest}")
+    expect result.stdout.count(too_long) == 1
+    expect CommandResult { ..result, stdout: result.stdout.replace(too_long, "") } == without
+  })
+}

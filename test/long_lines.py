@@ -1,0 +1,36 @@
+#!/usr/bin/env python3
+"""Gives the built relay lines, and a value to restore, that are far over its limit."""
+import os
+import subprocess
+from pathlib import Path
+
+PROGRAM = os.path.abspath(os.environ["PROGRAM"])
+FLASH = Path("long.cfg")
+
+
+def relay_command(trial):
+    return [PROGRAM, "relay", "--state", "long", "--trial", trial, PROGRAM, "unit", FLASH]
+
+
+def peak_kilobytes(line_megabytes):
+    FLASH.write_text("unit RU-1\nend\n")
+    relay = subprocess.Popen(relay_command("1h"), stdin=subprocess.PIPE, stdout=subprocess.DEVNULL)
+    for _ in range(line_megabytes):
+        relay.stdin.write(b" " * 1_000_000)
+    relay.stdin.write(b"\nset hostname b\nconfirm\n")
+    relay.stdin.close()
+
+    _, _, usage = os.wait4(relay.pid, 0)
+    assert FLASH.read_text() == "unit RU-1\nhostname = b\nend\n"
+    return usage.ru_maxrss
+
+
+assert peak_kilobytes(400) < peak_kilobytes(2) + 10_000, "memory grew with the line"
+
+# A line that never ends doesn't put the rollback off, and the limit isn't on what's restored.
+original = f"unit RU-1\ncertificate = {'x' * 3_000_000}\nend\n"
+FLASH.write_text(original)
+script = '{ echo delete certificate; cat /dev/zero; } | "$@"'
+result = subprocess.run(["sh", "-c", script, "sh", *relay_command("3s")], stdout=subprocess.PIPE)
+assert result.returncode == 3 and FLASH.read_text() == original
+assert result.stdout.count(b"Not forwarded") == 1
