@@ -50,6 +50,8 @@
 - A line isn't forwarded if it has a control character, isn't UTF-8 or lacks its newline. Nor is
   one of 4,095 bytes from a terminal, which may have cut it short. Each makes the exit code 1 if
   nothing is rolled back, as do waiting lines that a signal drops.
+- A line of more than 1,048,576 bytes, not counting its newline, counts as those do. It's refused
+  once, without waiting for its end, and the rest of it is skipped. A rollback has no such limit.
 - A line that the unit refuses doesn't affect the exit code, and nor does output that's lost.
 - A rollback that fails is tried again every 5 seconds, for `--retry-time`. When the unit refuses a
   command, that attempt skips the rest for that item, and goes on with the other items.

@@ -8,11 +8,15 @@ import ./job
 // A line or a caller is early if it arrived before the latest change was reported. A line that
 // doesn't come from a terminal never is, so that scripts can confirm.
 pub type Event =
-  | line(bytes: List<u8>, is_early: Bool)
+  | line(typed: Line, is_early: Bool)
   | caller(connection: net.Conn, is_early: Bool)
   | keyboard_closed
   | interrupted
   | time_up
+
+pub type Line = whole(List<u8>) | too_long
+
+const max_line_bytes = 1_048_576
 
 // In its usual modes, a terminal holds this many bytes, and silently drops the rest of a longer
 // line.
@@ -35,10 +39,11 @@ pub data Sources { signals: read SignalQueue, listener: read net.Conn? }
 
 pub type Inputs {
   keyboard: job.Stream,
-  lines: Deque<List<u8>> = Deque(),
+  lines: Deque<Line> = Deque(),
 
   // This is never passed on without its newline: "channel 1" may be the start of "channel 149".
   unfinished_line: List<u8> = [],
+  is_skipping_line: Bool = false,
   has_read_end: Bool = false,
   callers: Deque<net.Conn> = Deque(),
 
@@ -52,6 +57,7 @@ pub type Inputs {
   pub readonly has_keyboard: Bool,
   pub readonly has_dropped_typing: Bool = false,
 }
+  claim @unfinished_line.size <= max_line_bytes
 
 pub fn Inputs.new(has_keyboard: Bool) -> Inputs { Inputs { keyboard: job.input(), has_keyboard } }
 
@@ -148,7 +154,7 @@ pub fn Inputs.mark_early(edit self, sources: Sources, deadline: MonotonicTime) {
 pub fn Inputs.has_typed_ahead(
   edit self,
   deadline: MonotonicTime,
-  is_wanted: fn([u8]) -> Bool,
+  is_wanted: fn(Line) -> Bool,
 ) -> Bool {
   if not @keyboard.is_terminal { return false }
   _ = @read_ahead(deadline, accept_nobody)
@@ -200,11 +206,13 @@ fn Inputs.add_signal(edit self, signal: unix.SignalKind) {
 
 // Lines that were typed ahead are dropped. One could confirm the very change that cut the link.
 fn Inputs.close_keyboard(edit self) {
-  @lines.push_back(replace(edit @unfinished_line, []))
-  if @lines.any(line => not line.trim().is_empty()) { @has_dropped_typing = true }
+  @end_line()
+  if @lines.any(line => not is_blank(line)) { @has_dropped_typing = true }
   @lines = Deque()
   @has_keyboard = false
 }
+
+fn is_blank(line: Line) -> Bool { line is :whole(bytes) and bytes.trim().is_empty() }
 
 fn accept_caller(sources: Sources) -> Net.accept {
   if sources.listener is some(listener) { Net.accept(listener) } else { accept_nobody() }
@@ -224,9 +232,19 @@ fn read_typing(keyboard: job.Stream, is_wanted: Bool) -> Stdin.read {
 fn Inputs.add_typing(edit self, bytes: [u8]) {
   for byte in bytes {
     if byte == '\n' {
-      @lines.push_back(replace(edit @unfinished_line, []))
-    } else {
+      @end_line()
+    } else if @unfinished_line.size == max_line_bytes {
+      // This doesn't wait for the newline, which may never come.
+      @lines.push_back(:too_long)
+      @unfinished_line = []
+      @is_skipping_line = true
+    } else if not @is_skipping_line {
       @unfinished_line.push(byte)
     }
   }
+}
+
+fn Inputs.end_line(edit self) {
+  if not @is_skipping_line { @lines.push_back(:whole(replace(edit @unfinished_line, []))) }
+  @is_skipping_line = false
 }

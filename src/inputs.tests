@@ -226,6 +226,11 @@ test "a line of over 1,048,576 bytes is refused once" {
   })
 }
 
+// A long line takes time to read, so fewer seconds are left after it.
+fn without_countdown(output: Str) -> List<Text> {
+  output.lines().map(line => copy line.cut_text("The rollback starts in").0)
+}
+
 test "a line that's too long does nothing but get its refusal, whatever is in it" {
   with_mast(() => {
     command = each("confirm", "rollback", "delete dns", "")
@@ -234,8 +239,9 @@ test "a line that's too long does nothing but get its refusal, whatever is in it
     rest = each("", "\nset hostname b\n")
 
     result = run_command("relay --state state good", input: "set a 1\n{line}{rest}")
-    without = run_command("relay --state state good", input: "set a 1\n{rest}")
+    plain = run_command("relay --state state good", input: "set a 1\n{rest}")
     expect result.stdout.count(too_long) == 1
-    expect CommandResult { ..result, stdout: result.stdout.replace(too_long, "") } == without
+    expect result.exit_code == plain.exit_code and result.stderr == plain.stderr
+    expect without_countdown(result.stdout.replace(too_long, "")) == without_countdown(plain.stdout)
   })
 }

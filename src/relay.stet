@@ -1,7 +1,7 @@
 // The technician's session, from the first line to the end of the last trial.
 import ./commands
 import ./control { Reply, Request }
-import ./inputs { Event, Inputs, Sources, terminal_bytes }
+import ./inputs { Event, Inputs, Line, Sources, terminal_bytes }
 import ./link { Link }
 import ./listing { Listing }
 import ./screen { announce, say }
@@ -70,8 +70,8 @@ pub fn run(
     match relay.next_event(edit inputs, sources) {
       :time_up => return relay.ending("the trial ran out without a confirmation")
       :interrupted => return relay.ending("the relay was told to stop")
-      :line(bytes, is_early) => if relay.handle_line(edit link, state, bytes, is_early)
-          is some(report) {
+      :line(typed, is_early) => {
+        report = relay.handle_line(edit link, state, typed, is_early) else continue
         inputs.mark_early(sources, relay.deadline())
         announce(state, report)
       }
@@ -154,20 +154,22 @@ fn Relay.ending(self, reason: Str) -> Ending {
 }
 
 table BadLine       | message: Str {
+  too_long          | "the line is too long"
   cut_short         | "the terminal may have cut this long line short, so pipe it in"
   not_utf8          | "the line isn't UTF-8"
   control_character | "the line has a control character"
 }
 
-fn read_command(bytes: [u8]) -> Str {
+fn read_command(typed: Line) -> Str {
+  :whole(bytes) = typed else fail BadLine.too_long
   if bytes.size == terminal_bytes and Terminal.is_terminal(:input) { fail BadLine.cut_short }
   line = bytes.trim().utf8() else fail BadLine.not_utf8
   if not commands.can_be_typed(line) { fail BadLine.control_character }
   line
 }
 
-fn is_rollback(bytes: [u8]) -> Bool {
-  line = read_command(bytes) catch BadLine(_) { return false }
+fn is_rollback(typed: Line) -> Bool {
+  line = read_command(typed) catch BadLine(_) { return false }
   Request.from_name(line) is some(:rollback)
 }
 
@@ -176,10 +178,10 @@ fn Relay.handle_line(
   edit self,
   edit link: Link,
   state: State,
-  bytes: [u8],
+  typed: Line,
   is_early: Bool,
 ) -> Text? {
-  line = read_command(bytes) catch e {
+  line = read_command(typed) catch e {
     @complain("Not forwarded: {e.message}")
     return none
   }
