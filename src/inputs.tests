@@ -172,6 +172,17 @@ test "a confirmation counts from the first words of the report, however slow the
   })
 }
 
+test "a paste that outlasts the wait for its end can't confirm itself" {
+  with_mast(() => {
+    relay = start_at_terminal()
+
+    // The simulated terminal takes a second over each megabyte.
+    blank_lines = "{" ".repeat(100_000)}\n".repeat(30)
+    type_lines(relay, "delete dns\n{each("", "delete radio\n")}{blank_lines}confirm", too_early)
+    type_lines(relay, "confirm", confirmed)
+  })
+}
+
 test "lines that are pasted ahead of Ctrl-D are all forwarded" {
   with_mast(() => {
     relay = start_at_terminal("slow")

@@ -165,6 +165,8 @@ fn answered_up_to(output: [u8], markers: [Text]) -> Int {
 }
 
 fn Link.exchange(edit self, line: Str, is_complete: fn([u8]) -> Bool) -> List<u8> {
+  claim Net.write.calls.size <= 1
+
   terminal = @session?.terminal else panic("a listing is read first, and again after a failure")
 
   // A console that echoes takes no more of a long line until its output is read, so do both at

@@ -181,6 +181,8 @@ fn Relay.handle_line(
   typed: Line,
   is_early: Bool,
 ) -> Text? {
+  claim trial.forward.calls.size <= 1
+
   line = read_command(typed) catch e {
     @complain("Not forwarded: {e.message}")
     return none
