@@ -1,16 +1,9 @@
 # Notes
 
 ## Open questions
-- **Which unit is it?** SPEC.md gives no console language, so this project defines one and ships a
-  simulated unit that speaks it. A real unit would need its own listing and commands.
-- **Does a hangup start the rollback at once?** Here it doesn't. The trial runs to its end, since a
-  good change, such as a new address, can also cut a session. The technician can come back on
-  another terminal and confirm.
-- **Should the time that the relay's machine spends asleep count?** Here it doesn't, so a trial goes
-  on where it was when a laptop wakes. The alternative is to roll back on waking.
-- **Which matters more, the limit on files or a disk that hangs in a rename?** Under package.stet's
-  limits, the runtime makes a save's rename on the main thread. If that one call hangs, the rollback
-  waits for it. The alternative is to let the program edit any file.
+- **Should a console that discards its input, and is also slow, get more time?** Until it answers,
+  it can't be told from a dead one, which has to fail after `--answer-time`. So one that's only ready
+  at half of that has 45% of it for its first answer. The alternative is to wait longer for both.
 
 ## Rules that must always hold
 1. My change never reaches the unit until the configuration from before it is safely on disk.
@@ -26,11 +19,14 @@
 9. A line of mine is never typed into the unit twice, however often the console is opened.
 
 ## Other rules
+- The console language is this project's own, and the simulated unit speaks it.
 - All the changes since the last confirmation are one trial, and are kept or undone together.
 - Each line that changes the unit, or whose effect is unknown, starts the period again. Others don't.
 - If the technician puts everything back by hand, the trial ends by itself.
 - A rollback also undoes what anyone else changed on the unit during the trial.
 - A rollback ends the session, so that the rest of a pasted script isn't applied by itself.
+- After a hangup, the trial runs to its end, since a good change can also cut a session.
+- Time that the relay's machine spends asleep doesn't count toward a trial.
 - Ctrl-C, Ctrl-Z and any other signal that would end the relay and can be caught, apart from a
   hangup, start the rollback at once, and can't stop it. The end of the input is treated as a hangup.
 - A relay in the background goes on with its trial or rollback. It reads nothing there, and after
@@ -47,6 +43,7 @@
 - A confirmation from another terminal is refused while a typed `rollback` is waiting at the relay's
   terminal, and is told that even if it's also early. The relay reads ahead for up to a second to
   find one. A `rollback` that's waiting in a script refuses nothing.
+- A confirmation that's otherwise good counts even if its caller has gone.
 - A line isn't forwarded if it has a control character, isn't UTF-8 or lacks its newline. Nor is
   one of 4,095 bytes from a terminal, which may have cut it short. Each makes the exit code 1 if
   nothing is rolled back, as do waiting lines that a signal drops.
@@ -66,6 +63,8 @@
 - If the disk fails during a confirmation, it's refused and the trial goes on. The saved copy may
   be gone, though, and then only the running relay can roll that trial back. If its rollback fails,
   it tries to save the original again, and says whether it could.
+- The program keeps to package.stet's limit on files. Under it, the runtime makes a save's rename on
+  the main thread, so a disk that hangs in that call holds up the rollback.
 - A full or hung disk doesn't stop a running relay's rollback, but for the rename above. A save gets
   30 seconds, and a log entry 2. A later run only has to lock the folder and read trial.json.
 - While the state folder is moved, removed or replaced, nothing is forwarded or confirmed.
