@@ -1,9 +1,12 @@
 # Notes
 
 ## Open questions
-- **Should a console that discards its input, and is also slow, get more time?** Until it answers,
-  it can't be told from a dead one, which has to fail after `--answer-time`. So one that's only ready
-  at half of that has 45% of it for its first answer. The alternative is to wait longer for both.
+- **What should `undone` be when a rollback couldn't note on disk that it had begun, and was then
+  interrupted?** A full disk mustn't stop the rollback, so the next run has only the unit to go by.
+  It keeps the unit if that still has all the trial's changes, and otherwise leaves `undone` alone.
+  One case can't be told apart: a rollback that had undone just the last line looks like a line that
+  never arrived, so `undone` is then the unit from before that line. The alternative is a second
+  save for every line.
 
 ## Rules that must always hold
 1. My change never reaches the unit until the configuration from before it is safely on disk.
@@ -17,6 +20,9 @@
 8. Unless it's in a script that I feed to the relay, a confirmation keeps only changes that were
    reported before it arrived.
 9. A line of mine is never typed into the unit twice, however often the console is opened.
+10. A load that didn't finish can never be confirmed.
+11. I'm only told that a copy is loaded when a fresh listing has exactly its settings.
+12. `undone` is never half loaded or half restored.
 
 ## Other rules
 - The console language is this project's own, and the simulated unit speaks it.
@@ -55,6 +61,8 @@
 - Whenever a console is opened, it's sent an `echo`, and until it answers, another at 30% and at 55%
   of `--answer-time`. It needn't show a prompt first. It fails if it has answered none when that time
   is up. One that was only slow then gets the full time for each of the others.
+- A console that discards its input and is also slow gets no more time. If it's only ready at half
+  of `--answer-time`, it has 45% of that time for its first answer.
 - A console that had been working, and is found closed by `show` or by the listing that comes before
   a line or a rollback's commands, is opened again at once, one time, with no error. One that has
   only gone silent isn't. If it closes after that listing, the line's effect is unknown, or that
@@ -66,10 +74,40 @@
 - The program keeps to package.stet's limit on files. Under it, the runtime makes a save's rename on
   the main thread, so a disk that hangs in that call holds up the rollback.
 - A full or hung disk doesn't stop a running relay's rollback, but for the rename above. A save gets
-  30 seconds, and a log entry 2. A later run only has to lock the folder and read trial.json.
-- While the state folder is moved, removed or replaced, nothing is forwarded or confirmed.
+  30 seconds, but a log entry, or a save that a rollback's commands wait for, gets 2. A later run
+  only has to lock the folder and read trial.json.
+- While the state folder is moved, removed or replaced, nothing is forwarded or confirmed, and no
+  copy is read or written.
 - A damaged trial.json stops the relay from starting. Removing that file abandons the trial.
 - A state folder has one relay at a time, which answers only its own user. Its files are private,
   since they and the log have the unit's keys in them. The log is never trimmed. A folder that was
   already there keeps its mode, with a warning if that's open to others.
 - The state folder holds a Unix socket, so a relative path to it can have only about 90 bytes.
+
+## Copies
+- A copy is a listing in the state folder, as copies/NAME.cfg. A name is 1 to 64 ASCII letters,
+  digits, `-` and `_`. After a power cut, a copy is the old one or the new one, whole.
+- One that's put there by hand may have its items in any order, and any indentation. Otherwise it's
+  read as strictly as the unit's listing. It has to be a plain file, and not a link.
+- `save` refuses a name that exists, and `before` and `undone`. If the disk fails at the very end of
+  a save, it's refused, but the copy may be there, whole.
+- `copies` lists the names in byte order, each with its file's time in UTC. It leaves out files that
+  aren't named like copies, and doesn't check what's in the rest.
+- `save`, `copies` and `diff` change neither the unit nor the deadline.
+- A bad name, or a copy that's missing, unreadable, damaged or another unit's, is refused whole. A
+  refusal counts as a line that isn't forwarded, and so does a `copies` that can't read the folder.
+- A load is one change, under every rule for changes. It types what a rollback to that copy would.
+  If the unit already matches, it changes nothing, not even the deadline.
+- A load that began in time carries on past a hangup or the earlier deadline. Lines and calls wait
+  for it, even a `rollback`.
+- A load is unfinished if the unit refuses a command, the console fails, the last listing doesn't
+  match, or a signal to stop comes by the end of that listing. It then types no more, and the whole
+  trial is rolled back at once. A console or a disk that fails before it begins only refuses it.
+- `before` is the original of the latest trial that was confirmed. It's written just after the
+  confirmation, so a crash between the two leaves the older one.
+- `undone` is the unit as the latest rollback found it, with anyone else's changes too. After an
+  unfinished load, it's the unit from just before that load. If that's the trial's original, `undone`
+  is left alone.
+- If `before` or `undone` can't be written, the relay says so and goes on, with the same exit code.
+- An older release didn't note that a rollback had begun. So a trial that it left replaces `undone`
+  only if the unit still has all of that trial's changes, including the last line's.
