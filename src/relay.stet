@@ -1,6 +1,7 @@
 // The technician's session, from the first line to the end of the last trial.
 import ./commands
 import ./control { Reply, Request }
+import ./copies
 import ./inputs { Event, Inputs, Line, Sources, terminal_bytes }
 import ./link { Link }
 import ./listing { Listing }
@@ -23,6 +24,8 @@ const help = """
   confirm                   keep the changes that are on trial
   rollback                  undo them now, and end the session
   status                    say how long is left
+  save NAME                 keep a copy of the configuration
+  copies                    list the copies
   """
 
 pub fn run(
@@ -194,11 +197,15 @@ fn Relay.handle_line(
     return none
   }
 
-  match line {
-    "" => {}
-    "show" => screen.show(link.read_listing(after_pause: true).text) catch e {
+  match commands.first_word(line) {
+    ("", _) => {}
+    ("show", "") => screen.show(link.read_listing(after_pause: true).text) catch e {
       @complain("No listing: {e}")
     }
+    ("save", name) => say(copies.save(edit link, state, name)) catch e {
+      @complain("Not saved: {e}")
+    }
+    ("copies", "") => say(copies.list(state)) catch e { @complain("Not listed: {e}") }
     else => {
       report = trial.forward(edit @open, edit link, state, line, @period) catch e {
         @complain("Not forwarded: {e}")

@@ -1,5 +1,7 @@
 // Runs the real main on a simulated machine, beside the example mast.
-import server/scenarios { HostProcess, becomes_true, read_file, start_command }
+import server/scenarios {
+  CommandResult, HostProcess, becomes_true, read_file, run_command, start_command, write_file,
+}
 import ./consoles
 import ./main
 import ./samples { mast }
@@ -19,6 +21,15 @@ pub fn unit_listing() -> Text { read_file("mast.cfg") else panic("the unit has i
 pub fn has_saved_trial() -> Bool { read_file("state/trial.json") is not none }
 
 pub fn was_logged(text: Str) -> Bool { read_file("state/log") is some(log) and log.contains(text) }
+
+pub fn read_copy(name: Str) -> Text? { read_file("state/copies/{name}.cfg") }
+
+pub fn write_copy(name: Str, contents: [u8]) { write_file("state/copies/{name}.cfg", contents) }
+
+// Pipes the lines into a relay whose trials last a minute, and waits for it to exit.
+pub fn run_script(lines: Str, console: Str = "good") -> CommandResult {
+  run_command("relay --state state --trial 1m --retry-time 20s {console}", input: "{lines}\n")
+}
 
 // Starts a relay whose trials last a minute, on one of the consoles in consoles.tests.
 pub fn start_relay(console: Str = "good") -> HostProcess {

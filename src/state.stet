@@ -1,4 +1,4 @@
-// The folder in which the relay keeps an open trial, and a log of what it has done.
+// The folder in which the relay keeps an open trial, copies of listings, and a log of its work.
 import cores
 import file_details
 import io
@@ -51,7 +51,7 @@ pub fn State.save(self, record: Record) {
     is_durable and contents == json.encode(record).bytes
   }
 
-  @change_record(path => io.save(path, json.encode(record)))
+  @in_folder(() => io.save(@record_path(), json.encode(record)))
 }
 
 pub fn State.load(self) -> Record? {
@@ -66,15 +66,46 @@ pub fn State.load(self) -> Record? {
 pub fn State.clear(self) {
   claim if succeeds { io.remove(durable: true) returned _ }
 
-  @change_record(path => io.remove(path))
+  @in_folder(() => io.remove(@record_path()))
+}
+
+pub data CopyEntry { name: Text, written: Moment }
+
+const copy_suffix = ".cfg"
+
+fn State.copies_path(self) -> Path { "{@folder}/copies" }
+
+// Fails with `:exists` if the name is taken.
+pub fn State.add_copy(self, name: Str, text: Str) {
+  @write_copy(name, path => io.save_new_private(path, text))
+}
+
+fn State.write_copy(self, name: Str, write: fn(Path) fails io.Error) {
+  file_name = "{name}{copy_suffix}"
+  @in_folder(() => {
+    // `make_private_folders` may write a warning, and so wait for a terminal that's frozen.
+    io.make_folders(@copies_path())
+    write("{@copies_path()}/{file_name}")
+  })
+}
+
+pub fn State.list_copies(self) -> List<CopyEntry> {
+  entries = @in_folder(() => {
+    io.list(@copies_path()) catch io.Error { reason: :missing, .. } { [] }
+  })
+
+  entries.filter(entry => entry.stat.kind is :file).filter_map(entry => CopyEntry {
+    name: try entry.name.strip_suffix(copy_suffix),
+    written: entry.stat.modified.moment(),
+  })
 }
 
 // The path may no longer lead to the folder that's locked, and a removal there would still succeed.
-fn State.change_record(self, change: fn(Path) fails io.Error) {
+fn State.in_folder<R: Owned>(self, work: fn() -> R fails io.Error) -> R {
   on_disk(save_time, () => {
     found = file_details.metadata_of(io.Folder.open_to_read(@folder))
     if not found.is_same_file(file_details.metadata_of(@lock.file)) { fail Problem.replaced }
-    change(@record_path())
+    work()
   })
 }
 
@@ -85,6 +116,6 @@ pub fn State.log(self, message: Str) {
 }
 
 // A time limit alone can't interrupt a call on a mount that has hung.
-fn on_disk<E>(limit: Duration, work: fn() fails E) {
+fn on_disk<R: Owned, E>(limit: Duration, work: fn() -> R fails E) -> R {
   tasks.limit_waits(limit, () => cores.without_blocking(work))
 }

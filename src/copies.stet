@@ -1,0 +1,44 @@
+// Copies of the unit's configuration, which are kept by name in the state folder.
+import io
+import ./link { Link }
+import ./state { State }
+
+const max_name_bytes = 64
+const name_bytes = ascii_set_where(c => c is 'a'..='z' | 'A'..='Z' | '0'..='9' | '-' | '_')
+
+// The relay keeps these two itself.
+const before_name = "before"
+const undone_name = "undone"
+
+pub type Refusal = bad_name | reserved | exists
+
+pub Refusal is Shown {
+  fn text(self) -> LogLine {
+    match self {
+      :bad_name => "a name is 1 to {max_name_bytes} ASCII letters, digits, - and _"
+      :reserved => "the relay keeps that copy itself"
+      :exists => "there's already a copy with that name"
+    }
+  }
+}
+
+fn is_name(text: Str) -> Bool {
+  1 <= text.size <= max_name_bytes and text.bytes.all(byte => name_bytes.has(byte))
+}
+
+// Keeps a fresh listing, and returns the message that says so.
+pub fn save(edit link: Link, state: State, name: Str) -> Text {
+  if not is_name(name) { fail Refusal.bad_name }
+  if name == before_name or name == undone_name { fail Refusal.reserved }
+
+  current = link.read_listing(after_pause: true)
+  state.add_copy(name, current.text) catch io.Error { reason: :exists, .. } { fail Refusal.exists }
+  "Saved {name}."
+}
+
+// Returns a line for each copy, with its name and the time that it was written.
+pub fn list(state: State) -> Text {
+  found = state.list_copies().filter(entry => is_name(entry.name)).sorted_by(entry => entry.name)
+  if found.is_empty() { return "No copies." }
+  found.map(entry => "{entry.name}  {entry.written}").join("\n")
+}

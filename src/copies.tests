@@ -1,0 +1,95 @@
+import file_details
+import system
+import server/scenarios { power_loss, run_command, set_disk_fault, wait, write_file }
+import ./samples { mast }
+import ./scenes {
+  has_saved_trial, read_copy, run_script, start_relay, type_lines, unit_listing, with_mast,
+  write_copy,
+}
+
+with scenarios
+
+const renamed = mast.replace("mast-3", "mast-4")
+
+test "a copy is a fresh listing, and outlasts a power cut once it's called saved" {
+  with_mast(() => {
+    name = each("morning", "Day_2-b", "x".repeat(64))
+    relay = start_relay()
+    type_lines(relay, "status", "No change")
+    write_file("mast.cfg", renamed)
+    type_lines(relay, "save {name}", "* Saved {name}.\n")
+    power_loss()
+    expect read_copy(name) == renamed and not has_saved_trial()
+  })
+}
+
+test "whatever fails, a copy is whole or missing" {
+  with_mast(() => {
+    result = simulate(() => run_script("save morning"))
+    expect read_copy("morning") == mast
+      or (read_copy("morning") is none and not result.stdout.contains("Saved"))
+  })
+}
+
+test "a name that's bad, taken or the relay's own isn't saved" {
+  with_mast(() => {
+    write_copy("taken", "?")
+    name = each("", "a b", "a.b", "../trial", "é", "x".repeat(65), "before", "undone", "taken")
+    result = run_script("save {name}")
+    expect result.exit_code == 1 and result.stdout.lines()[1].starts_with("* Not saved: ")
+    expect names_listed() == ["taken"] and read_copy("taken") == "?"
+  })
+}
+
+test "a copy that the disk can't take isn't called saved" {
+  with_mast(() => {
+    relay = start_relay()
+    type_lines(relay, "status", "No change")
+    set_disk_fault(each(:full, :error, :stalled("state")))
+    relay.type_text("save morning\n")
+    relay.close_input()
+    expect relay.wait_for_exit(1m) == 1 and relay.stdout().contains("Not saved: ")
+  })
+}
+
+fn names_listed() -> List<Text> {
+  run_script("copies").stdout.lines()[1..].map(line => copy line.trim_prefix("* ").cut(' ').0)
+}
+
+test "copies are listed in the byte order of their names, and other files aren't" {
+  with_mast(() => {
+    expect run_script("copies").stdout.lines()[1..] == ["* No copies."]
+    for name in ["a-b", "a", "a_", "B", "9", "not.one", "", "folder.cfg/inner"] {
+      write_copy(name, mast)
+    }
+
+    write_file("state/copies/notes", mast)
+    expect names_listed() == ["9", "B", "a", "a-b", "a_"]
+  })
+}
+
+test "a copy is listed with the time it was written" {
+  with_mast(() => {
+    write_copy("morning", mast)
+    time = system.FileTime.from_seconds(86_400)
+    file_details.set_times("state/copies/morning.cfg", time, time)
+    expect run_script("copies").stdout.lines()[1..] == ["* morning  1970-01-02T00:00:00.000Z"]
+  })
+}
+
+test "looking after copies changes neither the unit nor the deadline" {
+  with_mast(() => {
+    relay = start_relay()
+    type_lines(relay, "set hostname mast-4", "On trial")
+    wait(50s)
+    type_lines(relay, "save noon\ncopies\nstatus", "The rollback starts in 10s.")
+    expect unit_listing() == renamed and read_copy("noon") == renamed
+  })
+}
+
+test "help shows the commands for copies" {
+  with_mast(() => {
+    help = run_script("help").stdout
+    for usage in ["save NAME", "copies"] { expect help.contains("\n{usage}  ") }
+  })
+}
