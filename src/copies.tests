@@ -1,6 +1,6 @@
 import file_details
 import system
-import server/scenarios { power_loss, run_command, set_disk_fault, wait, write_file }
+import server/scenarios { main_host, power_loss, set_disk_fault, wait, write_file }
 import ./samples { mast }
 import ./scenes {
   has_saved_trial, read_copy, run_script, start_relay, type_lines, unit_listing, with_mast,
@@ -77,12 +77,55 @@ test "a copy is listed with the time it was written" {
   })
 }
 
+test "a diff shows the commands that would lead to the copy, and types none" {
+  with_mast(() => {
+    write_copy("night", renamed.replace("radio \{", "vpn \{\nkey = 1\n}\nradio \{"))
+    result = run_script("diff night")
+    expect result.stdout.lines()[1..]
+      == ["*   set hostname mast-4", "*   section vpn", "*   set vpn/key 1"]
+    expect result.exit_code == 0 and unit_listing() == mast and not has_saved_trial()
+  })
+}
+
+test "a copy with the same settings in another order already matches" {
+  with_mast(() => {
+    moved = mast.replace("hostname = mast-3\n", "").replace("dns [", "hostname = mast-3\ndns [")
+    write_copy("hand", moved.replace("  ", "").replace("\n", each("\n", "\r\n")))
+    expect run_script("diff hand").stdout.lines()[1..] == ["* The unit already matches hand."]
+  })
+}
+
+test "a copy that can't be used is refused, with the reason" {
+  with_mast(() => {
+    write_copy("cut", renamed.trim_suffix("end\n"))
+    write_copy("other", mast.replace("RU-0042", "RU-0099"))
+    write_copy("binary", concat(["unit RU-0042\na = ", [0xff], "\nend\n"]))
+    write_copy("locked", renamed)
+    main_host().edit_disk(disk => disk.denied.push("state/copies/locked.cfg"))
+
+    (name, reason) = each(
+      ("", "a name is 1 to 64 ASCII letters, digits, - and _"),
+      ("../trial", "a name is"),
+      ("nope", "there's no copy with that name"),
+      ("cut", "the copy is damaged or cut short at line 27"),
+      ("other", "the copy is of another unit, RU-0099"),
+      ("binary", "UTF-8"),
+      ("locked", "denied"),
+    )
+
+    result = run_script("diff {name}")
+    [_, refusal] = result.stdout.lines() else panic("a refusal is one line")
+    expect refusal.starts_with("* Not compared: ") and refusal.contains(reason)
+    expect result.exit_code == 1 and unit_listing() == mast
+  })
+}
+
 test "looking after copies changes neither the unit nor the deadline" {
   with_mast(() => {
     relay = start_relay()
-    type_lines(relay, "set hostname mast-4", "On trial")
+    type_lines(relay, "save morning\nset hostname mast-4", "On trial")
     wait(50s)
-    type_lines(relay, "save noon\ncopies\nstatus", "The rollback starts in 10s.")
+    type_lines(relay, "save noon\ncopies\ndiff morning\nstatus", "The rollback starts in 10s.")
     expect unit_listing() == renamed and read_copy("noon") == renamed
   })
 }
@@ -90,6 +133,6 @@ test "looking after copies changes neither the unit nor the deadline" {
 test "help shows the commands for copies" {
   with_mast(() => {
     help = run_script("help").stdout
-    for usage in ["save NAME", "copies"] { expect help.contains("\n{usage}  ") }
+    for usage in ["save NAME", "copies", "diff NAME"] { expect help.contains("\n{usage}  ") }
   })
 }

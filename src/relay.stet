@@ -26,6 +26,7 @@ const help = """
   status                    say how long is left
   save NAME                 keep a copy of the configuration
   copies                    list the copies
+  diff NAME                 show the commands that would load a copy
   """
 
 pub fn run(
@@ -206,6 +207,9 @@ fn Relay.handle_line(
       @complain("Not saved: {e}")
     }
     ("copies", "") => say(copies.list(state)) catch e { @complain("Not listed: {e}") }
+    ("diff", name) => say(copies.diff(edit link, state, name)) catch e {
+      @complain("Not compared: {e}")
+    }
     else => {
       report = trial.forward(edit @open, edit link, state, line, @period) catch e {
         @complain("Not forwarded: {e}")

@@ -89,6 +89,18 @@ fn State.write_copy(self, name: Str, write: fn(Path) fails io.Error) {
   })
 }
 
+// Returns none if it's missing. A `Folder` refuses a pipe, which could keep the relay waiting.
+pub fn State.read_copy(self, name: Str) -> Text? {
+  file_name = "{name}{copy_suffix}"
+  @in_folder(() => {
+    some(
+      io.Folder.open_to_read(@copies_path()).read_text(file_name)
+    ) catch io.Error { reason: :missing, .. } {
+      none
+    }
+  })
+}
+
 pub fn State.list_copies(self) -> List<CopyEntry> {
   entries = @in_folder(() => {
     io.list(@copies_path()) catch io.Error { reason: :missing, .. } { [] }
