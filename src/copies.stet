@@ -10,8 +10,8 @@ const max_name_bytes = 64
 const name_bytes = ascii_set_where(c => c is 'a'..='z' | 'A'..='Z' | '0'..='9' | '-' | '_')
 
 // The relay keeps these two itself.
-const before_name = "before"
-const undone_name = "undone"
+pub const before_name = "before"
+pub const undone_name = "undone"
 
 pub type Refusal =
   | bad_name

@@ -1,6 +1,6 @@
 import file_details
 import system
-import server/scenarios { main_host, power_loss, set_disk_fault, wait, write_file }
+import server/scenarios { main_host, power_loss, run_command, set_disk_fault, wait, write_file }
 import ./samples { mast }
 import ./scenes {
   has_saved_trial, read_copy, run_script, start_relay, type_lines, unit_listing, with_mast,
@@ -134,5 +134,48 @@ test "help shows the commands for copies" {
   with_mast(() => {
     help = run_script("help").stdout
     for usage in ["save NAME", "copies", "diff NAME"] { expect help.contains("\n{usage}  ") }
+  })
+}
+
+test "`before` is the original of the latest trial that was confirmed" {
+  with_mast(() => {
+    relay = start_relay()
+    type_lines(relay, "set hostname x\nset hostname mast-4\nconfirm", "Confirmed")
+    expect read_copy("before") == mast
+
+    type_lines(relay, "delete dns", "On trial")
+    expect read_copy("before") == mast
+    expect run_command("confirm --state state").exit_code == 0 and read_copy("before") == renamed
+
+    // Neither a trial that ends by itself nor one that's rolled back was confirmed.
+    type_lines(relay, "set a 1\ndelete a\nconfirm\nset a 2\nrollback", "Rolled back")
+    power_loss()
+    expect read_copy("before") == renamed
+  })
+}
+
+test "a confirmation counts even if `before` can't be written" {
+  with_mast(() => {
+    write_file(each("state/copies", "state/copies/before.cfg/inner"), "in the way")
+    result = run_script("set hostname mast-4\nconfirm")
+    expect result.stdout.contains(
+      "* Confirmed. The changes are kept.\n* The copy `before` couldn't"
+    )
+    expect result.exit_code == 0 and unit_listing() == renamed and not has_saved_trial()
+  })
+}
+
+test "whatever fails, `before` is the old one, or the new one after a confirmation" {
+  with_mast(() => {
+    write_copy("before", "the old one")
+    result = simulate(() => run_script("set hostname mast-4\nconfirm"))
+    recovery = run_command("recover --state state good")
+    was_kept = result.exit_code != 3 and recovery.exit_code == 0
+
+    if result.stdout.contains("Confirmed") and not result.stdout.contains("`before`") {
+      expect read_copy("before") == mast
+    }
+
+    expect read_copy("before") == "the old one" or (read_copy("before") == mast and was_kept)
   })
 }

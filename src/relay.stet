@@ -245,11 +245,22 @@ fn Relay.handle_request(edit self, state: State, request: Request, objection: Re
 }
 
 fn Relay.confirm(edit self, state: State, objection: Refusal?) -> Reply {
-  trial.confirm(edit @open, state, objection) catch e {
+  // `before` is replaced just when a trial has been confirmed, and by that trial's original.
+  claim before State.replace_copy(_, name, text) {
+    name == copies.before_name and last trial.confirm returned original and text == original.text
+  }
+
+  claim (State.replace_copy called) == (trial.confirm returned _)
+
+  original = trial.confirm(edit @open, state, objection) catch e {
     return Reply { is_done: false, message: "Not confirmed: {e}" }
   }
 
-  message = "Confirmed. The changes are kept."
+  var message = "Confirmed. The changes are kept."
+  state.replace_copy(copies.before_name, original.text) catch e {
+    message.add("\nThe copy `before` couldn't be written, so it may be out of date: {e}")
+  }
+
   screen.log(state, message)
   Reply { is_done: true, message }
 }

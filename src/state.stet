@@ -80,6 +80,10 @@ pub fn State.add_copy(self, name: Str, text: Str) {
   @write_copy(name, path => io.save_new_private(path, text))
 }
 
+pub fn State.replace_copy(self, name: Str, text: Str) {
+  @write_copy(name, path => io.save_private(path, text))
+}
+
 fn State.write_copy(self, name: Str, write: fn(Path) fails io.Error) {
   file_name = "{name}{copy_suffix}"
   @in_folder(() => {

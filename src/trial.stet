@@ -180,8 +180,9 @@ pub Refusal is Shown {
 }
 
 // This reads the clock itself, so that no caller can hand it a time that has passed. An
-// `objection` is the caller's reason to refuse a confirmation that would otherwise count.
-pub fn confirm(edit open: Trial?, state: State, objection: Refusal?) {
+// `objection` is the caller's reason to refuse a confirmation that would otherwise count. Returns
+// the trial's original.
+pub fn confirm(edit open: Trial?, state: State, objection: Refusal?) -> Listing {
   // A confirmation counts only before the deadline, and leaves nothing that could be rolled back.
   claim before State.clear(_) {
     old open is some(trial) and last Clock.monotonic returned now and now < trial.deadline
@@ -193,6 +194,10 @@ pub fn confirm(edit open: Trial?, state: State, objection: Refusal?) {
     open is none and State.clear returned _ and State.save never called
   }
 
+  claim if succeeds {
+    old open is some(trial) and result.text == trial.original.text
+  }
+
   claim if fails { identical(open, old open) and State.clear never returned _ }
 
   // Only a failing disk can stop one that comes in time, with no objection.
@@ -200,10 +205,11 @@ pub fn confirm(edit open: Trial?, state: State, objection: Refusal?) {
     State.clear failed or any Clock.monotonic() returned now { now >= trial.deadline }
   }
 
-  deadline = open?.deadline else fail Refusal.no_trial
-  if Clock.monotonic() >= deadline { fail Refusal.too_late }
+  confirmed = open else fail Refusal.no_trial
+  if Clock.monotonic() >= confirmed.deadline { fail Refusal.too_late }
   if objection is some(refusal) { fail refusal }
   close(edit open, state)
+  confirmed.original
 }
 
 // The trial stays open until its record is surely gone, or a later run could undo a confirmed
