@@ -19,6 +19,8 @@ pub type Behavior =
   | counting   // only says how many changes it has been sent
   | stubborn   // refuses `insert`
   | cramped    // refuses `section radio/uplink`
+  | picky      // refuses `set hostname mast-4`, and notes each change in the file "transcript"
+  | deaf       // the same, but accepts that command and does nothing
   | hanging    // obeys `delete`, and then stops answering
   | dying      // exits after obeying any change
   | sleepy     // logs out after 1 s without typing
@@ -58,12 +60,15 @@ fn serve(behavior: Behavior) {
     is_change = verb is not "show" | "echo"
     if is_change { change_count += 1 }
     if behavior is :slow and is_change { _ = tasks.sleep(2s) }
+    if behavior is :picky | :deaf and is_change { io.append_lines("transcript", "{line}\n") }
     if behavior is :repeating and was_change { repeat(answers.last_items(2)) }
 
     answer: Text = match (behavior, verb) {
       (:forgetful, "insert") => ""
       (:stubborn, "insert") => "error: the list is locked\n"
       (:cramped, _) if line == "section radio/uplink" => "error: no room\n"
+      (:picky, _) if line == "set hostname mast-4" => "error: that name is taken\n"
+      (:deaf, _) if line == "set hostname mast-4" => ""
       (:flashy, _) if is_change => "\u{1b}[2Jcleared\n"
       (:counting, _) if is_change => "this is change {change_count}\n"
       (:echoing, _) => "{line}\n{unit.answer("mast.cfg", line)}".replace("\n", "\r\n")

@@ -113,10 +113,11 @@ test "a copy that can't be used is refused, with the reason" {
       ("locked", "denied"),
     )
 
-    result = run_script("diff {name}")
+    (verb, prefix) = each(("diff", "* Not compared: "), ("load", "* Not loaded: "))
+    result = run_script("{verb} {name}")
     [_, refusal] = result.stdout.lines() else panic("a refusal is one line")
-    expect refusal.starts_with("* Not compared: ") and refusal.contains(reason)
-    expect result.exit_code == 1 and unit_listing() == mast
+    expect refusal.starts_with(prefix) and refusal.contains(reason)
+    expect result.exit_code == 1 and unit_listing() == mast and not has_saved_trial()
   })
 }
 
@@ -133,7 +134,9 @@ test "looking after copies changes neither the unit nor the deadline" {
 test "help shows the commands for copies" {
   with_mast(() => {
     help = run_script("help").stdout
-    for usage in ["save NAME", "copies", "diff NAME"] { expect help.contains("\n{usage}  ") }
+    for usage in ["save NAME", "copies", "diff NAME", "load NAME"] {
+      expect help.contains("\n{usage}  ")
+    }
   })
 }
 

@@ -54,6 +54,9 @@ pub type Inputs {
   // Something early may still be unread, so everything counts as early for now.
   is_behind: Bool = false,
   is_interrupted: Bool = false,
+
+  // A signal was read during a load, and `next` has yet to close the keyboard for it.
+  was_signaled: Bool = false,
   pub readonly has_keyboard: Bool,
   pub readonly has_dropped_typing: Bool = false,
 }
@@ -122,6 +125,17 @@ fn count_off(edit count: Size) -> Bool {
 
 spec fn was_told_to_stop() -> Bool {
   any SignalQueue.next(_, _) returned some(signal) { signal is not :hup }
+}
+
+// Reads the signals that are waiting, and says whether any is one to stop. `next` won't report it.
+pub fn Inputs.take_signal_to_stop(edit self, sources: Sources) -> Bool {
+  var has_stop = false
+  while sources.signals.next(0s) is some(signal) {
+    @was_signaled = true
+    if signal is not :hup { has_stop = true }
+  }
+
+  has_stop
 }
 
 // Takes note of any typing, signal or new caller.
@@ -195,6 +209,7 @@ fn Inputs.add_arrivals(edit self, take accepted: Net.accept, typing: Stdin.read)
 // The end of the input waits its turn behind the lines, but a hangup doesn't. A terminal that has
 // hung up is no longer a terminal, even if no signal said so.
 fn Inputs.is_typing_over(self) -> Bool {
+  if @was_signaled { return true }
   if @lines.is_empty() { return @has_read_end }
   @keyboard.is_terminal and not Terminal.is_terminal(:input)
 }

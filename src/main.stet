@@ -14,8 +14,8 @@ import ./state { State }
 import ./trial
 import ./unit
 
-// Every change reaches the unit through one of these two, whose claims say when.
-claim never uses Link.type_line except [trial.forward, rollback.run]
+// Every change reaches the unit through one of these three, whose claims say when.
+claim never uses Link.type_line except [trial.forward, trial.load, rollback.run]
 
 // Nothing else is sent to the unit, apart from what it takes to get a listing.
 claim never uses Link.exchange except [Link.type_line, Link.read_listing]
@@ -28,7 +28,7 @@ claim before trial.forward(_, _, _, _, _) { rollback.run never called }
 
 // Nothing else discards a saved trial.
 claim never uses State.clear except [trial.close, rollback.run]
-claim never uses trial.close except [trial.confirm, trial.forward]
+claim never uses trial.close except [trial.confirm, trial.forward, trial.load]
 
 // Adds a trial period to a radio unit's configuration console.
 type Subcommand =

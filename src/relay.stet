@@ -16,7 +16,7 @@ pub type Ending = finished | finished_with_errors | roll_back(original: Listing,
 type Relay {
   period: Duration,
   open: Trial? = none,
-  wants_rollback: Bool = false,
+  rollback_reason: Text? = none,
   has_errors: Bool = false,
 }
 
@@ -27,6 +27,7 @@ const help = """
   save NAME                 keep a copy of the configuration
   copies                    list the copies
   diff NAME                 show the commands that would load a copy
+  load NAME                 make the unit match a copy, on trial
   """
 
 pub fn run(
@@ -66,16 +67,17 @@ pub fn run(
   say("Connected to {link.read_listing().serial}. Type help for the commands, or Ctrl-D to leave.")
 
   var relay = Relay { period }
-  while not relay.wants_rollback and (inputs.has_keyboard or relay.open is not none) {
+  while relay.rollback_reason is none and (inputs.has_keyboard or relay.open is not none) {
     invariant if relay.open is some(open) { is_on_trial(open.original) } else { is_settled() }
-    invariant relay.wants_rollback or not was_rollback_asked()
+    invariant relay.rollback_reason is not none or not was_rollback_asked()
     invariant is_marked()
 
     match relay.next_event(edit inputs, sources) {
       :time_up => return relay.ending("the trial ran out without a confirmation")
       :interrupted => return relay.ending("the relay was told to stop")
       :line(typed, is_early) => {
-        report = relay.handle_line(edit link, state, typed, is_early) else continue
+        report =
+          relay.handle_line(edit link, state, edit inputs, sources, typed, is_early) else continue
         inputs.mark_early(sources, relay.deadline())
         announce(state, report)
       }
@@ -96,7 +98,7 @@ pub fn run(
     }
   }
 
-  relay.ending("the technician asked for it")
+  if relay.rollback_reason is some(reason) { relay.ending(reason) } else { relay.finish() }
 }
 
 spec fn is_marked() -> Bool {
@@ -153,7 +155,10 @@ fn Relay.next_event(edit self, edit inputs: Inputs, sources: Sources) -> Event {
 fn Relay.deadline(self) -> MonotonicTime { @open?.deadline else MonotonicTime.distant_future() }
 
 fn Relay.ending(self, reason: Str) -> Ending {
-  if @open is some(open) { return :roll_back(open.original, reason) }
+  if @open is some(open) { :roll_back(open.original, reason) } else { @finish() }
+}
+
+fn Relay.finish(self) -> Ending {
   if @has_errors { :finished_with_errors } else { :finished }
 }
 
@@ -182,6 +187,8 @@ fn Relay.handle_line(
   edit self,
   edit link: Link,
   state: State,
+  edit inputs: Inputs,
+  sources: Sources,
   typed: Line,
   is_early: Bool,
 ) -> Text? {
@@ -210,6 +217,7 @@ fn Relay.handle_line(
     ("diff", name) => say(copies.diff(edit link, state, name)) catch e {
       @complain("Not compared: {e}")
     }
+    ("load", name) => return @load(edit link, state, edit inputs, sources, name)
     else => {
       report = trial.forward(edit @open, edit link, state, line, @period) catch e {
         @complain("Not forwarded: {e}")
@@ -219,6 +227,28 @@ fn Relay.handle_line(
       if line == "help" { screen.show(help) }
       return report
     }
+  }
+
+  none
+}
+
+fn Relay.load(
+  edit self,
+  edit link: Link,
+  state: State,
+  edit inputs: Inputs,
+  sources: Sources,
+  name: Str,
+) -> Text? {
+  outcome = trial.load(edit @open, edit link, state, edit inputs, sources, name, @period) catch e {
+    @complain("Not loaded: {e}")
+    return none
+  }
+
+  match outcome {
+    :already_matched => say(copies.already_matches(name))
+    :finished(report) => return report
+    :unfinished => @rollback_reason = "the load of {name} didn't finish"
   }
 
   none
@@ -237,7 +267,7 @@ fn Relay.handle_request(edit self, state: State, request: Request, objection: Re
   match request {
     :confirm => @confirm(state, objection)
     :rollback if @open is not none => {
-      @wants_rollback = true
+      @rollback_reason = "the technician asked for it"
       Reply { is_done: true, message: "The rollback is starting." }
     }
     :rollback | :status => Reply { is_done: true, message: @status() }

@@ -118,12 +118,16 @@ fn restore(edit link: Link, state: State, original: Listing) {
   current.check_same_unit(original)
 
   changes = undo.plan(current.config, original.config)
-  count = changes.size.with_noun("command", "commands")
-  announce(state, "Typing {count}.\n{commands.format_all(changes)}")
+  announce_plan(state, changes)
   type_changes(edit link, state, changes)
 
   // Comparing the texts doesn't rely on the parser or the plan being right.
   if link.read_listing().text != original.text { fail StillDiffers {} }
+}
+
+pub fn announce_plan(state: State, changes: [Change]) {
+  count = changes.size.with_noun("command", "commands")
+  announce(state, "Typing {count}.\n{commands.format_all(changes)}")
 }
 
 // Once a command is refused, the rest for that item are skipped, since they rely on its section
@@ -188,7 +192,7 @@ spec fn was_made(section: Address) -> Bool {
 }
 
 // Returns whether the unit accepted the change.
-fn type_change(edit link: Link, state: State, change: Change) -> Bool {
+pub fn type_change(edit link: Link, state: State, change: Change) -> Bool {
   claim before Link.type_line(_, line) { line == commands.format(change) }
   claim Link.type_line.calls.size == 1
   claim if succeeds {

@@ -4,6 +4,13 @@ import ./config { Action, Change, Config }
 const mast_bytes: [u8] = embed "../examples/mast.cfg"
 pub const mast = mast_bytes.utf8_lossy()
 
+// The example with 40 more values, k01 to k40.
+pub const big = mast.replace("radio \{", "{forty_values()}radio \{")
+
+fn forty_values() -> Text {
+  List.filled_by(40, i => "k{(i + 1).zero_pad(2)} = {i + 1}\n").join("")
+}
+
 // There are few names and values, so that steps often meet. Some look like a listing's own syntax.
 pub type Name = a | end | unit
 

@@ -1,7 +1,10 @@
 // Puts changes on trial, and confirms them.
 import ./commands
+import ./copies
+import ./inputs { Inputs, Sources }
 import ./link { Link }
 import ./listing { Listing }
+import ./loading
 import ./screen { announce }
 import ./state { Record, State }
 import ./undo
@@ -110,15 +113,7 @@ pub fn forward(
   previous.check_same_unit(original)
 
   record = Record { original: original.text, previous: previous.text, change: line }
-  state.save(record) catch e {
-    if open is none {
-      close(edit open, state) catch problem {
-        announce(state, "The next run may roll the unit back to how it is now: {problem}")
-      }
-    }
-
-    fail e
-  }
+  save_before_typing(edit open, state, record)
 
   var report = ""
   current = type_and_list(edit link, line, edit report)
@@ -140,16 +135,31 @@ pub fn forward(
     report.add("The opposite of `{line}` is:\n{opposite}")
   }
 
-  if current?.text == original.text {
-    close(edit open, state) catch e { announce(state, "The trial couldn't be closed: {e}") }
-  }
-
+  if current?.text == original.text { close_by_itself(edit open, state) }
   if not has_changed { return none }
-  if open is none {
-    return "{report}The unit is back as it was, so the trial is over."
-  }
+  report + standing(open, period)
+}
 
-  "{report}On trial. Confirm within {period}, or it's rolled back."
+fn save_before_typing(edit open: Trial?, state: State, record: Record) {
+  state.save(record) catch e {
+    if open is none {
+      close(edit open, state) catch problem {
+        announce(state, "The next run may roll the unit back to how it is now: {problem}")
+      }
+    }
+
+    fail e
+  }
+}
+
+fn close_by_itself(edit open: Trial?, state: State) {
+  close(edit open, state) catch e { announce(state, "The trial couldn't be closed: {e}") }
+}
+
+// The last line of a change's report.
+fn standing(open: Trial?, period: Duration) -> Text {
+  if open is none { return "The unit is back as it was, so the trial is over." }
+  "On trial. Confirm within {period}, or it's rolled back."
 }
 
 spec fn is_seen_unchanged() -> Bool {
@@ -166,6 +176,43 @@ fn type_and_list(edit link: Link, line: Str, edit report: Text) -> Listing? {
     report.add("`{line}` may or may not have taken effect: {e}\n")
     none
   }
+}
+
+// The caller announces the report of a load that finished, and rolls back one that didn't.
+pub type Load = already_matched | finished(report: Text) | unfinished
+
+// Makes the unit match a copy, as one change. If this fails, nothing was typed.
+pub fn load(
+  edit open: Trial?,
+  edit link: Link,
+  state: State,
+  edit inputs: Inputs,
+  sources: Sources,
+  name: Str,
+  period: Duration,
+) -> Load {
+  wanted = copies.read(state, name)
+  previous = link.read_listing(after_pause: true)
+  original = copy (open?.original else previous)
+  previous.check_same_unit(original)
+  copies.check_unit(wanted, previous)
+  if copies.is_matched(wanted, previous) { return :already_matched }
+
+  record = Record { original: original.text, previous: previous.text, change: "load {name}" }
+  save_before_typing(edit open, state, record)
+
+  announce(state, "Loading {name}.")
+  current = loading.run(edit link, state, edit inputs, sources, previous, wanted) catch e {
+    announce(state, "The load stopped: {e}")
+
+    // This leaves no time in which to confirm it.
+    open = Trial { original, deadline: Clock.monotonic(), record }
+    return :unfinished
+  }
+
+  open = Trial { original, deadline: Clock.monotonic() + period, record }
+  if current.text == original.text { close_by_itself(edit open, state) }
+  :finished("Loaded {name}. A fresh listing matches it.\n{standing(open, period)}")
 }
 
 pub table Refusal  | message: LogLine {
