@@ -118,6 +118,7 @@ test "a load that the unit refuses or ignores rolls the whole trial back" {
     expect result.stdout.contains("* Rolling back: the load of night didn't finish.\n")
     expect not result.stdout.contains("Loaded") and not result.stdout.contains("Confirmed")
     expect result.exit_code == 3 and unit_listing() == mast and read_copy("before") is none
+    expect read_copy("undone") == mast.replace("= 36", "= 44")
   })
 }
 
@@ -200,7 +201,7 @@ test "a load carries on past a hangup, which drops what was typed ahead" {
 
     expect relay.wait_for_exit(1m) is none and unit_listing() == big
     expect was_logged("Loaded big.") and was_logged("The input has ended.")
-    expect relay.wait_for_exit(10s) == 3 and unit_listing() == mast
+    expect relay.wait_for_exit(10s) == 3 and unit_listing() == mast and read_copy("undone") == big
   })
 }
 

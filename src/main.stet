@@ -12,6 +12,7 @@ import ./rollback
 import ./screen
 import ./state { State }
 import ./trial
+import ./undone { Work }
 import ./unit
 
 // Every change reaches the unit through one of these three, whose claims say when.
@@ -101,17 +102,17 @@ fn supervise(options: Options, is_interactive: Bool) -> u8 {
   claim before relay.run(_, _, _, _, _) { last State.load returned none }
 
   // A rollback is handed the original of that trial, or of the one that this session left open.
-  claim before rollback.run(_, _, original, _) {
+  claim before rollback.run(_, _, original, _, _) {
     (last State.load returned some(record) and original.text == record.original)
-      or (last relay.run returned :roll_back(wanted, _) and identical(original, wanted))
+      or (last relay.run returned :roll_back(wanted, _, _) and identical(original, wanted))
   }
 
   // Either trial does get its rollback, and the exit code says how that went.
   claim if succeeds {
-    (rollback.run called) == (State.load returned some(_) or relay.run returned :roll_back(_, _))
+    (rollback.run called) == (State.load returned some(_) or relay.run returned :roll_back(_, _, _))
   }
 
-  claim if fails { relay.run never returned :roll_back(_, _) }
+  claim if fails { relay.run never returned :roll_back(_, _, _) }
   claim if succeeds { (result == 3) == (rollback.run returned :restored) }
   claim if succeeds { (result == 4) == (rollback.run returned :failed) }
 
@@ -136,7 +137,11 @@ fn supervise(options: Options, is_interactive: Bool) -> u8 {
     sources = Sources { signals, listener }
     ending: relay.Ending = if saved is some(record) {
       // Its rollback may already have begun, so it gets no more time to be confirmed.
-      :roll_back(listing.parse(record.original), "an earlier trial was never confirmed")
+      :roll_back(
+        listing.parse(record.original),
+        Work(record),
+        "an earlier trial was never confirmed",
+      )
     } else if is_interactive {
       relay.run(edit link, state, edit inputs, sources, options.trial)
     } else {
@@ -147,11 +152,11 @@ fn supervise(options: Options, is_interactive: Bool) -> u8 {
     match ending {
       :finished => 0
       :finished_with_errors => 1
-      :roll_back(original, reason) => {
+      :roll_back(original, work, reason) => {
         screen.announce(state, "Rolling back: {reason}.")
         outcome = tasks.cancel_when_with(
           edit inputs,
-          () => rollback.run(edit link, state, original, options.retry_time),
+          () => rollback.run(edit link, state, original, work, options.retry_time),
           (edit lent) => relay.refuse_everything(edit lent, sources),
         )
         if outcome is :restored { 3 } else { 4 }

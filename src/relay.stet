@@ -8,10 +8,14 @@ import ./listing { Listing }
 import ./screen { announce, say }
 import ./state { State }
 import ./trial { Refusal, Trial, is_on_trial, is_settled }
+import ./undone { Work }
 
 // A rollback ends the session. Otherwise the rest of a pasted script would go on to be applied, and
 // perhaps confirmed, without its beginning.
-pub type Ending = finished | finished_with_errors | roll_back(original: Listing, reason: Text)
+pub type Ending =
+  | finished
+  | finished_with_errors
+  | roll_back(original: Listing, work: Work, reason: Text)
 
 type Relay {
   period: Duration,
@@ -58,11 +62,11 @@ pub fn run(
   claim before Inputs.next(_, _, _) { is_marked() }
 
   // The session ends without a rollback only if every line's trial was closed after it was typed.
-  claim if fails or result is not :roll_back(_, _) { is_settled() }
+  claim if fails or result is not :roll_back(_, _, _) { is_settled() }
 
   // A rollback goes back to an original that was saved since the last trial was closed, and so
   // never to one from before a confirmation.
-  claim if succeeds and result is :roll_back(original, _) { is_on_trial(original) }
+  claim if succeeds and result is :roll_back(original, _, _) { is_on_trial(original) }
 
   say("Connected to {link.read_listing().serial}. Type help for the commands, or Ctrl-D to leave.")
 
@@ -155,7 +159,8 @@ fn Relay.next_event(edit self, edit inputs: Inputs, sources: Sources) -> Event {
 fn Relay.deadline(self) -> MonotonicTime { @open?.deadline else MonotonicTime.distant_future() }
 
 fn Relay.ending(self, reason: Str) -> Ending {
-  if @open is some(open) { :roll_back(open.original, reason) } else { @finish() }
+  open = @open else return @finish()
+  :roll_back(open.original, Work(open.record), reason)
 }
 
 fn Relay.finish(self) -> Ending {

@@ -42,7 +42,7 @@ test "both the original and the previous configuration are saved" {
   with_mast(() => {
     type_lines(start_relay(), "set hostname mast-4\ndelete dns", "list dns")
     expect json.decode<state.Record>(read_file("state/trial.json") else "")
-      == state.Record { original: mast, previous: renamed, change: "delete dns" }
+      == state.Record { original: mast, previous: renamed, change: "delete dns", stage: :whole }
   })
 }
 

@@ -5,8 +5,9 @@ import ./config { Address, Change }
 import ./link { Link }
 import ./listing { Listing }
 import ./screen { announce }
-import ./state { Record, State }
+import ./state { State }
 import ./undo
+import ./undone { Work }
 
 pub type Outcome = restored | failed
 
@@ -20,7 +21,13 @@ const retry_pause = 5s
 
 // A unit may be restarting, so this starts new attempts until `retry_time` has passed. Each plans
 // from a new listing, since it's unknown how much of the last one took effect.
-pub fn run(edit link: Link, state: State, original: Listing, retry_time: Duration) -> Outcome {
+pub fn run(
+  edit link: Link,
+  state: State,
+  original: Listing,
+  take work: Work,
+  retry_time: Duration,
+) -> Outcome {
   // Success is reported only when the latest listing matches, and nothing was typed after it.
   claim before report_success(_) {
     last Link.read_listing returned fresh and fresh.text == original.text
@@ -40,7 +47,10 @@ pub fn run(edit link: Link, state: State, original: Listing, retry_time: Duratio
   claim before State.clear(_) { report_success called }
 
   // It never gives up while the only copy might be the one in memory, without trying to save that.
-  claim if result is :failed { State.save called }
+  claim if result is :failed {
+    after attempt(_, _, _, _) returned _ { State.save called }
+  }
+
   claim before State.save(_, saved) { saved.original == original.text }
 
   // Nothing is typed into another unit.
@@ -54,14 +64,16 @@ pub fn run(edit link: Link, state: State, original: Listing, retry_time: Duratio
   claim never uses type_changes except [restore]
 
   last_start = Clock.monotonic() + retry_time
-  while not attempt(edit link, state, original) {
+  while not attempt(edit link, state, original, edit work) {
     if Clock.monotonic() + retry_pause > last_start or tasks.sleep(retry_pause) is not :woke {
-      report_failure(state, original)
+      report_failure(state, work)
+      work.finish(state)
       return :failed
     }
   }
 
   report_success(state)
+  work.finish(state)
   state.clear() catch e {
     announce(state, "The next run may repeat this rollback: {e}")
   }
@@ -74,16 +86,16 @@ fn report_success(state: State) {
 }
 
 // A confirmation that the disk failed may have removed the record, so this saves one again.
-fn report_failure(state: State, original: Listing) {
-  state.save(Record { original: original.text, previous: original.text, change: "" }) catch e {
+fn report_failure(state: State, work: Work) {
+  state.save(work.record) catch e {
     return announce(state, "ROLLBACK FAILED. The original may not be saved, so check the unit: {e}")
   }
 
   announce(state, "ROLLBACK FAILED. The original is still saved. Run recover to try again.")
 }
 
-fn attempt(edit link: Link, state: State, original: Listing) -> Bool {
-  restore(edit link, state, original) catch e {
+fn attempt(edit link: Link, state: State, original: Listing, edit work: Work) -> Bool {
+  restore(edit link, state, original, edit work) catch e {
     announce(state, "Not restored: {e}")
     return false
   }
@@ -91,7 +103,7 @@ fn attempt(edit link: Link, state: State, original: Listing) -> Bool {
   true
 }
 
-fn restore(edit link: Link, state: State, original: Listing) {
+fn restore(edit link: Link, state: State, original: Listing, edit work: Work) {
   // The plan leads from a new listing to the original, and is what gets typed.
   claim before undo.plan(from, to) {
     last Link.read_listing returned listed
@@ -116,6 +128,7 @@ fn restore(edit link: Link, state: State, original: Listing) {
 
   current = link.read_listing(after_pause: true)
   current.check_same_unit(original)
+  work.set_aside(state, current)
 
   changes = undo.plan(current.config, original.config)
   announce_plan(state, changes)

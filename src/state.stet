@@ -6,12 +6,18 @@ import json { Json }
 import system
 import tasks
 
-// This is on disk for as long as a trial is open. After a failed rollback, it has no `change`.
+// This is on disk for as long as a trial is open.
 pub data Record {
   original: Text,  // the listing from before the trial's first change, which a rollback restores
-  previous: Text,  // the listing from just before `change`
-  change: Text,    // the latest line, which may or may not have reached the unit
+  previous: Text,  // the latest listing to show the trial's changes, apart from `change`
+  change: Text,    // the latest line, if any, which may or may not have reached the unit
+  stage: Stage = :unknown,
 }
+
+pub type Stage =
+  | whole    // the unit is as the technician's lines and finished loads left it
+  | partway  // a load or a rollback may have got some of the way from `previous`
+  | unknown  // an older release wrote the record
 
 Record is Json { is_saved = true }
 
@@ -29,7 +35,7 @@ pub Problem is Shown {
 
 // A disk that hangs mustn't hold up a rollback for long.
 const save_time = 30s
-const log_time = 2s
+pub const brief_time = 2s
 
 pub type State { folder: Path, lock: io.Lock }
 
@@ -44,14 +50,14 @@ pub fn State.open(folder: Path) -> State {
 
 fn State.record_path(self) -> Path { "{@folder}/trial.json" }
 
-pub fn State.save(self, record: Record) {
+pub fn State.save(self, record: Record, limit: Duration = save_time) {
   // It succeeds only once the whole record has been written and synced.
   claim if succeeds { io.save returned _ }
   claim before io.save(_, contents, is_durable) {
     is_durable and contents == json.encode(record).bytes
   }
 
-  @in_folder(() => io.save(@record_path(), json.encode(record)))
+  @in_folder(limit, () => io.save(@record_path(), json.encode(record)))
 }
 
 pub fn State.load(self) -> Record? {
@@ -66,7 +72,7 @@ pub fn State.load(self) -> Record? {
 pub fn State.clear(self) {
   claim if succeeds { io.remove(durable: true) returned _ }
 
-  @in_folder(() => io.remove(@record_path()))
+  @in_folder(save_time, () => io.remove(@record_path()))
 }
 
 pub data CopyEntry { name: Text, written: Moment }
@@ -77,16 +83,16 @@ fn State.copies_path(self) -> Path { "{@folder}/copies" }
 
 // Fails with `:exists` if the name is taken.
 pub fn State.add_copy(self, name: Str, text: Str) {
-  @write_copy(name, path => io.save_new_private(path, text))
+  @write_copy(name, save_time, path => io.save_new_private(path, text))
 }
 
-pub fn State.replace_copy(self, name: Str, text: Str) {
-  @write_copy(name, path => io.save_private(path, text))
+pub fn State.replace_copy(self, name: Str, text: Str, limit: Duration = save_time) {
+  @write_copy(name, limit, path => io.save_private(path, text))
 }
 
-fn State.write_copy(self, name: Str, write: fn(Path) fails io.Error) {
+fn State.write_copy(self, name: Str, limit: Duration, write: fn(Path) fails io.Error) {
   file_name = "{name}{copy_suffix}"
-  @in_folder(() => {
+  @in_folder(limit, () => {
     // `make_private_folders` may write a warning, and so wait for a terminal that's frozen.
     io.make_folders(@copies_path())
     write("{@copies_path()}/{file_name}")
@@ -96,7 +102,7 @@ fn State.write_copy(self, name: Str, write: fn(Path) fails io.Error) {
 // Returns none if it's missing. A `Folder` refuses a pipe, which could keep the relay waiting.
 pub fn State.read_copy(self, name: Str) -> Text? {
   file_name = "{name}{copy_suffix}"
-  @in_folder(() => {
+  @in_folder(save_time, () => {
     some(
       io.Folder.open_to_read(@copies_path()).read_text(file_name)
     ) catch io.Error { reason: :missing, .. } {
@@ -106,7 +112,7 @@ pub fn State.read_copy(self, name: Str) -> Text? {
 }
 
 pub fn State.list_copies(self) -> List<CopyEntry> {
-  entries = @in_folder(() => {
+  entries = @in_folder(save_time, () => {
     io.list(@copies_path()) catch io.Error { reason: :missing, .. } { [] }
   })
 
@@ -117,8 +123,8 @@ pub fn State.list_copies(self) -> List<CopyEntry> {
 }
 
 // The path may no longer lead to the folder that's locked, and a removal there would still succeed.
-fn State.in_folder<R: Owned>(self, work: fn() -> R fails io.Error) -> R {
-  on_disk(save_time, () => {
+fn State.in_folder<R: Owned>(self, limit: Duration, work: fn() -> R fails io.Error) -> R {
+  on_disk(limit, () => {
     found = file_details.metadata_of(io.Folder.open_to_read(@folder))
     if not found.is_same_file(file_details.metadata_of(@lock.file)) { fail Problem.replaced }
     work()
@@ -128,7 +134,7 @@ fn State.in_folder<R: Owned>(self, work: fn() -> R fails io.Error) -> R {
 pub fn State.log(self, message: Str) {
   now = Clock.now()
   lines = message.lines().map(line => "{now} {line}\n").join("")
-  on_disk(log_time, () => io.append_lines("{@folder}/log", lines))
+  on_disk(brief_time, () => io.append_lines("{@folder}/log", lines))
 }
 
 // A time limit alone can't interrupt a call on a mount that has hung.

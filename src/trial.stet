@@ -13,7 +13,7 @@ import ./undo
 pub type Trial {
   pub readonly original: Listing,
   pub readonly deadline: MonotonicTime,
-  record: Record,
+  pub readonly record: Record,
 }
   // This run and a later one would roll back to the same listing.
   claim @record.original == @original.text
@@ -112,7 +112,7 @@ pub fn forward(
   original = copy (open?.original else previous)
   previous.check_same_unit(original)
 
-  record = Record { original: original.text, previous: previous.text, change: line }
+  record = Record { original: original.text, previous: previous.text, change: line, stage: :whole }
   save_before_typing(edit open, state, record)
 
   var report = ""
@@ -198,7 +198,7 @@ pub fn load(
   copies.check_unit(wanted, previous)
   if copies.is_matched(wanted, previous) { return :already_matched }
 
-  record = Record { original: original.text, previous: previous.text, change: "load {name}" }
+  record = Record { original: original.text, previous: previous.text, change: "", stage: :partway }
   save_before_typing(edit open, state, record)
 
   announce(state, "Loading {name}.")
@@ -210,7 +210,12 @@ pub fn load(
     return :unfinished
   }
 
-  open = Trial { original, deadline: Clock.monotonic() + period, record }
+  loaded = Record { ..record, previous: current.text, stage: :whole }
+  state.save(loaded) catch e {
+    announce(state, "A later run's rollback may leave this load out of `undone`: {e}")
+  }
+
+  open = Trial { original, deadline: Clock.monotonic() + period, record: loaded }
   if current.text == original.text { close_by_itself(edit open, state) }
   :finished("Loaded {name}. A fresh listing matches it.\n{standing(open, period)}")
 }
