@@ -139,7 +139,7 @@ fn supervise(options: Options, is_interactive: Bool) -> u8 {
       // Its rollback may already have begun, so it gets no more time to be confirmed.
       :roll_back(
         listing.parse(record.original),
-        Work(record),
+        Work.of_earlier_run(record),
         "an earlier trial was never confirmed",
       )
     } else if is_interactive {

@@ -160,7 +160,7 @@ fn Relay.deadline(self) -> MonotonicTime { @open?.deadline else MonotonicTime.di
 
 fn Relay.ending(self, reason: Str) -> Ending {
   open = @open else return @finish()
-  :roll_back(open.original, Work(open.record), reason)
+  :roll_back(open.original, Work.of_this_run(open.record), reason)
 }
 
 fn Relay.finish(self) -> Ending {

@@ -1,11 +1,13 @@
+import json
 import server/scenarios {
-  HostProcess, power_loss, run_command, set_disk_fault, start_command, wait, write_file,
+  HostProcess, main_host, power_loss, run_command, set_disk_fault, wait, write_file,
 }
-import ./samples { big, mast }
+import ./samples { Step, after_steps, big, mast }
 import ./scenes {
   has_saved_trial, read_copy, run_script, start_relay, type_lines, unit_listing, unit_with_delay,
   was_logged, with_mast, write_copy,
 }
+import ./undo
 
 with scenarios
 
@@ -135,5 +137,102 @@ test "a hung disk holds a rollback up for only seconds, and `undone` is written 
 
     set_disk_fault(:ok)
     expect relay.wait_for_exit(1m) == 3 and read_copy("undone") == renamed
+  })
+}
+
+test "a rollback that the disk couldn't note doesn't leave `undone` half restored" {
+  with_mast(() => {
+    write_copy("big", big)
+    relay = start_relay(unit_with_delay(100ms))
+    type_lines(relay, each("load big", "delete radio"), "On trial")
+    main_host().edit_disk(disk => disk.denied.push("state/trial.json"))
+    type_lines(relay, "rollback", "Typing")
+    wait(250ms)
+    kill(relay)
+
+    main_host().edit_disk(disk => disk.denied.clear())
+    expect_recovered()
+    expect read_copy("undone") is none and was_logged("may be half restored")
+  })
+}
+
+test "a later run's `undone` has the last line only if the unit took it" {
+  with_mast(() => {
+    (console, line) = each(
+      ("slow", "delete radio"),
+      ("stubborn", "insert dns 1 10.9.9.9"),
+      ("good", "delete vpn"),
+      ("good", "help"),
+      ("good", "move dns 1 2"),
+    )
+
+    relay = start_relay(console)
+    type_lines(relay, "set hostname mast-4", "On trial")
+    relay.type_text("{line}\n")
+    wait(1s)
+    kill(relay)
+
+    work = unit_listing()
+    expect_recovered()
+    expect read_copy("undone") == work
+  })
+}
+
+test "an older release's trial is rolled back, and kept as `undone` only if it's all there" {
+  with_mast(() => {
+    both = renamed.replace("= 36", "= 44")
+    (previous, change, found, is_kept) = each(
+      (renamed, "set radio/uplink/channel 44", both, true),
+      (renamed, "set radio/uplink/channel 44", both.replace("mast-4", "another's"), true),
+      (renamed, "set radio/uplink/channel 44", renamed, false),
+      (renamed, "set radio/uplink/channel 44", mast.replace("= 36", "= 44"), false),
+      ("damaged", "set hostname mast-4", renamed, false),
+      (mast, "", renamed, false),
+    )
+
+    fields: List<(Text, Text)> = [("original", mast), ("previous", previous), ("change", change)]
+    write_file("state/trial.json", json.encode(Map.of_pairs(fields)))
+    write_file("mast.cfg", found)
+    expect_recovered()
+    expect read_copy("undone") == if is_kept { some(found) } else { none }
+  })
+}
+
+test "a unit that's partway through any rollback isn't taken for whole" (
+  setup: List<Step>,
+  changes: List<Step>,
+) {
+  original = after_steps(Config(), setup)
+  work = after_steps(original, changes)
+  record = Record {
+    original: listing.format("RU-1", original),
+    previous: listing.format("RU-1", work),
+    change: "",
+    stage: :whole,
+  }
+
+  var found = copy work
+  expect has_whole_trial(found, record)
+  for change in undo.plan(work, original) {
+    found.apply(change)
+    expect has_whole_trial(found, record) == (found == work)
+  }
+}
+
+test "whatever fails, `undone` is the old one or a whole listing from the trial" {
+  with_mast(() => {
+    loaded = renamed.replace("= 6", "= 11").replace("= 36", "= 44")
+    write_copy("night", loaded)
+    write_copy("undone", "the old one")
+    result = simulate(() => run_script("set hostname mast-4\nload night\nrollback"))
+    recovery = run_command("recover --state state good")
+    expect recovery.exit_code is 0 | 3 and unit_listing() == mast
+
+    undone = read_copy("undone")
+    expect undone == "the old one" or undone == renamed or undone == loaded
+    if result.stdout.contains("Loaded")
+        and not (result.stdout + recovery.stdout).contains("`undone`") {
+      expect undone == loaded
+    }
   })
 }
