@@ -129,8 +129,12 @@ spec fn was_told_to_stop() -> Bool {
 
 // Reads the signals that are waiting, and says whether any is one to stop. `next` won't report it.
 pub fn Inputs.take_signal_to_stop(edit self, sources: Sources) -> Bool {
+  claim result == was_told_to_stop() and last SignalQueue.next returned none
+
   var has_stop = false
   while sources.signals.next(0s) is some(signal) {
+    invariant has_stop == was_told_to_stop()
+
     @was_signaled = true
     if signal is not :hup { has_stop = true }
   }

@@ -23,13 +23,17 @@ claim never uses Link.exchange except [Link.type_line, Link.read_listing]
 claim never uses link.greet except [Link.read_listing]
 claim never uses Net.write except [Link.exchange, link.greet, control.answer, control.ask]
 
-// Nothing is confirmed or forwarded once a rollback has started.
+// Nothing is confirmed, forwarded or loaded once a rollback has started.
+claim before trial.load(_, _, _, _, _, _, _) { rollback.run never called }
 claim before trial.confirm(_, _, _) { rollback.run never called }
 claim before trial.forward(_, _, _, _, _) { rollback.run never called }
 
 // Nothing else discards a saved trial.
 claim never uses State.clear except [trial.close, rollback.run]
 claim never uses trial.close except [trial.confirm, trial.forward, trial.load]
+
+// Nothing else replaces a copy.
+claim never uses State.replace_copy except [relay.Relay.confirm, rollback.run]
 
 // Adds a trial period to a radio unit's configuration console.
 type Subcommand =
@@ -105,6 +109,13 @@ fn supervise(options: Options, is_interactive: Bool) -> u8 {
   claim before rollback.run(_, _, original, _, _) {
     (last State.load returned some(record) and original.text == record.original)
       or (last relay.run returned :roll_back(wanted, _, _) and identical(original, wanted))
+  }
+
+  // If that trial was left partway, the rollback knows.
+  claim before rollback.run(_, _, _, work, _) {
+    (last State.load returned some(record)
+        and (record.stage is not :partway or work.record == record))
+      or (last relay.run returned :roll_back(_, left, _) and work.record == left.record)
   }
 
   // Either trial does get its rollback, and the exit code says how that went.

@@ -5,8 +5,9 @@ import ./copies
 import ./inputs { Event, Inputs, Line, Sources, terminal_bytes }
 import ./link { Link }
 import ./listing { Listing }
+import ./loading
 import ./screen { announce, say }
-import ./state { State }
+import ./state { Record, State }
 import ./trial { Refusal, Trial, is_on_trial, is_settled }
 import ./undone { Work }
 
@@ -43,11 +44,20 @@ pub fn run(
 ) -> Ending {
   // Each trial gets the period that was asked for, and every wait for input has its deadline.
   claim before trial.forward(_, _, _, _, given) { given == period }
+  claim before trial.load(_, _, _, _, _, _, given) { given == period }
   claim never uses Inputs.next except [Relay.next_event]
 
-  // Nothing is forwarded or confirmed once a rollback is due.
+  // Nothing is forwarded, loaded or confirmed once a rollback is due.
+  claim before trial.load(_, _, _, _, _, _, _) { not is_over() }
   claim before trial.forward(_, _, _, _, _) { not is_over() }
   claim before trial.confirm(_, _, _) { not is_over() }
+
+  // A load that didn't finish is never confirmed, and is rolled back without another wait.
+  claim before trial.confirm(_, _, _) { loading.run never failed }
+  claim before Inputs.next(_, _, _) { loading.run never failed }
+  claim if loading.run failed {
+    succeeds and result is :roll_back(_, work, _) and is_load_left_out(work.record)
+  }
 
   // A confirmation meets an objection just when it came early, or is a caller's and a typed
   // rollback was found waiting.
@@ -66,7 +76,9 @@ pub fn run(
 
   // A rollback goes back to an original that was saved since the last trial was closed, and so
   // never to one from before a confirmation.
-  claim if succeeds and result is :roll_back(original, _, _) { is_on_trial(original) }
+  claim if succeeds and result is :roll_back(original, work, _) {
+    is_on_trial(original) and work.record.original == original.text
+  }
 
   say("Connected to {link.read_listing().serial}. Type help for the commands, or Ctrl-D to leave.")
 
@@ -74,6 +86,12 @@ pub fn run(
   while relay.rollback_reason is none and (inputs.has_keyboard or relay.open is not none) {
     invariant if relay.open is some(open) { is_on_trial(open.original) } else { is_settled() }
     invariant relay.rollback_reason is not none or not was_rollback_asked()
+    invariant if loading.run failed {
+      relay.rollback_reason is not none
+        and relay.open is some(open)
+        and is_load_left_out(open.record)
+    }
+
     invariant is_marked()
 
     match relay.next_event(edit inputs, sources) {
@@ -107,6 +125,13 @@ pub fn run(
 
 spec fn is_marked() -> Bool {
   after trial.forward(_, _, _, _, _) returned some(_) { Inputs.mark_early returned _ }
+    and after loading.run(_, _, _, _, _, _) returned _ { Inputs.mark_early returned _ }
+}
+
+// The record has the listing from just before the load that didn't finish.
+spec fn is_load_left_out(record: Record) -> Bool {
+  record.stage is :partway
+    and every loading.run(_, _, _, _, from, _) failed _ { record.previous == from.text }
 }
 
 spec fn is_over() -> Bool {
@@ -197,7 +222,7 @@ fn Relay.handle_line(
   typed: Line,
   is_early: Bool,
 ) -> Text? {
-  claim trial.forward.calls.size <= 1
+  claim trial.forward.calls.size + trial.load.calls.size <= 1
 
   line = read_command(typed) catch e {
     @complain("Not forwarded: {e.message}")

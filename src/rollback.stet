@@ -2,6 +2,7 @@
 import tasks
 import ./commands
 import ./config { Address, Change }
+import ./copies
 import ./link { Link }
 import ./listing { Listing }
 import ./screen { announce }
@@ -28,6 +29,8 @@ pub fn run(
   take work: Work,
   retry_time: Duration,
 ) -> Outcome {
+  proved require work.record.original == original.text
+
   // Success is reported only when the latest listing matches, and nothing was typed after it.
   claim before report_success(_) {
     last Link.read_listing returned fresh and fresh.text == original.text
@@ -53,6 +56,26 @@ pub fn run(
 
   claim before State.save(_, saved) { saved.original == original.text }
 
+  // `undone` only ever gets a listing from before this rollback typed anything. If a load or an
+  // earlier rollback is known to have left the unit partway, it's the one from before that.
+  claim before State.replace_copy(_, name, text, _) {
+    name == copies.undone_name
+      and text != original.text
+      and if work.record.stage is :partway {
+        text == work.record.previous
+      } else {
+        any Work.set_aside(aside, _, _) returned _ { text == aside.record.previous }
+          or (Link.type_line never called
+            and last Link.read_listing returned listed
+            and text == listed.text)
+      }
+  }
+
+  claim before Link.type_line(_, _) { Work.set_aside returned _ }
+  claim before Work.set_aside(aside, _, _) {
+    aside.record.stage is :partway or Link.type_line never called
+  }
+
   // Nothing is typed into another unit.
   claim before Link.type_line(_, _) {
     last Link.read_listing returned listed and listed.serial == original.serial
@@ -65,6 +88,15 @@ pub fn run(
 
   last_start = Clock.monotonic() + retry_time
   while not attempt(edit link, state, original, edit work) {
+    invariant work.record.original == original.text
+    invariant if (old work).record.stage is :partway { work.record == (old work).record }
+    invariant if work.record.stage is :partway {
+      (old work).record.stage is :partway
+        or any Work.set_aside(aside, _, _) returned _ { work.record == aside.record }
+    } else {
+      Link.type_line never called
+    }
+
     if Clock.monotonic() + retry_pause > last_start or tasks.sleep(retry_pause) is not :woke {
       report_failure(state, work)
       work.finish(state)

@@ -191,6 +191,66 @@ pub fn load(
   name: Str,
   period: Duration,
 ) -> Load {
+  // It begins only once a new listing of the right unit has been saved, with the trial's original.
+  claim before loading.run(_, _, _, _, from, to) {
+    last Link.read_listing returned listed
+      and identical(from, listed)
+      and last copies.read(_, name) returned wanted
+      and identical(to, wanted)
+      and wanted.serial == listed.serial
+      and last State.save(_, saved) returned _
+      and saved.previous == listed.text
+      and saved.stage is :partway
+      and if old open is some(earlier) {
+        saved.original == earlier.original.text and listed.serial == earlier.original.serial
+      } else {
+        saved.original == listed.text
+      }
+  }
+
+  claim never uses Link.type_line except [loading.run]
+
+  // It's called finished only if it was. If it never began, the trial is as it was.
+  claim (succeeds and result is :finished(_)) == (loading.run returned _)
+  claim (succeeds and result is :unfinished) == (loading.run failed)
+  claim if loading.run never called { identical(open, old open) }
+  claim if succeeds and result is :already_matched {
+    last Link.read_listing returned listed
+      and last copies.read returned wanted
+      and listed.config == wanted.config
+  }
+
+  // An unfinished load leaves a trial whose time is up, and whose record has none of that load.
+  claim if succeeds and result is :unfinished {
+    open is some(trial)
+      and last Clock.monotonic returned now
+      and trial.deadline <= now
+      and last State.save(_, saved) returned _
+      and trial.record == saved
+      and saved.stage is :partway
+  }
+
+  claim before State.save(_, _) { loading.run never failed }
+
+  // A finished one starts the period, unless it has brought back the original.
+  claim if succeeds and result is :finished(_) and open is some(trial) {
+    any Clock.monotonic() returned now { trial.deadline == now + period }
+  }
+
+  claim if old open is some(earlier) and open is some(trial) {
+    trial.original.text == earlier.original.text
+  }
+
+  claim before State.clear(_) {
+    (old open is none and loading.run never called)
+      or (last loading.run returned fresh
+        and any State.save(_, saved) returned _ { fresh.text == saved.original })
+  }
+
+  claim if open is none and loading.run never called {
+    after State.save(_, _) failed _ { State.clear called }
+  }
+
   wanted = copies.read(state, name)
   previous = link.read_listing(after_pause: true)
   original = copy (open?.original else previous)

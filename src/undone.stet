@@ -8,6 +8,7 @@ import ./state { Record, State, brief_time }
 
 // Once the record's stage is `partway`, its `previous` is the work, and never changes again.
 pub type Work { pub readonly record: Record, is_inherited: Bool, is_set_aside: Bool = false }
+  claim if @is_set_aside { @record.stage is :partway }
 
 pub fn Work.of_this_run(take record: Record) -> Work { Work { record, is_inherited: false } }
 
@@ -20,6 +21,15 @@ pub fn Work.of_earlier_run(take record: Record) -> Work {
 // Call this with the listing that each attempt at a rollback plans from, before it types. Only the
 // first can show the work, and a later run has to be able to tell.
 pub fn Work.set_aside(edit self, state: State, current: Listing) {
+  claim if (old self).record.stage is :partway {
+    @record == (old self).record
+  } else {
+    @record.stage is :partway
+      and (@record.previous == current.text or @record.previous == @record.original)
+  }
+
+  claim @record.original == (old self).record.original
+
   if @is_set_aside { return }
   if @record.stage is not :partway {
     is_whole = not @is_inherited or has_whole_trial(current.config, @record)
