@@ -3,7 +3,9 @@ import server/scenarios {
   CommandResult, HostProcess, becomes_true, read_file, run_command, set_disk_fault, start_command,
   wait, write_file,
 }
-import ./samples { big, mast }
+import ./config { Config }
+import ./listing
+import ./samples { Step, after_steps, big, mast }
 import ./scenes {
   hang_up, has_saved_trial, read_copy, run_script, start_at_terminal, start_relay, type_lines,
   unit_listing, unit_with_delay, was_logged, with_mast, write_copy,
@@ -58,6 +60,25 @@ test "a copy made by hand is loaded once, and loading the original ends the tria
     ]
     expect result.exit_code == 0 and not has_saved_trial()
     expect read_copy("before") is none and read_copy("undone") is none
+  })
+}
+
+type Steps = List<Step> where it.size <= 8
+
+test "any copy is loaded over any configuration, and the way back is kept" (
+  setup: Steps,
+  changes: Steps,
+) {
+  settings = after_steps(Config(), setup)
+  original = listing.format("RU-1", settings)
+  wanted = listing.format("RU-1", after_steps(settings, changes))
+  with_mast(() => {
+    write_file("mast.cfg", original)
+    write_copy("wanted", wanted)
+    _ = run_script("load wanted\nconfirm")
+    expect unit_listing() == wanted
+    _ = run_script("load before\nconfirm")
+    expect unit_listing() == original
   })
 }
 

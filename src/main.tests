@@ -1,7 +1,7 @@
 // The whole program, while its disk and its machine fail.
 import server/scenarios { main_host, power_loss, run_command, set_disk_fault, wait, write_file }
 import ./samples { mast }
-import ./scenes { has_saved_trial, start_relay, type_lines, unit_listing, with_mast }
+import ./scenes { has_saved_trial, read_copy, start_relay, type_lines, unit_listing, with_mast }
 
 with scenarios
 
@@ -90,11 +90,32 @@ test "a damaged record stops the relay, and is left for a person to look at" {
 }
 
 type Hostname = Int where 3 <= it <= 5
-type Step = rename(Hostname) | confirm | call_confirm | pause | crash
+type Kept = mine | before | undone
+type Step = rename(Hostname) | save | load(Kept) | confirm | call_confirm | pause | crash
 type Steps = List<Step> where it.size <= 12
 
 // What the unit should have now and after a rollback, and how long the trial has been running.
-data Expected { current: Hostname = 3, confirmed: Hostname = 3, waited: Duration = 0s }
+data Expected {
+  current: Hostname = 3,
+  confirmed: Hostname = 3,
+  waited: Duration = 0s,
+  copies: Map<Kept, Hostname> = Map(),
+}
+
+fn Expected.change(edit self, number: Hostname) {
+  if number != @current { @waited = 0s }
+  @current = number
+}
+
+fn Expected.confirm(edit self) {
+  if @current != @confirmed { @copies[:before] = @confirmed }
+  @confirmed = @current
+}
+
+fn Expected.roll_back(edit self) {
+  if @current != @confirmed { @copies[:undone] = @current }
+  @current = @confirmed
+}
 
 fn mast_named(number: Hostname) -> Text { mast.replace("mast-3", "mast-{number}") }
 
@@ -105,17 +126,24 @@ test "any session agrees with a plain model" (steps: Steps) {
       match step {
         :rename(number) => {
           relay.type_text("set hostname mast-{number}\n")
-          if number != expected.current { expected.waited = 0s }
-          expected.current = number
+          expected.change(number)
+        }
+        :save => {
+          relay.type_text("save mine\n")
+          if not expected.copies.has(:mine) { expected.copies[:mine] = expected.current }
+        }
+        :load(kept) => {
+          relay.type_text("load {kept.name}\n")
+          if expected.copies.get(kept) is some(number) { expected.change(number) }
         }
         :confirm => {
           relay.type_text("confirm\n")
-          expected.confirmed = expected.current
+          expected.confirm()
         }
         :call_confirm => {
           is_accepted = run_command("confirm --state state").exit_code == 0
           expect is_accepted == (expected.current != expected.confirmed)
-          expected.confirmed = expected.current
+          expected.confirm()
         }
         :pause => {
           wait(21s)
@@ -123,7 +151,7 @@ test "any session agrees with a plain model" (steps: Steps) {
           if expected.waited > 1m and expected.current != expected.confirmed {
             expect relay.wait_for_exit(1s) == 3
             relay = start_relay()
-            expected.current = expected.confirmed
+            expected.roll_back()
           }
         }
         :crash => {
@@ -131,13 +159,16 @@ test "any session agrees with a plain model" (steps: Steps) {
           exit_code = run_command("recover --state state good").exit_code
           expect exit_code == if expected.current == expected.confirmed { 0 } else { 3 }
           relay = start_relay()
-          expected.current = expected.confirmed
+          expected.roll_back()
         }
       }
 
       wait(500ms)
       expect unit_listing() == mast_named(expected.current)
       expect has_saved_trial() == (expected.current != expected.confirmed)
+      for kept in Kept.all {
+        expect read_copy(kept.name) == expected.copies.get(kept).map(number => mast_named(number))
+      }
     }
   })
 }
