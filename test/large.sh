@@ -1,7 +1,14 @@
 #!/bin/sh
 # Rolls back changes to a configuration of 50,000 lines, and then a deletion that takes 600 commands
-# to undo.
+# to undo. Each time, it then loads what was rolled back, and after that the original again.
 set -eu
+
+expect_loaded() {
+  cp "state/copies/$1.cfg" wanted.cfg
+  printf 'load %s\nconfirm\n' "$1" |
+    "$PROGRAM" relay --state state "$PROGRAM" unit mast.cfg > output || { tail output; exit 1; }
+  cmp wanted.cfg mast.cfg
+}
 
 # Takes the number of sections and of list entries, and the changes to make.
 expect_rolled_back() {
@@ -18,6 +25,11 @@ expect_rolled_back() {
   printf '%b\nrollback\n' "$3" |
     "$PROGRAM" relay --state state "$PROGRAM" unit mast.cfg > output || code=$?
   [ "$code" = 3 ] || { tail output; exit 1; }
+  cmp original.cfg mast.cfg
+
+  expect_loaded undone
+  if cmp -s original.cfg mast.cfg; then exit 1; fi
+  expect_loaded before
   cmp original.cfg mast.cfg
 }
 

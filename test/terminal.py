@@ -85,6 +85,17 @@ class Relay:
         log = self.state / "log"
         return log.exists() and text in log.read_text()
 
+    def copy_path(self, name):
+        return self.state / "copies" / f"{name}.cfg"
+
+    def recover(self):
+        """Kills the relay, and has a new run roll its trial back."""
+        os.kill(self.pid, signal.SIGKILL)
+        self.exit_code()
+        command = [PROGRAM, "recover", "--state", self.state, *self.console]
+        assert subprocess.run(command, stdout=subprocess.DEVNULL).returncode == 3
+        assert self.flash.read_text() == ORIGINAL
+
     def exit_code(self):
         _, status = os.waitpid(self.pid, 0)
         self.pid = None
@@ -189,6 +200,56 @@ for size in [4094, 4096, 6000]:
                 assert f"certificate = {line.split()[-1]}\n" in flash
             else:
                 assert flash == ORIGINAL, "part of a line was forwarded"
+
+with Relay("copies", "1h") as relay:
+    relay.type("save morning\r", "Saved morning.")
+    relay.type("delete radio\r", "[undo in")
+    relay.type("confirm\r", "Confirmed.")
+    for path in [relay.state / "copies", relay.copy_path("morning"), relay.copy_path("before")]:
+        assert path.stat().st_mode & 0o077 == 0, f"{path} isn't private"
+
+    # Reading a named pipe would keep the relay waiting for a writer.
+    os.mkfifo(relay.copy_path("pipe"))
+    relay.type("load pipe\r", "Not loaded: ")
+
+BIG = ORIGINAL.replace("radio {", "".join(f"k{n:02} = {n}\n" for n in range(1, 41)) + "radio {")
+
+
+def begin_load(relay):
+    """Starts a load that takes longer than the trial, and waits until it's partway."""
+    relay.copy_path("big").parent.mkdir()
+    relay.copy_path("big").write_text(BIG)
+    relay.type("load big\r", "Loading big.")
+    wait_until(lambda: "k05" in relay.flash.read_text())
+
+
+with Relay("load-confirmed", "3s", delay="100ms") as relay:
+    relay.type("set hostname x\r", "On trial")
+    begin_load(relay)
+    confirm = [PROGRAM, "confirm", "--state", relay.state]
+    assert b"it was sent before" in subprocess.run(confirm, capture_output=True).stdout
+    subprocess.run(confirm, check=True)
+    assert relay.flash.read_text() == BIG and relay.copy_path("before").read_text() == ORIGINAL
+
+with Relay("load-ctrl-c", "3s", delay="100ms") as relay:
+    begin_load(relay)
+    relay.type("\x03", "Rolling back: the load of big didn't finish.")
+    relay.expect_rolled_back()
+    assert not relay.has_logged("delete k40") and not relay.copy_path("undone").exists()
+
+with Relay("load-killed", "3s", delay="100ms") as relay:
+    begin_load(relay)
+    relay.recover()
+    assert not relay.has_logged("delete k40") and not relay.copy_path("undone").exists()
+
+# The trial runs out after the load, and then its rollback is killed.
+with Relay("load-hangup", "3s", delay="100ms") as relay:
+    begin_load(relay)
+    os.close(relay.terminal)
+    wait_until(lambda: relay.has_logged("the trial ran out"))
+    wait_until(lambda: "k05" not in relay.flash.read_text())
+    relay.recover()
+    assert relay.copy_path("undone").read_text() == BIG
 
 # The kernel stops a job that reads its terminal from the background, or writes to it after
 # `stty tostop`.
