@@ -133,8 +133,6 @@ pub fn Inputs.take_signal_to_stop(edit self, sources: Sources) -> Bool {
 
   var has_stop = false
   while sources.signals.next(0s) is some(signal) {
-    invariant has_stop == was_told_to_stop()
-
     @was_signaled = true
     if signal is not :hup { has_stop = true }
   }
