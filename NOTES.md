@@ -106,8 +106,8 @@
 - `before` is the original of the latest trial that was confirmed. It's written just after the
   confirmation, so a crash between the two leaves the older one.
 - `undone` is the unit as the latest rollback found it, with anyone else's changes too. After an
-  unfinished load, it's the unit from just before that load. If that's the trial's original, `undone`
-  is left alone.
+  unfinished load, it's the unit from just before that load. If that's the trial's original,
+  `undone` is left alone.
 - If `before` or `undone` can't be written, the relay says so and goes on, with the same exit code.
 - An older release didn't note that a rollback had begun. So a trial that it left replaces `undone`
   only if the unit still has all of that trial's changes, including the last line's.
