@@ -1,12 +1,11 @@
 # Notes
 
 ## Open questions
-- **What should `undone` be when a rollback couldn't note on disk that it had begun, and was then
-  interrupted?** A full disk mustn't stop the rollback, so the next run has only the unit to go by.
-  It keeps the unit if that still has all the trial's changes, and otherwise leaves `undone` alone.
-  One case can't be told apart: a rollback that had undone just the last line looks like a line that
-  never arrived, so `undone` is then the unit from before that line. The alternative is a second
-  save for every line.
+- **Should a `together` line that's typed at a terminal be able to confirm its own changes?** Its
+  commands are meant to act as if each were typed after the answer to the one before. But its
+  `confirm` arrived before those changes were reported, so accepting it would break rule 8, and
+  could keep the very change that cut the link. So it's refused as early, and the trial goes on. A
+  line that's piped in can confirm itself.
 
 ## Rules that must always hold
 1. My change never reaches the unit until the configuration from before it is safely on disk.
@@ -22,7 +21,9 @@
 9. A line of mine is never typed into the unit twice, however often the console is opened.
 10. A load that didn't finish can never be confirmed.
 11. I'm only told that a copy is loaded when a fresh listing has exactly its settings.
-12. `undone` is never half loaded or half restored.
+12. `undone` is never half loaded or half restored, but for the one case under Copies.
+13. A line's commands reach the unit in order, once at most, and none after one that was refused.
+14. Being cut off partway through a line doesn't lose the rest of its changes.
 
 ## Other rules
 - The console language is this project's own, and the simulated unit speaks it.
@@ -84,6 +85,23 @@
   already there keeps its mode, with a warning if that's open to others.
 - The state folder holds a Unix socket, so a relative path to it can have only about 90 bytes.
 
+## Several commands on a line
+- A word ends at a space, so `together;show` is an ordinary line, and goes to the unit. Inside a
+  `together` line, a value can't have a `;`.
+- The whole line arrives with its newline. So at a terminal, its `confirm` is early if any change
+  has been reported since then. There's no prompt between its commands.
+- Once a line is taken up, it carries on past a hangup or the end of the input, which is reported
+  after its last command. A hangup drops one that's still waiting, like any other line.
+- Lines and calls wait for the last command, even a `rollback` or a `status`. The deadline and a
+  signal to stop come ahead of the next command.
+- A `rollback` anywhere in a waiting `together` line counts as a typed `rollback` that's waiting,
+  unless that line will be refused whole.
+- The unit has refused a command if its answer begins with `error: `, unless that's just the text of
+  an `echo`. The relay has refused one that would make the exit code 1 on a line of its own, or that
+  comes once a rollback has started. A load that doesn't finish is refused too.
+- After a refusal, or a command whose effect is unknown, any that follow are skipped. That's said
+  once and logged, and counts as a line that isn't forwarded. What's on trial stays on trial.
+
 ## Copies
 - A copy is a listing in the state folder, as copies/NAME.cfg. A name is 1 to 64 ASCII letters,
   digits, `-` and `_`. After a power cut, a copy is the old one or the new one, whole.
@@ -108,6 +126,9 @@
 - `undone` is the unit as the latest rollback found it, with anyone else's changes too. After an
   unfinished load, it's the unit from just before that load. If that's the trial's original,
   `undone` is left alone.
+- `undone` may lack the trial's last line in one case: a rollback couldn't note on disk that it had
+  begun, undid just that line, and was then interrupted. There's no second save to tell that apart.
+  If it had undone more, the next run leaves `undone` alone.
 - If `before` or `undone` can't be written, the relay says so and goes on, with the same exit code.
 - An older release didn't note that a rollback had begun. So a trial that it left replaces `undone`
   only if the unit still has all of that trial's changes, including the last line's.
