@@ -7,6 +7,15 @@ pub const prompt = "radio> "
 // The answer to a command that was refused begins with this.
 pub const error_prefix = "error: "
 
+// Says whether the unit refused the line that it gave this answer to.
+pub fn was_refused(line: Str, answer: Str) -> Bool {
+  if first_word(line) is ("echo", text) and answer == "{text}\n" { return false }
+
+  // A line that reads like a refusal is no command, and its answer may have been taken for its
+  // echo.
+  answer.starts_with(error_prefix) or line.starts_with(error_prefix)
+}
+
 const name_bytes = ascii_set_where(c => c is 'a'..='z' | 'A'..='Z' | '0'..='9' | '-' | '_' | '.')
 
 pub fn is_name(text: Str) -> Bool {

@@ -40,3 +40,11 @@ test "a malformed command isn't read" {
   )
   expect parse(line) is none
 }
+
+test "a refusal is told from an answer that only looks like one" {
+  expect was_refused("delete nope", "error: no such item\n")
+  expect was_refused("echo hello", "error: busy\n")
+  expect was_refused("error: not a command, try help", "")
+  expect not was_refused("delete dns", "")
+  expect not was_refused("echo  error: none", "error: none\n")
+}

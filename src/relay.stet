@@ -8,7 +8,7 @@ import ./listing { Listing }
 import ./loading
 import ./screen { announce, say }
 import ./state { Record, State }
-import ./trial { Refusal, Trial, is_on_trial, is_settled }
+import ./trial { Outcome, Refusal, Trial, is_on_trial, is_settled }
 import ./undone { Work }
 
 // A rollback ends the session. Otherwise the rest of a pasted script would go on to be applied, and
@@ -98,10 +98,11 @@ pub fn run(
       :time_up => return relay.ending("the trial ran out without a confirmation")
       :interrupted => return relay.ending("the relay was told to stop")
       :line(typed, is_early) => {
-        report =
-          relay.handle_line(edit link, state, edit inputs, sources, typed, is_early) else continue
-        inputs.mark_early(sources, relay.deadline())
-        announce(state, report)
+        outcome = relay.handle_line(edit link, state, edit inputs, sources, typed, is_early)
+        if outcome.report is some(report) {
+          inputs.mark_early(sources, relay.deadline())
+          announce(state, report)
+        }
       }
       :caller(caller, is_early) => control.answer(caller, request => {
         would_overtake =
@@ -124,8 +125,9 @@ pub fn run(
 }
 
 spec fn is_marked() -> Bool {
-  after trial.forward(_, _, _, _, _) returned some(_) { Inputs.mark_early returned _ }
-    and after loading.run(_, _, _, _, _, _) returned _ { Inputs.mark_early returned _ }
+  after trial.forward(_, _, _, _, _) returned Outcome { report: some(_), .. } {
+    Inputs.mark_early returned _
+  } and after loading.run(_, _, _, _, _, _) returned _ { Inputs.mark_early returned _ }
 }
 
 // The record has the listing from just before the load that didn't finish.
@@ -212,7 +214,6 @@ fn is_rollback(typed: Line) -> Bool {
   Request.from_name(line) is some(:rollback)
 }
 
-// Returns the report of a change, which hasn't been announced yet.
 fn Relay.handle_line(
   edit self,
   edit link: Link,
@@ -221,45 +222,41 @@ fn Relay.handle_line(
   sources: Sources,
   typed: Line,
   is_early: Bool,
-) -> Text? {
+) -> Outcome {
   claim trial.forward.calls.size + trial.load.calls.size <= 1
 
-  line = read_command(typed) catch e {
-    @complain("Not forwarded: {e.message}")
-    return none
-  }
-
+  line = read_command(typed) catch e { return @refuse("Not forwarded: {e.message}") }
   if Request.from_name(line) is some(request) {
     reply = @handle_request(state, request, objection_if(is_early))
-    if reply.is_done { say(reply.message) } else { @complain(reply.message) }
-    return none
+    if not reply.is_done { return @refuse(reply.message) }
+    say(reply.message)
+    return Outcome { is_done: true }
   }
 
   match commands.first_word(line) {
     ("", _) => {}
     ("show", "") => screen.show(link.read_listing(after_pause: true).text) catch e {
-      @complain("No listing: {e}")
+      return @refuse("No listing: {e}")
     }
     ("save", name) => say(copies.save(edit link, state, name)) catch e {
-      @complain("Not saved: {e}")
+      return @refuse("Not saved: {e}")
     }
-    ("copies", "") => say(copies.list(state)) catch e { @complain("Not listed: {e}") }
+    ("copies", "") => say(copies.list(state)) catch e { return @refuse("Not listed: {e}") }
     ("diff", name) => say(copies.diff(edit link, state, name)) catch e {
-      @complain("Not compared: {e}")
+      return @refuse("Not compared: {e}")
     }
     ("load", name) => return @load(edit link, state, edit inputs, sources, name)
     else => {
-      report = trial.forward(edit @open, edit link, state, line, @period) catch e {
-        @complain("Not forwarded: {e}")
-        none
+      outcome = trial.forward(edit @open, edit link, state, line, @period) catch e {
+        @refuse("Not forwarded: {e}")
       }
 
       if line == "help" { screen.show(help) }
-      return report
+      return outcome
     }
   }
 
-  none
+  Outcome { is_done: true }
 }
 
 fn Relay.load(
@@ -269,19 +266,22 @@ fn Relay.load(
   edit inputs: Inputs,
   sources: Sources,
   name: Str,
-) -> Text? {
-  outcome = trial.load(edit @open, edit link, state, edit inputs, sources, name, @period) catch e {
-    @complain("Not loaded: {e}")
-    return none
+) -> Outcome {
+  load = trial.load(edit @open, edit link, state, edit inputs, sources, name, @period) catch e {
+    return @refuse("Not loaded: {e}")
   }
 
-  match outcome {
-    :already_matched => say(copies.already_matches(name))
-    :finished(report) => return report
-    :unfinished => @rollback_reason = "the load of {name} didn't finish"
+  match load {
+    :already_matched => {
+      say(copies.already_matches(name))
+      Outcome { is_done: true }
+    }
+    :finished(report) => Outcome { is_done: true, report }
+    :unfinished => {
+      @rollback_reason = "the load of {name} didn't finish"
+      Outcome { is_done: false }
+    }
   }
-
-  none
 }
 
 fn objection_if(is_early: Bool) -> Refusal? {
@@ -328,6 +328,11 @@ fn Relay.confirm(edit self, state: State, objection: Refusal?) -> Reply {
 fn Relay.complain(edit self, message: Str) {
   @has_errors = true
   say(message)
+}
+
+fn Relay.refuse(edit self, message: Str) -> Outcome {
+  @complain(message)
+  Outcome { is_done: false }
 }
 
 fn Relay.status(self) -> Text {

@@ -36,16 +36,21 @@ pub spec fn is_on_trial(original: Listing) -> Bool {
     }
 }
 
+// What became of a command.
+pub data Outcome {
+  is_done: Bool,         // it wasn't refused, and its effect is known
+  report: Text? = none,  // the report of a change, which hasn't been announced yet
+}
+
 // Forwards one line. Only the listings say whether it's a change, so every line is treated as one
-// until they show otherwise. If this fails, the line wasn't forwarded. Returns the report of a
-// change, for the caller to announce.
+// until they show otherwise. If this fails, the line wasn't forwarded.
 pub fn forward(
   edit open: Trial?,
   edit link: Link,
   state: State,
   line: Str,
   period: Duration,
-) -> Text? {
+) -> Outcome {
   // The line is typed only once a new listing has been saved, along with the trial's original.
   claim before Link.type_line(_, typed) {
     typed == line
@@ -99,7 +104,7 @@ pub fn forward(
   }
 
   // Only a line that was seen to change nothing goes without a report.
-  claim if succeeds { (result is none) == is_seen_unchanged() }
+  claim if succeeds { (result.report is none) == is_seen_unchanged() }
 
   claim if fails { identical(open, old open) }
 
@@ -116,7 +121,7 @@ pub fn forward(
   save_before_typing(edit open, state, record)
 
   var report = ""
-  current = type_and_list(edit link, line, edit report)
+  (is_done, current) = type_and_list(edit link, line, edit report)
 
   has_changed = current?.text != previous.text
 
@@ -136,8 +141,8 @@ pub fn forward(
   }
 
   if current?.text == original.text { close_by_itself(edit open, state) }
-  if not has_changed { return none }
-  report + standing(open, period)
+  if not has_changed { return Outcome { is_done } }
+  Outcome { is_done, report: report + standing(open, period) }
 }
 
 fn save_before_typing(edit open: Trial?, state: State, record: Record) {
@@ -163,18 +168,20 @@ fn standing(open: Trial?, period: Duration) -> Text {
 }
 
 spec fn is_seen_unchanged() -> Bool {
-  last type_and_list returned some(listed)
+  last type_and_list returned (_, some(listed))
     and any State.save(_, saved) returned _ { saved.previous == listed.text }
 }
 
-// Returns none if it's unknown what the line did.
-fn type_and_list(edit link: Link, line: Str, edit report: Text) -> Listing? {
+// Returns whether the unit accepted the line, and a listing from after it. If it's unknown what the
+// line did, those are false and none.
+fn type_and_list(edit link: Link, line: Str, edit report: Text) -> (Bool, Listing?) {
   {
-    screen.show(link.type_line(line))
-    some(link.read_listing())
+    answer = link.type_line(line)
+    screen.show(answer)
+    (not commands.was_refused(line, answer), some(link.read_listing()))
   } catch e {
     report.add("`{line}` may or may not have taken effect: {e}\n")
-    none
+    (false, none)
   }
 }
 
