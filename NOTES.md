@@ -100,7 +100,8 @@
   an `echo`. The relay has refused one that would make the exit code 1 on a line of its own, or that
   comes once a rollback has started. A load that doesn't finish is refused too.
 - After a refusal, or a command whose effect is unknown, any that follow are skipped. That's said
-  once and logged, and counts as a line that isn't forwarded. What's on trial stays on trial.
+  once, and logged unless a rollback has started. It counts as a line that isn't forwarded, and
+  what's on trial stays on trial.
 
 ## Copies
 - A copy is a listing in the state folder, as copies/NAME.cfg. A name is 1 to 64 ASCII letters,

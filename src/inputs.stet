@@ -14,7 +14,10 @@ pub type Event =
   | interrupted
   | time_up
 
-pub type Line = whole(List<u8>) | too_long
+pub type Line =
+  | whole(List<u8>)
+  | too_long
+  | command(Text)  // one of several on a line, which has already been checked
 
 const max_line_bytes = 1_048_576
 
@@ -39,6 +42,10 @@ pub data Sources { signals: read SignalQueue, listener: read net.Conn? }
 
 pub type Inputs {
   keyboard: job.Stream,
+
+  // The commands that are left of a line that holds several. Other lines and callers wait for them.
+  pub readonly rest: Deque<Text> = Deque(),
+  is_rest_early: Bool = false,
   lines: Deque<Line> = Deque(),
 
   // This is never passed on without its newline: "channel 1" may be the start of "channel 149".
@@ -97,6 +104,10 @@ pub fn Inputs.next(edit self, sources: Sources, deadline: MonotonicTime) -> Even
     if time_left <= 0s { return :time_up }
     if replace(edit @is_interrupted, false) { return :interrupted }
     if had_keyboard and not @has_keyboard { return :keyboard_closed }
+    if @rest.pop_front() is some(command) {
+      return :line(:command(command), @is_rest_early and @keyboard.is_terminal)
+    }
+
     if @callers.pop_front() is some(caller) {
       return :caller(caller, count_off(edit @early_callers) or @is_behind)
     }
@@ -115,6 +126,15 @@ pub fn Inputs.next(edit self, sources: Sources, deadline: MonotonicTime) -> Even
     has_looked = true
   }
 }
+
+// Has `next` give out the commands of the line that it gave out last.
+pub fn Inputs.begin_commands(edit self, take commands: List<Text>, is_early: Bool) {
+  @rest = Deque.of(commands)
+  @is_rest_early = is_early
+}
+
+// Returns false if there was nothing left to drop.
+pub fn Inputs.drop_rest(edit self) -> Bool { not replace(edit @rest, Deque()).is_empty() }
 
 // Takes one off the count, and returns false if there was none left.
 fn count_off(edit count: Size) -> Bool {
@@ -162,6 +182,7 @@ pub fn Inputs.mark_early(edit self, sources: Sources, deadline: MonotonicTime) {
     @is_behind = not @read_ahead(deadline, () => accept_caller(sources))
   }
 
+  @is_rest_early = true
   @early_lines = @lines.size
   @early_callers = @callers.size
 }
@@ -212,7 +233,7 @@ fn Inputs.add_arrivals(edit self, take accepted: Net.accept, typing: Stdin.read)
 // hung up is no longer a terminal, even if no signal said so.
 fn Inputs.is_typing_over(self) -> Bool {
   if @was_signaled { return true }
-  if @lines.is_empty() { return @has_read_end }
+  if @lines.is_empty() and @rest.is_empty() { return @has_read_end }
   @keyboard.is_terminal and not Terminal.is_terminal(:input)
 }
 
@@ -224,7 +245,7 @@ fn Inputs.add_signal(edit self, signal: unix.SignalKind) {
 // Lines that were typed ahead are dropped. One could confirm the very change that cut the link.
 fn Inputs.close_keyboard(edit self) {
   @end_line()
-  if @lines.any(line => not is_blank(line)) { @has_dropped_typing = true }
+  if @drop_rest() or @lines.any(line => not is_blank(line)) { @has_dropped_typing = true }
   @lines = Deque()
   @has_keyboard = false
 }

@@ -8,6 +8,7 @@ import ./listing { Listing }
 import ./loading
 import ./screen { announce, say }
 import ./state { Record, State }
+import ./together
 import ./trial { Outcome, Refusal, Trial, is_on_trial, is_settled }
 import ./undone { Work }
 
@@ -33,7 +34,10 @@ const help = """
   copies                    list the copies
   diff NAME                 show the commands that would load a copy
   load NAME                 make the unit match a copy, on trial
+  together COMMAND; ...     send several commands on one line
   """
+
+const skipped = "Skipped the rest of the line."
 
 pub fn run(
   edit link: Link,
@@ -103,6 +107,11 @@ pub fn run(
           inputs.mark_early(sources, relay.deadline())
           announce(state, report)
         }
+
+        if not outcome.is_done and inputs.drop_rest() {
+          relay.complain(skipped)
+          screen.log(state, skipped)
+        }
       }
       :caller(caller, is_early) => control.answer(caller, request => {
         would_overtake =
@@ -152,7 +161,10 @@ pub fn refuse_everything(edit inputs: Inputs, sources: Sources) {
   refusal = "Refused: the rollback has started."
   loop {
     match inputs.next(sources, MonotonicTime.distant_future()) {
-      :line(_, _) => say(refusal)
+      :line(_, _) => {
+        say(refusal)
+        if inputs.drop_rest() { say(skipped) }
+      }
       :caller(caller, _) => control.answer(caller, request => match request {
         :confirm => Reply { is_done: false, message: refusal }
         :rollback | :status => Reply { is_done: true, message: "The rollback has started." }
@@ -169,14 +181,15 @@ fn Relay.next_event(edit self, edit inputs: Inputs, sources: Sources) -> Event {
     if old @open is some(open) { deadline == open.deadline }
   }
 
-  is_prompting = inputs.has_keyboard
+  had_keyboard = inputs.has_keyboard
+  is_prompting = had_keyboard and inputs.rest.is_empty()
   if is_prompting { screen.prompt(@prompt()) }
   event = inputs.next(sources, @deadline())
 
   // Nobody pressed Enter, so the prompt's line is still open.
   if is_prompting and event is not :line(_, _) { screen.prompt("\n") }
 
-  if is_prompting and inputs.has_dropped_typing {
+  if had_keyboard and inputs.has_dropped_typing {
     @complain("Not forwarded: the input ended with a line unfinished or still waiting")
   }
 
@@ -202,6 +215,7 @@ table BadLine       | message: Str {
 }
 
 fn read_command(typed: Line) -> Str {
+  if typed is :command(command) { return command }
   :whole(bytes) = typed else fail BadLine.too_long
   if bytes.size == terminal_bytes and Terminal.is_terminal(:input) { fail BadLine.cut_short }
   line = bytes.trim().utf8() else fail BadLine.not_utf8
@@ -226,6 +240,12 @@ fn Relay.handle_line(
   claim trial.forward.calls.size + trial.load.calls.size <= 1
 
   line = read_command(typed) catch e { return @refuse("Not forwarded: {e.message}") }
+  several = together.parse(line) catch e { return @refuse("Not forwarded: {e.message}") }
+  if several is some(found) {
+    inputs.begin_commands(found, is_early)
+    return Outcome { is_done: true }
+  }
+
   if Request.from_name(line) is some(request) {
     reply = @handle_request(state, request, objection_if(is_early))
     if not reply.is_done { return @refuse(reply.message) }

@@ -1,0 +1,191 @@
+import server/scenarios {
+  CommandResult, read_file, run_command, set_disk_fault, start_command, wait,
+}
+import ./samples { mast }
+import ./scenes {
+  read_copy, run_script, start_at_terminal, start_relay, type_lines, unit_listing, was_logged,
+  with_mast, write_copy,
+}
+
+with scenarios
+
+const renamed = mast.replace("mast-3", "a")
+const tuned = renamed.replace("= 36", "= 44")
+const confirmed = "Confirmed. The changes are kept.\n"
+const too_early = "Not confirmed: it was sent before the latest change was reported\n"
+const skipped = "* Skipped the rest of the line.\n"
+
+test "each command gets its usual report, in order" {
+  with_mast(() => {
+    result = run_script("together set hostname a; set radio/uplink/channel 44; save tuned; confirm")
+    expect result.stdout.lines()[1..] == [
+      "* The opposite of `set hostname a` is:",
+      "*   set hostname mast-3",
+      "* On trial. Confirm within 60s, or it's rolled back.",
+      "* The opposite of `set radio/uplink/channel 44` is:",
+      "*   set radio/uplink/channel 36",
+      "* On trial. Confirm within 60s, or it's rolled back.",
+      "* Saved tuned.",
+      "* Confirmed. The changes are kept.",
+    ]
+    expect result.exit_code == 0 and unit_listing() == tuned
+    expect read_copy("tuned") == tuned and read_copy("before") == mast
+  })
+}
+
+test "empty commands are ignored, and a semicolon on any other line is text" {
+  with_mast(() => {
+    result = run_script(
+      "set radio/stage/ssid Rock; Roll\ntogether ; set hostname a ;; delete dns;\nconfirm"
+    )
+    without_dns = renamed.replace("dns [\n  1 10.40.0.1\n  2 10.40.0.2\n]\n", "")
+    expect result.exit_code == 0
+    expect unit_listing() == without_dns.replace("Main Stage", "Rock; Roll")
+  })
+}
+
+test "only a first word of just `together` counts" {
+  expect parse(each("togetherness a; b", "together;show", "Together show", "echo together")) is none
+  expect parse("together  echo together ; togetherness") == ["echo together", "togetherness"]
+}
+
+test "a malformed line is refused whole, and once" {
+  with_mast(() => {
+    result = run_script("""
+      together
+      together ; ;
+      together set hostname a; together delete dns
+      together set hostname a;together
+      together set hostname a; set b x\ty
+      together set hostname a{"; status".repeat(131_072)}
+      """)
+    expect result.stdout.lines()[1..] == [
+      "* Not forwarded: `together` has no command",
+      "* Not forwarded: `together` has no command",
+      "* Not forwarded: `together` can't have another `together` as a command",
+      "* Not forwarded: `together` can't have another `together` as a command",
+      "* Not forwarded: the line has a control character",
+      "* Not forwarded: the line is too long",
+    ]
+    expect result.exit_code == 1 and unit_listing() == mast
+  })
+}
+
+test "a refusal skips the rest of the line, and leaves the trial open" {
+  with_mast(() => {
+    (command, refusal) = each(
+      ("delete nope", "error: no such item"),
+      ("load nope", "* Not loaded: there's no copy with that name"),
+      ("diff nope", "* Not compared: there's no copy with that name"),
+      ("save before", "* Not saved: the relay keeps that copy itself"),
+    )
+    result = run_script("together set hostname a; {command}; delete dns; delete radio\nconfirm")
+    expect result.stdout.ends_with("\n{refusal}\n{skipped}* {confirmed}")
+    expect result.exit_code == 1 and unit_listing() == renamed and was_logged("Skipped the rest")
+  })
+}
+
+test "nothing is skipped after the last command, or one that only had nothing to do" {
+  with_mast(() => {
+    write_copy("same", mast)
+    line = each(
+      "together set hostname a; delete nope",
+      "together load same; rollback; set hostname mast-3; echo error: none; set hostname a",
+    )
+    result = run_script("{line}\nconfirm")
+    expect result.exit_code == 0 and unit_listing() == renamed
+    expect not result.stdout.contains(skipped)
+  })
+}
+
+test "a command whose effect is unknown skips the rest" {
+  with_mast(() => {
+    console = each("hanging", "dying", "noisy")
+    result = run_script("together delete hostname; delete dns\nconfirm", console)
+    expect result.stdout.contains("may or may not have taken effect")
+    expect result.stdout.ends_with("or it's rolled back.\n{skipped}* {confirmed}")
+    expect result.exit_code == 1 and unit_listing() == mast.replace("hostname = mast-3\n", "")
+  })
+}
+
+test "a change that can't be saved first skips the rest" {
+  with_mast(() => {
+    relay = start_at_terminal()
+    set_disk_fault(:full)
+    type_lines(relay, "together set hostname a; status", skipped)
+    expect unit_listing() == mast
+  })
+}
+
+test "nothing follows a load that didn't finish" {
+  with_mast(() => {
+    write_copy("taken", mast.replace("mast-3", "mast-4"))
+    result = run_script("together load taken; delete dns; confirm", each("picky", "deaf"))
+    expect result.exit_code == 3 and result.stdout.count(skipped) == 1
+    expect read_file("transcript") == "set hostname mast-4\n"
+  })
+}
+
+test "the rest of a line is refused after its rollback" {
+  with_mast(() => {
+    result = run_script("together set hostname a; rollback; delete dns; confirm", "picky")
+    expect result.stdout.contains("* Refused: the rollback has started.\n{skipped}")
+    expect result.exit_code == 3
+    expect read_file("transcript") == "set hostname a\nset hostname mast-3\n"
+  })
+}
+
+test "each change starts the period again, and other commands don't put the deadline off" {
+  with_mast(() => {
+    // Each of these keeps the unit busy for 2 s.
+    relay = start_relay("slow")
+    relay.type_text("together {"append dns x;".repeat(40)}{"set hostname a;".repeat(40)}set b 1\n")
+    wait(141s)
+    expect unit_listing().count(" x\n") == 40 and not was_logged("Rolling back")
+    wait(5s)
+    expect was_logged("the trial ran out")
+    expect relay.wait_for_exit(2m) == 3 and unit_listing() == mast and not was_logged("set b 1")
+  })
+}
+
+test "a line that's typed at a terminal can't confirm a change that it hasn't seen reported" {
+  with_mast(() => {
+    write_copy("renamed", renamed)
+    relay = start_at_terminal()
+    lines = each(
+      "together set hostname a; confirm; delete dns",
+      "together load renamed; status; confirm; delete dns",
+      "set hostname a\ntogether status; confirm; delete dns",
+    )
+    type_lines(relay, lines, too_early + skipped)
+    expect unit_listing() == renamed
+
+    // One that's typed after the report does confirm it.
+    type_lines(relay, "together show; confirm; delete dns", confirmed)
+    expect relay.wait_for_exit(65s) == 3 and unit_listing() == renamed
+  })
+}
+
+test "other lines and calls wait for the last command" {
+  with_mast(() => {
+    relay = start_at_terminal("slow")
+    relay.type_text("together set hostname b; set radio/uplink/channel 44; set hostname c\n")
+    wait(each(1s, 3s, 5s))
+    relay.type_text("set hostname a\n")
+    caller = start_command("confirm --state state")
+    expect run_command("status --state state")
+      == CommandResult { stdout: "The rollback starts in 60s.\n" }
+    expect unit_listing() == tuned.replace("hostname = a", "hostname = c")
+    expect caller.wait_for_exit(1s) == 1 and caller.stdout() == too_early
+
+    wait(3s)
+    expect unit_listing() == tuned
+    expect not relay.stdout().cut_text("`set hostname c`").0.contains("[undo in")
+  })
+}
+
+test "help shows how to send several commands" {
+  with_mast(() => {
+    expect run_script("help").stdout.contains("\ntogether COMMAND; ...  ")
+  })
+}
