@@ -62,7 +62,7 @@ pub type Inputs {
   is_behind: Bool = false,
   is_interrupted: Bool = false,
 
-  // A signal was read during a load, and `next` has yet to close the keyboard for it.
+  // A signal was read partway through a load or a line, and `next` has yet to close the keyboard.
   was_signaled: Bool = false,
   pub readonly has_keyboard: Bool,
   pub readonly has_dropped_typing: Bool = false,
@@ -229,16 +229,17 @@ fn Inputs.add_arrivals(edit self, take accepted: Net.accept, typing: Stdin.read)
   true
 }
 
-// The end of the input waits its turn behind the lines, but a hangup doesn't. A terminal that has
-// hung up is no longer a terminal, even if no signal said so.
+// The end of the input waits its turn behind the lines, but a hangup only waits for one that has
+// begun. A terminal that has hung up is no longer a terminal, even if no signal said so.
 fn Inputs.is_typing_over(self) -> Bool {
+  if not @rest.is_empty() { return false }
   if @was_signaled { return true }
-  if @lines.is_empty() and @rest.is_empty() { return @has_read_end }
+  if @lines.is_empty() { return @has_read_end }
   @keyboard.is_terminal and not Terminal.is_terminal(:input)
 }
 
 fn Inputs.add_signal(edit self, signal: unix.SignalKind) {
-  @close_keyboard()
+  if signal is :hup and not @rest.is_empty() { @was_signaled = true } else { @close_keyboard() }
   if signal is not :hup { @is_interrupted = true }
 }
 

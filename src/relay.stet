@@ -34,7 +34,7 @@ const help = """
   copies                    list the copies
   diff NAME                 show the commands that would load a copy
   load NAME                 make the unit match a copy, on trial
-  together COMMAND; ...     send several commands on one line
+  together COMMAND; ...     send several commands, which carry on past a hangup
   """
 
 const skipped = "Skipped the rest of the line."

@@ -1,10 +1,12 @@
+import unix
 import server/scenarios {
-  CommandResult, read_file, run_command, set_disk_fault, start_command, wait,
+  CommandResult, HostProcess, becomes_true, read_file, run_command, set_disk_fault, start_command,
+  wait,
 }
 import ./samples { mast }
 import ./scenes {
-  read_copy, run_script, start_at_terminal, start_relay, type_lines, unit_listing, was_logged,
-  with_mast, write_copy,
+  hang_up, read_copy, run_script, start_at_terminal, start_relay, type_lines, unit_listing,
+  unit_with_delay, was_logged, with_mast, write_copy,
 }
 
 with scenarios
@@ -187,5 +189,97 @@ test "other lines and calls wait for the last command" {
 test "help shows how to send several commands" {
   with_mast(() => {
     expect run_script("help").stdout.contains("\ntogether COMMAND; ...  ")
+  })
+}
+
+const pair = "together set radio/uplink/channel 149; set radio/uplink/security/key dry-socks\n"
+const paired = mast.replace("= 36", "= 149").replace("muddy-boots", "dry-socks")
+
+fn start_on_slow_unit(has_terminal: Bool = true) -> HostProcess {
+  command = "relay --state state --trial 5s {unit_with_delay(200ms)}"
+  relay = start_command(command, has_terminal: has_terminal)
+  expect becomes_true(30s, () => relay.stdout().contains("Connected"))
+  relay
+}
+
+test "a line carries on past a hangup or the end of the input" {
+  with_mast(() => {
+    relay = start_on_slow_unit(has_terminal: each(true, false))
+    relay.type_text(pair)
+    wait(500ms)
+    if each(true, false) { hang_up(relay) } else { relay.close_input() }
+    wait(3s)
+    expect unit_listing() == paired
+      and was_logged("The input has ended. The rollback starts in 5s.")
+
+    if each(true, false) {
+      expect run_command("confirm --state state") == CommandResult { stdout: confirmed }
+      expect relay.wait_for_exit(1s) == 0 and unit_listing() == paired
+    } else {
+      expect relay.wait_for_exit(10s) == 3 and unit_listing() == mast
+      expect read_copy("undone") == paired
+    }
+  })
+}
+
+test "a hangup doesn't end a line that has no trial open yet" {
+  with_mast(() => {
+    relay = start_on_slow_unit()
+    relay.type_text("together show; save morning; set hostname a\n")
+    wait(100ms)
+    hang_up(relay)
+    expect relay.wait_for_exit(20s) == 3
+    expect read_copy("morning") == mast and read_copy("undone") == renamed
+  })
+}
+
+test "only a script's line confirms itself after a hangup" {
+  with_mast(() => {
+    is_script = each(true, false)
+    relay = start_on_slow_unit(has_terminal: not is_script)
+    relay.type_text("together set hostname a; confirm\n")
+    wait(500ms)
+    hang_up(relay)
+    expect relay.wait_for_exit(20s) == if is_script { 0 } else { 3 }
+    expect unit_listing() == if is_script { renamed } else { mast }
+  })
+}
+
+test "a signal to stop drops the rest of a line, even after a hangup" {
+  with_mast(() => {
+    relay = start_on_slow_unit()
+    relay.type_text(pair)
+    wait(500ms)
+    if each(false, true) { hang_up(relay) }
+    relay.signal(each(unix.SignalKind.int, :term, :tstp))
+    expect relay.wait_for_exit(3s) == 3 and unit_listing() == mast
+    expect not was_logged("dry-socks") and read_copy("undone") == mast.replace("= 36", "= 149")
+  })
+}
+
+test "a rest that's dropped counts as a line that isn't forwarded" {
+  with_mast(() => {
+    relay = start_on_slow_unit()
+    relay.type_text("together show; show; set hostname a\n")
+    wait(100ms)
+    if each(false, true) { relay.signal(:hup) }
+    wait(500ms)
+    relay.signal(:int)
+    expect relay.wait_for_exit(1s) == 1 and unit_listing() == mast
+    expect relay.stdout().count("Not forwarded") == 1
+  })
+}
+
+test "a load and its correction outlast a hangup, and the next line doesn't" {
+  with_mast(() => {
+    write_copy("undone", renamed.replace("= 36", "= 149"))
+    relay = start_on_slow_unit()
+    next_line = each("delete dns", "together delete dns")
+    type_lines(relay, "together load undone; set radio/uplink/channel 44\n{next_line}", "Loading")
+    hang_up(relay)
+
+    expect becomes_true(10s, () => was_logged("The opposite of `set radio/uplink/channel 44`"))
+    expect run_command("confirm --state state") == CommandResult { stdout: confirmed }
+    expect relay.wait_for_exit(1s) == 1 and unit_listing() == tuned
   })
 }
