@@ -115,7 +115,7 @@ pub fn run(
       }
       :caller(caller, is_early) => control.answer(caller, request => {
         would_overtake =
-          request is :confirm and inputs.has_typed_ahead(relay.deadline(), is_rollback)
+          request is :confirm and inputs.has_typed_ahead(relay.deadline(), has_rollback)
         objection: Refusal? = if would_overtake {
           :rollback_waiting
         } else {
@@ -223,9 +223,10 @@ fn read_command(typed: Line) -> Str {
   line
 }
 
-fn is_rollback(typed: Line) -> Bool {
+fn has_rollback(typed: Line) -> Bool {
   line = read_command(typed) catch BadLine(_) { return false }
-  Request.from_name(line) is some(:rollback)
+  several = together.parse(line) catch together.Refusal(_) { return false }
+  (several else [line]).any(command => Request.from_name(command) is some(:rollback))
 }
 
 fn Relay.handle_line(

@@ -283,3 +283,21 @@ test "a load and its correction outlast a hangup, and the next line doesn't" {
     expect relay.wait_for_exit(1s) == 1 and unit_listing() == tuned
   })
 }
+
+test "another terminal's confirmation doesn't overtake a rollback in a waiting line" {
+  with_mast(() => {
+    relay = start_on_slow_unit()
+    type_lines(relay, "set hostname a", "On trial")
+    (lines, answer) = each(
+      ("show\ntogether status; rollback ;", "Not confirmed: a rollback is waiting\n"),
+      ("together show; rollback", "Refused: the rollback has started.\n"),
+      ("show\ntogether status; echo rollback", confirmed),
+      ("show\ntogether rollback; together status", confirmed),
+    )
+    relay.type_text("{lines}\n")
+    wait(100ms)
+    expect run_command("confirm --state state").stdout == answer
+    wait(10s)
+    expect unit_listing() == if answer == confirmed { renamed } else { mast }
+  })
+}
