@@ -1,7 +1,7 @@
 import unix
 import server/scenarios {
   CommandResult, HostProcess, becomes_true, read_file, run_command, set_disk_fault, start_command,
-  wait,
+  wait, write_file,
 }
 import ./samples { mast }
 import ./scenes {
@@ -299,5 +299,71 @@ test "another terminal's confirmation doesn't overtake a rollback in a waiting l
     expect run_command("confirm --state state").stdout == answer
     wait(10s)
     expect unit_listing() == if answer == confirmed { renamed } else { mast }
+  })
+}
+
+type Step = change | listing | empty | refused_by_unit | refused_by_relay
+type Steps = List<Step> where it.size <= 8
+type Tenths = Int where 1 <= it <= 40
+
+// The list of name servers keeps a record of the changes that reached the unit, in order.
+fn with_servers(servers: [Int]) -> Text {
+  var entries = ""
+  for index, server in servers { entries.add("  {index + 3} {server}\n") }
+  mast.replace("10.40.0.2\n", "10.40.0.2\n{entries}")
+}
+
+test "whenever the hangup comes, the unit gets each change up to the first refusal" (
+  steps: Steps,
+  hangup_at: Tenths,
+  has_terminal: Bool,
+) {
+  var line = "together append dns 0", servers: List<Int> = [0], was_refused = false, skips = false
+  for index, step in steps {
+    command: Text = match step {
+      :change => "append dns {index + 1}"
+      :listing => "show"
+      :empty => ""
+      :refused_by_unit => "delete nope"
+      :refused_by_relay => "load nope"
+    }
+
+    line.add("; {command}")
+    if was_refused and step is not :empty { skips = true }
+    if step is :change and not was_refused { servers.push(index + 1) }
+    if step is :refused_by_unit | :refused_by_relay { was_refused = true }
+  }
+
+  with_mast(() => {
+    relay = start_on_slow_unit(has_terminal)
+    relay.type_text("{line}\n")
+    wait(100ms * hangup_at)
+    hang_up(relay)
+    expect relay.wait_for_exit(1m) == 3 and unit_listing() == mast
+    expect read_copy("undone") == with_servers(servers) and was_logged("Skipped") == skips
+  })
+}
+
+test "a console that closes at any point gets no command twice, or after a lost one" {
+  with_mast(() => {
+    write_file("lifetime", "{each(3..16)}")
+    _ = run_script("together append dns 1; append dns 2; append dns 3\nconfirm", "brief")
+    transcript = read_file("transcript") else panic("the console was opened")
+    typed = transcript.lines().filter_map(line => line.strip_prefix("append dns ")).join("")
+    expect "123".starts_with(typed)
+    expect was_logged("Skipped") == (typed != "123")
+  })
+}
+
+test "whatever fails, the unit has only the start of a line, and all of it if that was confirmed" {
+  with_mast(() => {
+    result = simulate(() => run_script("together append dns 1; append dns 2; confirm"))
+    whole = with_servers([1, 2])
+    expect [mast, with_servers([1]), whole].has(unit_listing())
+    expect read_copy("undone") != with_servers([2])
+
+    expect run_command("recover --state state good").exit_code is 0 | 3
+    expect unit_listing() == whole or unit_listing() == mast
+    if result.stdout.contains("Confirmed") { expect unit_listing() == whole }
   })
 }
