@@ -1,5 +1,5 @@
 #!/usr/bin/env python3
-"""Gives the built relay lines, and a value to restore, that are far over its limit."""
+"""Gives the built relay lines, and a value to restore, that are at or far over its limit."""
 import os
 import subprocess
 from pathlib import Path
@@ -34,3 +34,10 @@ script = '{ echo delete certificate; cat /dev/zero; } | "$@"'
 result = subprocess.run(["sh", "-c", script, "sh", *relay_command("3s")], stdout=subprocess.PIPE)
 assert result.returncode == 3 and FLASH.read_text() == original
 assert result.stdout.count(b"Not forwarded") == 1
+
+# The longest line that's allowed can be full of commands.
+FLASH.write_text("unit RU-1\nend\n")
+line = f"together set a 1;{'status;' * 149_000}set b 2;confirm".ljust(1_048_576, ";")
+result = subprocess.run(relay_command("1h"), input=f"{line}\n".encode(), stdout=subprocess.PIPE)
+assert result.returncode == 0 and FLASH.read_text() == "unit RU-1\na = 1\nb = 2\nend\n"
+assert result.stdout.count(b"The rollback starts in") == 149_000

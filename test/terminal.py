@@ -251,6 +251,38 @@ with Relay("load-hangup", "3s", delay="100ms") as relay:
     relay.recover()
     assert relay.copy_path("undone").read_text() == BIG
 
+PAIR = "together set radio/uplink/channel 149; set radio/uplink/key dry-socks\r"
+
+
+def begin_pair(relay):
+    relay.type(PAIR, "")
+    wait_until((relay.state / "trial.json").exists)
+
+
+for wrapper in [[], IGNORING_HANGUP]:
+    with Relay(f"together-hangup-{len(wrapper)}", "1h", *wrapper, delay="100ms") as relay:
+        begin_pair(relay)
+        os.close(relay.terminal)
+        wait_until(lambda: relay.has_logged("The input has ended."))
+        subprocess.run([PROGRAM, "confirm", "--state", relay.state], check=True)
+        assert relay.exit_code() == 0
+        assert relay.flash.read_text() == ORIGINAL.replace("36", "149\n    key = dry-socks")
+
+with Relay("together-ctrl-c", "1h", delay="200ms") as relay:
+    begin_pair(relay)
+    relay.type("\x03", "Rolling back")
+    relay.expect_rolled_back()
+    assert not relay.has_logged("dry-socks")
+
+with Relay("together-load", "1h", delay="100ms") as relay:
+    relay.copy_path("undone").parent.mkdir()
+    relay.copy_path("undone").write_text(ORIGINAL.replace("36", "149").replace("crew", "tills"))
+    relay.type("together load undone; set radio/uplink/channel 44\rdelete rules\r", "Loading")
+    os.close(relay.terminal)
+    wait_until(lambda: relay.has_logged("`set radio/uplink/channel 44`"))
+    subprocess.run([PROGRAM, "confirm", "--state", relay.state], check=True)
+    assert relay.flash.read_text() == ORIGINAL.replace("36", "44").replace("crew", "tills")
+
 # The kernel stops a job that reads its terminal from the background, or writes to it after
 # `stty tostop`.
 os.umask(0o022)  # Otherwise Stet's runtime writes a warning, which the relay can't hold back.
