@@ -68,6 +68,7 @@ pub type Inputs {
   pub readonly has_dropped_typing: Bool = false,
 }
   claim @unfinished_line.size <= max_line_bytes
+  claim @has_keyboard or @rest.is_empty()
 
 pub fn Inputs.new(has_keyboard: Bool) -> Inputs { Inputs { keyboard: job.input(), has_keyboard } }
 
@@ -88,6 +89,20 @@ pub fn Inputs.next(edit self, sources: Sources, deadline: MonotonicTime) -> Even
   // Nor is such a signal forgotten.
   claim if was_told_to_stop() { result is :interrupted or @is_interrupted }
 
+  // A line's commands are given out in order, once each, and ahead of other lines and callers. Only
+  // the deadline or a signal to stop gets in their way, and a hangup doesn't.
+  claim if (old @rest).first() is some(first) {
+    match result {
+      :line(:command(command), _) =>
+        command == first and @rest.stand_in() == (old @rest).stand_in()[1..]
+      :interrupted => old @is_interrupted or was_told_to_stop()
+      :time_up => last Clock.monotonic returned now and now >= deadline
+      else => false
+    }
+  } else {
+    @rest.is_empty()
+  }
+
   // No wait starts after the deadline, or is meant to outlast it by more than a quick look.
   claim before Inputs.gather(_, _, wait) {
     last Clock.monotonic returned now and now < deadline and wait <= max(deadline - now, 1ms)
@@ -96,7 +111,15 @@ pub fn Inputs.next(edit self, sources: Sources, deadline: MonotonicTime) -> Even
   had_keyboard = @has_keyboard
   var has_looked = false
   loop {
-    while sources.signals.next(0s) is some(signal) { @add_signal(signal) }
+    invariant if has_looked { (old @rest).is_empty() }
+    invariant @keeps_rest(old @rest)
+
+    while sources.signals.next(0s) is some(signal) {
+      invariant @keeps_rest(old @rest)
+
+      @add_signal(signal)
+    }
+
     if @has_keyboard and @is_typing_over() { @close_keyboard() }
 
     // A process that was held up wakes late, and a change would then start the period again.
@@ -127,8 +150,14 @@ pub fn Inputs.next(edit self, sources: Sources, deadline: MonotonicTime) -> Even
   }
 }
 
+spec fn Inputs.keeps_rest(self, earlier: Deque<Text>) -> Bool {
+  identical(@rest, earlier) or (@rest.is_empty() and (earlier.is_empty() or @is_interrupted))
+}
+
 // Has `next` give out the commands of the line that it gave out last.
 pub fn Inputs.begin_commands(edit self, take commands: List<Text>, is_early: Bool) {
+  require @has_keyboard
+
   @rest = Deque.of(commands)
   @is_rest_early = is_early
 }

@@ -75,6 +75,12 @@ pub fn run(
   // What has arrived is marked as early after every change, before anything else is taken up.
   claim before Inputs.next(_, _, _) { is_marked() }
 
+  // Nothing is left of a line once one of its commands wasn't done.
+  claim before Inputs.next(waiting, _, _) { waiting.rest.is_empty() or not was_last_refused() }
+
+  // The session doesn't end partway through a line, unless a rollback is due.
+  claim if succeeds { inputs.rest.is_empty() or is_over() }
+
   // The session ends without a rollback only if every line's trial was closed after it was typed.
   claim if fails or result is not :roll_back(_, _, _) { is_settled() }
 
@@ -97,21 +103,15 @@ pub fn run(
     }
 
     invariant is_marked()
+    invariant inputs.rest.is_empty() or relay.rollback_reason is none or was_rollback_asked()
+    invariant inputs.rest.is_empty() or not was_last_refused()
 
     match relay.next_event(edit inputs, sources) {
       :time_up => return relay.ending("the trial ran out without a confirmation")
       :interrupted => return relay.ending("the relay was told to stop")
       :line(typed, is_early) => {
         outcome = relay.handle_line(edit link, state, edit inputs, sources, typed, is_early)
-        if outcome.report is some(report) {
-          inputs.mark_early(sources, relay.deadline())
-          announce(state, report)
-        }
-
-        if not outcome.is_done and inputs.drop_rest() {
-          relay.complain(skipped)
-          screen.log(state, skipped)
-        }
+        relay.follow_up(state, edit inputs, sources, outcome)
       }
       :caller(caller, is_early) => control.answer(caller, request => {
         would_overtake =
@@ -137,6 +137,10 @@ spec fn is_marked() -> Bool {
   after trial.forward(_, _, _, _, _) returned Outcome { report: some(_), .. } {
     Inputs.mark_early returned _
   } and after loading.run(_, _, _, _, _, _) returned _ { Inputs.mark_early returned _ }
+}
+
+spec fn was_last_refused() -> Bool {
+  last Relay.handle_line returned outcome and not outcome.is_done
 }
 
 // The record has the listing from just before the load that didn't finish.
@@ -240,6 +244,27 @@ fn Relay.handle_line(
 ) -> Outcome {
   claim trial.forward.calls.size + trial.load.calls.size <= 1
 
+  // A command is done unless the relay or the unit refused it, or its effect is unknown.
+  claim result.is_done
+    == not (read_command failed
+      or together.parse failed
+      or Link.read_listing failed
+      or copies.save failed
+      or copies.list failed
+      or copies.diff failed
+      or trial.confirm failed
+      or trial.load failed
+      or loading.run failed
+      or trial.forward failed
+      or trial.forward returned Outcome { is_done: false, .. })
+
+  // A `together` line queues just its commands, and no other line touches that queue.
+  claim if last together.parse returned some(found) {
+    inputs.rest.stand_in() == found
+  } else {
+    inputs.rest == (old inputs).rest
+  }
+
   line = read_command(typed) catch e { return @refuse("Not forwarded: {e.message}") }
   several = together.parse(line) catch e { return @refuse("Not forwarded: {e.message}") }
   if several is some(found) {
@@ -302,6 +327,27 @@ fn Relay.load(
       @rollback_reason = "the load of {name} didn't finish"
       Outcome { is_done: false }
     }
+  }
+}
+
+// Reports a command's change, and decides what becomes of the rest of its line.
+fn Relay.follow_up(
+  edit self,
+  state: State,
+  edit inputs: Inputs,
+  sources: Sources,
+  outcome: Outcome,
+) {
+  claim if outcome.is_done { inputs.rest == (old inputs).rest } else { inputs.rest.is_empty() }
+
+  if outcome.report is some(report) {
+    inputs.mark_early(sources, @deadline())
+    announce(state, report)
+  }
+
+  if not outcome.is_done and inputs.drop_rest() {
+    @complain(skipped)
+    screen.log(state, skipped)
   }
 }
 

@@ -106,6 +106,14 @@ pub fn forward(
   // Only a line that was seen to change nothing goes without a report.
   claim if succeeds { (result.report is none) == is_seen_unchanged() }
 
+  // It's done just when the unit answered without refusing it, and then gave a listing.
+  claim if succeeds {
+    result.is_done
+      == (last Link.type_line returned answer
+        and not commands.was_refused(line, answer)
+        and Link.read_listing never failed)
+  }
+
   claim if fails { identical(open, old open) }
 
   // A save that fails may still have left a record, which mustn't stay without an open trial.
