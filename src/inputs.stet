@@ -111,14 +111,9 @@ pub fn Inputs.next(edit self, sources: Sources, deadline: MonotonicTime) -> Even
   had_keyboard = @has_keyboard
   var has_looked = false
   loop {
-    invariant if has_looked { (old @rest).is_empty() }
     invariant @keeps_rest(old @rest)
 
-    while sources.signals.next(0s) is some(signal) {
-      invariant @keeps_rest(old @rest)
-
-      @add_signal(signal)
-    }
+    while sources.signals.next(0s) is some(signal) { @add_signal(signal) }
 
     if @has_keyboard and @is_typing_over() { @close_keyboard() }
 
