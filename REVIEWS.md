@@ -97,3 +97,83 @@ program, and README.md now says where those proofs stop.
 - A typed `rollback` is taken for `confirm`.
 - A `together` line's own `confirm` isn't marked as early.
 - A confirmation removes some other file than trial.json.
+
+## 2027-01-08, a second review, at 9260297
+
+I looked where the first review didn't. Under strace, I made syncs and removals fail, crawl and
+hang. I also tried races at the terminal, a pager, edited long lines, early confirmations on a busy
+machine, long rollbacks, huge times, odd state paths and copies, a value of 40 MB, 300 reopenings of
+the console, and 300 generated sessions that were killed and then recovered. I didn't try another
+user, a power cut or sleep. No code has changed, so the first review's bugs are still open.
+
+### Bugs, worst first
+
+Each starts from examples/mast.cfg and a new state folder. The numbers go on from those above.
+
+6. **Enter followed at once by Ctrl-C can hang the relay, and then nothing is rolled back.** A radio
+   link that stalls can deliver both keys in one burst. Run this beside the program and mast.cfg:
+
+       import os, pty, time
+       command = "./undo-unless relay --state s --trial 1s ./undo-unless unit mast.cfg".split()
+       for attempt in range(500):
+           pid, terminal = pty.fork()
+           if pid == 0: os.execv(command[0], command)
+           os.write(terminal, b"delete dns\r")
+           while b"[undo in" not in os.read(terminal, 4096): pass
+           time.sleep(0.01); os.write(terminal, b"\r\x03"); give_up = time.time() + 30
+           while not os.waitpid(pid, os.WNOHANG)[0]:
+               time.sleep(0.01)
+               assert time.time() < give_up, (attempt, "dns" in open("mast.cfg").read())
+           os.close(terminal)
+
+   - Right: a rollback at once, or at the latest by the deadline, by rule 2.
+   - Seen, in 19 of 900 tries with the keys up to 0.3 ms apart: dns stays deleted. The deadline,
+     SIGTERM and a `rollback` from another terminal all do nothing. Another Enter frees the relay,
+     but a technician who has been cut off can't send one. The script met it in two runs of three.
+   - It also hangs with no Ctrl-C, if its output is piped to `less`. I typed `delete dns` and `show`,
+     and pressed Enter ten times. In 4 of 20 runs, there was no rollback until the terminal hung up.
+
+7. **A rollback that fails late is never tried again.** Add a list `guests` of 1,600 entries to
+   mast.cfg, and give the unit `--delay 200ms`. Type `delete guests` and `rollback`. Five minutes
+   later, end the console's process once.
+   - Right: it's "tried again every 5 seconds, for `--retry-time`", as NOTES.md says, and exits 3.
+   - Seen: "ROLLBACK FAILED" at that first failure, with exit 4 and 119 entries missing. `recover`
+     then finished it in one run.
+   - A quicker case has `--answer-time 30s --retry-time 30s`. Type `delete dns`, send the console
+     SIGSTOP, and type `rollback`. It gives up without once opening a new console.
+
+8. **A line that the terminal cut short is forwarded after a Backspace.** At a terminal, paste
+   `set certificate `, 6,000 `x`s and a stray space. Press Backspace and Enter, and then confirm.
+   - Right: "Not forwarded:", as without the Backspace, since part of the value has been lost.
+   - Seen: a certificate of 4,078 bytes is set and confirmed, with no warning and exit 0.
+
+9. **A hung disk stops the rollback if the relay's output goes to a file on it.** Run the relay with
+   `--trial 3s` and `> out`, and type `delete dns`. After its report, hang the writes to that file by
+   `strace -f -p PID -P "$PWD/out" -e inject=write,writev:delay_enter=60s`.
+   - Right: a rollback after 3 s. NOTES.md says that a hung disk doesn't stop one, but for a rename.
+   - Seen: none after 45 s. It came as soon as the write was let through.
+
+10. **An indented copy is called damaged** (minor). Save mast.cfg as s/copies/a.cfg, with four spaces
+    before every line, and type `diff a`.
+    - Right: "The unit already matches a." NOTES.md allows "any indentation".
+    - Seen: "the copy is damaged or cut short at line 1". An indented `end` is refused too.
+
+### For the owner to decide
+
+I saw each of these. The rules allow them, but they could hurt.
+
+- **Work done by hand after an interrupted rollback is lost for good.** Kill the relay during a
+  rollback, and set a new uplink key directly on the unit. The next run puts the old key back. The
+  new one is in neither `undone` nor the log, and nothing says that `undone` lacks it.
+- **A change can land after "Rolled back."** The unit outlives its console, as a remote one would
+  (I used `setsid -w`), and takes longer over one `set` than `--answer-time` and the trial together.
+  The rollback finds nothing to undo, and exits 3. The bad channel then arrives, with no trial.
+- **A frozen terminal locks the technician out.** After a `confirm` from another terminal, the old
+  relay still holds the folder. A new one is refused, and no call ends the old one.
+- **`help` can undo a colleague's change.** If theirs lands while `help` is being answered, the relay
+  prints "The opposite of `help` is: delete tills", opens a trial, and rolls it back.
+- **A refused confirmation can leave the change in place.** If syncs fail during `confirm`, and the
+  relay is then killed, `recover` says "No trial was left open." and exits 0. If they hang, the
+  refusal takes 60 s, and holds up a rollback that's due.
+- **`load before` can take back two trials.** That follows a kill just after a confirmation, and
+  nothing says that `before` is out of date.
