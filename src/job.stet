@@ -26,6 +26,10 @@ fn open(stream: exec.Stream, is_terminal: Bool) -> Stream {
 
 // A read of a terminal soon times out, so that the next one can check again.
 pub fn Stream.read(self) -> Stdin.read {
+  // `Stdin.read` looks for input, and then blocks every task until it has some. A terminal's input
+  // can be gone by then: Ctrl-C discards it, and a pager takes it.
+  claim if @is_terminal { Stdin.read never called }
+
   terminal = @terminal else return Stdin.read(4096)
   if is_in_background(terminal) {
     _ = tasks.sleep(check_every)

@@ -5,6 +5,7 @@ import sockets
 import tasks
 import ./control
 import ./inputs { Inputs, Sources, caught_signals }
+import ./job
 import ./link { Link }
 import ./listing
 import ./relay
@@ -22,6 +23,9 @@ claim never uses Link.type_line except [trial.forward, trial.load, rollback.run]
 claim never uses Link.exchange except [Link.type_line, Link.read_listing]
 claim never uses link.greet except [Link.read_listing]
 claim never uses Net.write except [Link.exchange, link.greet, control.answer, control.ask]
+
+// All the technician's typing comes through one function, whose claim says that it can't block.
+claim never uses Stdin except [job.Stream.read, unit.run]
 
 // Nothing is confirmed, forwarded or loaded once a rollback has started.
 claim before trial.load(_, _, _, _, _, _, _) { rollback.run never called }

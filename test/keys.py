@@ -1,10 +1,14 @@
 #!/usr/bin/env python3
 """Checks that nothing at a real terminal holds up the built relay's rollback."""
+import itertools
 import os
 import pty
+import random
 import select
 import shutil
 import signal
+import subprocess
+import termios
 import time
 from pathlib import Path
 
@@ -28,6 +32,7 @@ class Trial:
         FLASH.write_text(MAST)
         shutil.rmtree(STATE, ignore_errors=True)
         self.status = None
+        self.helpers = []
         self.pid, self.terminal = pty.fork()
         if self.pid == 0:
             options = ["--state", STATE, "--trial", period]
@@ -42,6 +47,9 @@ class Trial:
         return self
 
     def __exit__(self, *_):
+        for helper in self.helpers:
+            helper.kill()
+            helper.wait()
         if self.status is None:
             os.kill(self.pid, signal.SIGKILL)
             os.waitpid(self.pid, 0)
@@ -54,6 +62,22 @@ class Trial:
             resume = time.perf_counter() + gap
             while time.perf_counter() < resume:  # A sleep can't be this short.
                 pass
+
+    def wait_for_bytes(self, count, tenths):
+        """Has each read of the terminal wait for that many bytes, as `stty min N time T` does."""
+        modes = termios.tcgetattr(self.terminal)
+        modes[3] &= ~termios.ICANON
+        modes[6][termios.VMIN], modes[6][termios.VTIME] = count, tenths
+        termios.tcsetattr(self.terminal, termios.TCSANOW, modes)
+
+    def share_terminal(self):
+        """Starts another program that reads the same terminal, as a pager does."""
+        shared = os.open(os.readlink(f"/proc/{self.pid}/fd/0"), os.O_RDONLY | os.O_NOCTTY)
+        self.helpers.append(subprocess.Popen("cat", stdin=shared, stdout=subprocess.DEVNULL))
+        os.close(shared)
+
+    def hold_enter_down(self):
+        self.helpers.append(subprocess.Popen(["yes", ""], stdout=self.terminal))
 
     def has_exited(self):
         pid, status = os.waitpid(self.pid, os.WNOHANG)
@@ -72,3 +96,39 @@ for attempt in range(600):
         time.sleep(0.005)
         trial.press(b"\r\x03", gap=attempt % 31 * 0.00001)
         trial.expect_rolled_back(f"Enter and Ctrl-C, try {attempt}")
+
+SETUPS = {
+    "usual": lambda trial: None,
+    "shared": Trial.share_terminal,
+    "reads wait for five bytes": lambda trial: trial.wait_for_bytes(5, 255),
+    "reads never wait": lambda trial: trial.wait_for_bytes(0, 0),
+}
+
+# Enter, a letter, Backspace, Ctrl-D, Ctrl-Q, Ctrl-S, Ctrl-U and Ctrl-V, and the keys that signal.
+PLAIN_KEYS = b"\r\r\rx\x7f\x04\x11\x13\x15\x16"
+SIGNAL_KEYS = b"\x03\x1a\x1c"
+
+# Whatever the terminal's state, and whatever was pressed, each way of starting a rollback works
+# with no further key.
+draw = random.Random(1)
+CAUSES = ["deadline"] + ["signal", "call", "key"] * 6
+for setup, is_flooded, cause in itertools.product(SETUPS, [False, True], CAUSES):
+    keys = bytes(draw.choices(PLAIN_KEYS, k=draw.randint(1, 8)))
+    if cause == "key":
+        keys = keys.rstrip(b"\x16") + bytes([draw.choice(SIGNAL_KEYS)])  # Ctrl-V would quote it.
+
+    with Trial("1s" if cause == "deadline" else "1h") as trial:
+        SETUPS[setup](trial)
+        trial.press(keys, gap=draw.choice([0, 0.00003, 0.0003]))
+        if is_flooded:
+            trial.hold_enter_down()
+
+        time.sleep(0.01)
+        if cause == "signal":
+            os.kill(trial.pid, signal.SIGTERM)
+        if cause == "call":
+            call = [PROGRAM, "rollback", "--state", STATE]
+            trial.helpers.append(subprocess.Popen(call, stdout=subprocess.DEVNULL))
+
+        # After Ctrl-S, the relay only exits once it can print.
+        wait_until(lambda: FLASH.read_text() == MAST, (setup, keys, is_flooded, cause))
