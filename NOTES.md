@@ -9,7 +9,8 @@
 
 ## Rules that must always hold
 1. My change never reaches the unit until the configuration from before it is safely on disk.
-2. If I don't confirm in time, my changes are undone, even if my terminal has hung up or frozen.
+2. If I don't confirm in time, my changes are undone, whatever keys I press, and even if my terminal
+   has hung up or frozen.
 3. A rollback brings back removed sections, replaced values and the order of lists, and leaves the
    rest alone.
 4. A section is always restored before anything inside it.

@@ -7,6 +7,7 @@ import sockets
 import streams
 import tasks
 import unix
+import ./job
 
 pub type Request = confirm | rollback | status
 
@@ -33,7 +34,8 @@ pub fn answer(take caller: net.Conn, handle: fn(Request) -> Reply) {
       and peer.user == user
   }
 
-  claim never uses Net except [serve]
+  // `handle` may look at what has been typed at the relay's terminal.
+  claim never uses Net except [serve, job.Stream.read]
 
   :known(peer) = Sockets.peer_credentials(caller) else return
   if peer.user == Process.user() { serve(caller, handle) }

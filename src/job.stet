@@ -10,6 +10,8 @@ import unix
 // Nothing says when a job has moved between the foreground and the background.
 const check_every = 200ms
 
+const read_bytes = 4096
+
 pub type Stream { pub readonly is_terminal: Bool, terminal: net.ConnId? }
 
 // Each of these may open a descriptor, so call it once.
@@ -24,19 +26,28 @@ fn open(stream: exec.Stream, is_terminal: Bool) -> Stream {
   Stream { is_terminal, terminal: none }
 }
 
-// A read of a terminal soon times out, so that the next one can check again.
+// A read of a terminal may time out with nothing, so that the next one can check again.
 pub fn Stream.read(self) -> Stdin.read {
   // `Stdin.read` looks for input, and then blocks every task until it has some. A terminal's input
   // can be gone by then: Ctrl-C discards it, and a pager takes it.
   claim if @is_terminal { Stdin.read never called }
 
-  terminal = @terminal else return Stdin.read(4096)
+  if not @is_terminal { return Stdin.read(read_bytes) }
+  terminal = @terminal else return :closed
+
+  // The job may be moved to the background during this wait, so that's checked after it.
+  if Net.wait_for_any([terminal], []) is not :ready(_) { return :canceled }
   if is_in_background(terminal) {
     _ = tasks.sleep(check_every)
     return :timed_out
   }
 
-  tasks.limit_waits(check_every, () => Stdin.read(4096))
+  var bytes = List<u8>()
+  match tasks.limit_waits(check_every, () => Net.read(terminal, edit bytes, read_bytes)) {
+    :ok(_) => :ok(bytes)
+    :timed_out | :canceled => :timed_out
+    :closed | :malformed => :closed
+  }
 }
 
 pub fn Stream.write(self, text: Str) {
