@@ -1,11 +1,7 @@
 # Notes
 
 ## Open questions
-- **Should a `together` line that's typed at a terminal be able to confirm its own changes?** Its
-  commands are meant to act as if each were typed after the answer to the one before. But its
-  `confirm` arrived before those changes were reported, so accepting it would break rule 8, and
-  could keep the very change that cut the link. So it's refused as early, and the trial goes on. A
-  line that's piped in can confirm itself.
+None.
 
 ## Rules that must always hold
 1. My change never reaches the unit until the configuration from before it is safely on disk.
@@ -90,7 +86,7 @@
 - A word ends at a space, so `together;show` is an ordinary line, and goes to the unit. Inside a
   `together` line, a value can't have a `;`.
 - The whole line arrives with its newline. So at a terminal, its `confirm` is early if any change
-  has been reported since then. There's no prompt between its commands.
+  has been reported since then, even its own. There's no prompt between its commands.
 - Once a line is taken up, it carries on past a hangup or the end of the input, which is reported
   after its last command. A hangup drops one that's still waiting, like any other line.
 - Lines and calls wait for the last command, even a `rollback` or a `status`. The deadline and a
