@@ -10,6 +10,7 @@ import ./unit
 pub type Behavior =
   | good
   | echoing    // repeats what's typed, and ends lines with CR LF
+  | serial     // repeats what's typed, and sends a byte every 2 ms
   | stale      // begins with a listing that's left over from an earlier session
   | repeating  // after a change, first repeats its answers to the last `echo` and `show`
   | noisy      // garbles its answer to a change
@@ -78,11 +79,20 @@ fn serve(behavior: Behavior) {
     if behavior is :noisy and is_change { io.write_stdout([0xff, '\n']) }
     if behavior is :dying and is_change { return }
     if behavior is :hanging and verb == "delete" { _ = tasks.sleep(24h) }
-    io.write_stdout(answer + prompt)
+    if behavior is :serial {
+      write_bytewise("{line}\n{answer}{prompt}")
+    } else {
+      io.write_stdout(answer + prompt)
+    }
 
     if not is_change { answers.push(answer) }
     was_change = is_change
   }
+}
+
+// Each simulated write takes 2 ms.
+fn write_bytewise(text: Str) {
+  for byte in text.bytes { io.write_stdout([byte]) }
 }
 
 // Notes each session and each command in the file "transcript".

@@ -2,7 +2,7 @@ import json
 import net
 import server/scenarios { CommandResult, main_host, run_command, write_file }
 import ./samples { mast }
-import ./scenes { has_saved_trial, unit_listing, was_logged, with_mast }
+import ./scenes { has_saved_trial, read_copy, run_script, unit_listing, was_logged, with_mast }
 
 with scenarios
 
@@ -128,5 +128,14 @@ test "a saved trial is rolled back whichever write to the disk fails" {
     writes_that_work = each(0..12)
     main_host().edit_disk(disk => { disk.failing_changes = [writes_that_work] })
     expect run_command("recover --state state good").exit_code == 3 and unit_listing() == mast
+  })
+}
+
+test "a change that makes the listing outlast the answer time is rolled back" {
+  with_mast(() => {
+    value = "x".repeat(2500)  // Each adds 5 s to the listing.
+    expect run_script("set cert {value}\nset cert2 {value}\nrollback", "serial").exit_code == 3
+    expect unit_listing() == mast
+    expect read_copy("undone") == mast.replace("dns [", "cert = {value}\ncert2 = {value}\ndns [")
   })
 }
