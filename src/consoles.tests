@@ -26,6 +26,7 @@ pub type Behavior =
   | dying      // exits after obeying any change
   | sleepy     // logs out after 1 s without typing
   | brief      // obeys as many commands as the file "lifetime" says, and exits at the last
+  | paced      // has the `Pace` in the file "pace"
   | custom     // has the `Habits` in the file "habits"
 
 pub type FirstPrompt = at_once | when_ready | left_out
@@ -41,6 +42,13 @@ pub data Habits {
 
 pub Habits is Json
 
+pub type Answer = greeting | echo | show | change
+
+// One kind of answer comes in pieces, each after a gap, and with its echo.
+pub data Pace { slow_answer: Answer, pieces: Int, gap_ms: Int }
+
+pub Pace is Json
+
 pub fn run(name: Str) -> u8 {
   serve(Behavior.from_name(name) else panic("no such console")) catch _ { return 1 }
   0
@@ -49,6 +57,7 @@ pub fn run(name: Str) -> u8 {
 fn serve(behavior: Behavior) {
   unit.check_flash("mast.cfg")
   if behavior is :brief { return serve_briefly() }
+  if behavior is :paced { return serve_at(json.decode<Pace>(io.read("pace"))) }
   if behavior is :custom { return serve_with(json.decode<Habits>(io.read("habits"))) }
   if behavior is :stale { io.write_stdout(mast.replace("mast-3", "stale")) }
   io.write_stdout(prompt)
@@ -106,6 +115,26 @@ fn serve_briefly() {
     line = (input.read_line() else return).utf8_lossy()
     io.append_lines("transcript", "{line}\n")
     answer = unit.answer("mast.cfg", line)
+  }
+}
+
+fn serve_at(pace: Pace) {
+  var input = io.stdin(), has_listed = false
+  while input.read_line() is some(bytes) {
+    line = bytes.utf8_lossy()
+    kind: Answer = match commands.first_word(line).0 {
+      "echo" => if has_listed { :echo } else { :greeting }
+      "show" => :show
+      else => :change
+    }
+
+    if kind is :show { has_listed = true }
+    output = "{line}\n{unit.answer("mast.cfg", line)}{prompt}".into_bytes()
+    (pieces, gap_ms) = if kind == pace.slow_answer { (pace.pieces, pace.gap_ms) } else { (1, 0) }
+    for piece in 0..pieces {
+      _ = tasks.sleep(Duration.from_ms(gap_ms))
+      io.write_stdout(output[output.size * piece / pieces..output.size * (piece + 1) / pieces])
+    }
   }
 }
 

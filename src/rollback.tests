@@ -1,6 +1,7 @@
 import json
 import net
 import server/scenarios { CommandResult, main_host, run_command, write_file }
+import ./consoles { Answer, Pace }
 import ./samples { mast }
 import ./scenes { has_saved_trial, read_copy, run_script, unit_listing, was_logged, with_mast }
 
@@ -137,5 +138,39 @@ test "a change that makes the listing outlast the answer time is rolled back" {
     expect run_script("set cert {value}\nset cert2 {value}\nrollback", "serial").exit_code == 3
     expect unit_listing() == mast
     expect read_copy("undone") == mast.replace("dns [", "cert = {value}\ncert2 = {value}\ndns [")
+  })
+}
+
+type Pieces = Int where 1 <= it <= 25
+
+// With any number of pieces, these keep well clear of the limits below.
+table Gap | ms: Int {
+  short   | 130
+  medium  | 430
+  long    | 880
+  silence | 1100
+}
+
+test "only a rollback gives more time to an answer that's still arriving" (
+  slow_answer: Answer,
+  pieces: Pieces,
+  gap: Gap,
+) {
+  is_in_time = gap.ms * pieces < 1000
+  keeps_arriving = gap.ms < 1000 and gap.ms * pieces < 10_000
+
+  with_mast(() => {
+    write_file("pace", json.encode(Pace { slow_answer, pieces, gap_ms: gap.ms }))
+    options = "--state state --answer-time 1s --retry-time 0s paced"
+
+    interrupt_trial("set hostname mast-4\n")
+    is_restored = is_in_time or (keeps_arriving and slow_answer is not :greeting)
+    expect run_command("{each("recover", "relay")} {options}").exit_code
+      == if is_restored { 3 } else { 4 }
+    if is_restored { expect unit_listing() == mast }
+
+    _ = run_command("recover --state state good")
+    result = run_command("relay {options}", input: "set hostname mast-4\nconfirm\n")
+    expect (result.stdout + result.stderr).contains("didn't answer in time") == not is_in_time
   })
 }
