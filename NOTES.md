@@ -56,6 +56,8 @@ None.
 - A line that the unit refuses doesn't affect the exit code, and nor does output that's lost.
 - A rollback that fails is tried again every 5 seconds, for `--retry-time`. When the unit refuses a
   command, that attempt skips the rest for that item, and goes on with the other items.
+- An answer includes the console's echo of the command. Toward a rollback's limit of 16 MiB, CR LF
+  counts as one byte.
 - Whenever a console is opened, it's sent an `echo`, and until it answers, another at 30% and at 55%
   of `--answer-time`. It needn't show a prompt first. It fails if it has answered none when that time
   is up. One that was only slow then gets the full time for each of the others.

@@ -33,7 +33,16 @@ const greeting_waits = [30, 25, 45]
 // This much has room for every greeting's echo and answer. A banner before them can be any size.
 const greeting_bytes = 1024
 
-pub type Link { command: Command, answer_time: Duration, session: Session? = none }
+// An answer that keeps arriving gets at most this many answer times, and only one if it's too big.
+const most_answer_times = 10
+const big_answer_bytes = 16 << 20
+
+pub type Link {
+  command: Command,
+  answer_time: Duration,
+  session: Session? = none,
+  is_patient: Bool = false,
+}
 
 // Dropping a session kills its child, and closes its terminal.
 type Session { child: exec.Child, terminal: net.ConnId }
@@ -41,6 +50,9 @@ type Session { child: exec.Child, terminal: net.ConnId }
 pub fn Link.new(take command: Command, answer_time: Duration) -> Link {
   Link { command, answer_time }
 }
+
+// From now on, an answer that's still arriving gets more time, except while a console is opened.
+pub fn Link.be_patient(edit self) { @is_patient = true }
 
 // Asks for a new listing. This opens the console if it's new, or was closed after a failure. A
 // console may also log out while it's idle, so `after_pause` opens one again that's found closed.
@@ -64,14 +76,15 @@ fn Link.list(edit self) -> Listing {
     line == "show" and (Link.skip_earlier_output returned _ or greet returned true)
   }
 
-  var is_caught_up = false
   if @session is none {
     session = open(@command)
     is_caught_up = greet(session.terminal, @answer_time)
     @session = session
+    if not is_caught_up { @skip_earlier_output(is_patient: false) }
+  } else {
+    @skip_earlier_output(@is_patient)
   }
 
-  if not is_caught_up { @skip_earlier_output() }
   listing.parse(@ask("show"))
 }
 
@@ -81,7 +94,7 @@ pub fn Link.type_line(edit self, line: Str) -> Text {
 
   // Just that line is sent, once, and to the console that gave the latest listing. One that was
   // opened again could lead to another unit.
-  claim before Link.exchange(_, sent, _) { sent == line }
+  claim before Link.exchange(_, sent, _, _) { sent == line }
   claim Link.exchange.calls.size == 1
   claim never uses open
 
@@ -89,7 +102,7 @@ pub fn Link.type_line(edit self, line: Str) -> Text {
 }
 
 fn Link.ask(edit self, line: Str) -> Text {
-  output = @exchange(line, ends_with_prompt).into_text() else fail Problem.garbled
+  output = @exchange(line, @is_patient, ends_with_prompt).into_text() else fail Problem.garbled
   answer = output.trim_suffix(commands.prompt)
   answer.trim_prefix("{line}\n")  // Some consoles echo what's typed.
 }
@@ -100,11 +113,12 @@ fn ends_with_prompt(output: [u8]) -> Bool {
 
 // Has the unit print a random word, and drops all that comes before it. A banner, or a late answer
 // to an earlier `show`, then can't be taken for a fresh listing.
-fn Link.skip_earlier_output(edit self) {
+fn Link.skip_earlier_output(edit self, is_patient: Bool) {
   marker = new_marker()
   ending = "{marker}\n{commands.prompt}"
   _ = @exchange(
     "echo {marker}",
+    is_patient,
     output => output.ends_with(ending) and not output.ends_with("echo {ending}"),
   )
 }
@@ -146,7 +160,7 @@ fn read_next_answer(
 ) -> Bool {
   answered = answered_up_to(output, markers)
   tasks.limit_waits(limit, () => {
-    read_until(terminal, edit output, so_far => answered_up_to(so_far, markers) > answered)
+    while answered_up_to(output, markers) <= answered { _ = read_more(terminal, edit output) }
   }) catch :silent {
     return false
   }
@@ -164,17 +178,23 @@ fn answered_up_to(output: [u8], markers: [Text]) -> Int {
   if latest is some(index) { index + 1 } else { 0 }
 }
 
-fn Link.exchange(edit self, line: Str, is_complete: fn([u8]) -> Bool) -> List<u8> {
+fn Link.exchange(
+  edit self,
+  line: Str,
+  is_patient: Bool,
+  is_complete: fn([u8]) -> Bool,
+) -> List<u8> {
   claim Net.write.calls.size <= 1
 
   terminal = @session?.terminal else panic("a listing is read first, and again after a failure")
+  limit = if is_patient { @answer_time * most_answer_times } else { @answer_time }
 
   // A console that echoes takes no more of a long line until its output is read, so do both at
   // once. If the write fails, no answer comes, and the read reports that.
   var output = List<u8>()
-  _ = tasks.limit_waits(@answer_time, () => {
+  _ = tasks.limit_waits(limit, () => {
     tasks.all(
-      () => read_until(terminal, edit output, is_complete),
+      () => read_until(terminal, edit output, @answer_time, is_complete),
       () => Net.write(terminal, "{line}\n"),
     )
   }) catch problem {
@@ -185,15 +205,31 @@ fn Link.exchange(edit self, line: Str, is_complete: fn([u8]) -> Bool) -> List<u8
   output
 }
 
-fn read_until(terminal: net.ConnId, edit output: List<u8>, is_complete: fn([u8]) -> Bool) {
+// Gives up after `answer_time` of silence, or once that time has passed and the answer is too big.
+fn read_until(
+  terminal: net.ConnId,
+  edit output: List<u8>,
+  answer_time: Duration,
+  is_complete: fn([u8]) -> Bool,
+) {
+  due = Clock.monotonic() + answer_time
+  var size = 0
   while not is_complete(output) {
-    var chunk = List<u8>()
-    match Net.read(terminal, edit chunk, 1 << 16) {
-      :ok(_) => output.append(chunk.filter(byte => byte != '\r'))
-      :timed_out | :canceled => fail Problem.silent
-      :closed | :malformed => fail Problem.closed(output.utf8_lossy().lines().last() else "nothing")
-    }
+    wait = if size > big_answer_bytes { due - Clock.monotonic() } else { answer_time }
+    size += tasks.limit_waits(wait, () => read_more(terminal, edit output))
   }
+}
+
+// Returns how many bytes came. The terminal turns LF into CR LF, so that counts as one.
+fn read_more(terminal: net.ConnId, edit output: List<u8>) -> Int {
+  var chunk = List<u8>()
+  match Net.read(terminal, edit chunk, 1 << 16) {
+    :ok(_) => output.append(chunk.filter(byte => byte != '\r'))
+    :timed_out | :canceled => fail Problem.silent
+    :closed | :malformed => fail Problem.closed(output.utf8_lossy().lines().last() else "nothing")
+  }
+
+  chunk.replace("\r\n", "\n").size
 }
 
 // The child leads a session of its own, so neither Ctrl-C nor a hangup at the technician's terminal

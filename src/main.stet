@@ -24,6 +24,9 @@ claim never uses Link.exchange except [Link.type_line, Link.read_listing]
 claim never uses link.greet except [Link.read_listing]
 claim never uses Net.write except [Link.exchange, link.greet, control.answer, control.ask]
 
+// Nothing else gives the unit more than its answer time.
+claim never uses Link.be_patient except [rollback.run]
+
 // All the technician's typing comes through one function, whose claim says that it can't block.
 claim never uses Stdin except [job.Stream.read, unit.run]
 

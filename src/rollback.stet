@@ -86,6 +86,9 @@ pub fn run(
   claim never uses type_change except [type_changes]
   claim never uses type_changes except [restore]
 
+  // The change that's being undone may itself have made the listing slow.
+  link.be_patient()
+
   last_start = Clock.monotonic() + retry_time
   while not attempt(edit link, state, original, edit work) {
     invariant work.record.original == original.text
