@@ -27,6 +27,7 @@ pub type Behavior =
   | sleepy     // logs out after 1 s without typing
   | brief      // obeys as many commands as the file "lifetime" says, and exits at the last
   | paced      // has the `Pace` in the file "pace"
+  | flaky      // has the `Setbacks` in the file "setbacks", over all its sessions
   | custom     // has the `Habits` in the file "habits"
 
 pub type FirstPrompt = at_once | when_ready | left_out
@@ -49,6 +50,16 @@ pub data Pace { slow_answer: Answer, pieces: Int, gap_ms: Int }
 
 pub Pace is Json
 
+pub type Fault = dies | hangs | refuses
+
+// The unit accepts this many changes, apart from deletions, and meets the next with the fault.
+pub data Setback { accepted: Int, fault: Fault }
+
+// It takes `delay_ms` over each listing and each change, including one that meets a fault.
+pub data Setbacks { delay_ms: Int, left: List<Setback> }
+
+pub Setbacks is Json
+
 pub fn run(name: Str) -> u8 {
   serve(Behavior.from_name(name) else panic("no such console")) catch _ { return 1 }
   0
@@ -58,6 +69,10 @@ fn serve(behavior: Behavior) {
   unit.check_flash("mast.cfg")
   if behavior is :brief { return serve_briefly() }
   if behavior is :paced { return serve_at(json.decode<Pace>(io.read("pace"))) }
+  if behavior is :flaky {
+    return serve_through(json.decode<Setbacks>(io.read("setbacks")))
+  }
+
   if behavior is :custom { return serve_with(json.decode<Habits>(io.read("habits"))) }
   if behavior is :stale { io.write_stdout(mast.replace("mast-3", "stale")) }
   io.write_stdout(prompt)
@@ -134,6 +149,31 @@ fn serve_at(pace: Pace) {
     for piece in 0..pieces {
       _ = tasks.sleep(Duration.from_ms(gap_ms))
       io.write_stdout(output[output.size * piece / pieces..output.size * (piece + 1) / pieces])
+    }
+  }
+}
+
+fn serve_through(take setbacks: Setbacks) {
+  var input = io.stdin(), accepted = 0
+  while input.read_line() is some(bytes) {
+    line = bytes.utf8_lossy()
+    verb = commands.first_word(line).0
+    if verb != "echo" { _ = tasks.sleep(Duration.from_ms(setbacks.delay_ms)) }
+
+    is_counted = verb is not "show" | "echo" | "delete"
+    if not is_counted or setbacks.left.first()?.accepted != accepted {
+      if is_counted { accepted += 1 }
+      io.write_stdout(unit.answer("mast.cfg", line) + prompt)
+      continue
+    }
+
+    fault = setbacks.left.remove(0).fault
+    io.save("setbacks", json.encode(setbacks))
+    accepted = 0
+    match fault {
+      :dies => return
+      :hangs => _ = tasks.sleep(24h)
+      :refuses => io.write_stdout("error: busy\n{prompt}")
     }
   }
 }

@@ -1,7 +1,7 @@
 import json
 import net
 import server/scenarios { CommandResult, main_host, run_command, write_file }
-import ./consoles { Answer, Pace }
+import ./consoles { Answer, Pace, Setback, Setbacks }
 import ./samples { mast }
 import ./scenes { has_saved_trial, read_copy, run_script, unit_listing, was_logged, with_mast }
 
@@ -172,5 +172,34 @@ test "only a rollback gives more time to an answer that's still arriving" (
     _ = run_command("recover --state state good")
     result = run_command("relay {options}", input: "set hostname mast-4\nconfirm\n")
     expect (result.stdout + result.stderr).contains("didn't answer in time") == not is_in_time
+  })
+}
+
+// Deletes a list of this many entries, and has a rollback bring it back through the setbacks.
+fn restore_guests(count: Int, setbacks: Setbacks, options: Str) -> CommandResult {
+  entries = List.filled_by(count, i => "  {i + 1} guest-{i + 1}\n").join("")
+  original = mast.replace("hostname", "guests [\n{entries}]\nhostname")
+  write_file("mast.cfg", original)
+  write_file("setbacks", json.encode(setbacks))
+
+  result = run_command("relay --state state {options} flaky", input: "delete guests\nrollback\n")
+  expect (result.exit_code == 3) == (unit_listing() == original)
+  result
+}
+
+test "a first attempt that takes the whole retry time to fail is followed by another" {
+  with_mast(() => {
+    (retry_time, exit_code) = each((6s, 3), (0s, 4))
+    setbacks = Setbacks { delay_ms: 0, left: [Setback { accepted: 1, fault: :hangs }] }
+    result = restore_guests(2, setbacks, "--answer-time 6s --retry-time {retry_time}")
+    expect result.exit_code == exit_code and result.stdout.count("Not restored") == 1
+  })
+}
+
+test "a long rollback outlasts a console that drops late, twice" {
+  with_mast(() => {
+    left: List<Setback> = [85, 75].map(accepted => Setback { accepted, fault: :dies })
+    result = restore_guests(200, Setbacks { delay_ms: 200, left }, "--retry-time 15s")
+    expect result.exit_code == 3 and result.stdout.count("Not restored") == 2
   })
 }
