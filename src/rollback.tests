@@ -1,7 +1,7 @@
 import json
 import net
 import server/scenarios { CommandResult, main_host, run_command, write_file }
-import ./consoles { Answer, Pace, Setback, Setbacks }
+import ./consoles { Answer, Fault, Pace, Setback, Setbacks }
 import ./samples { mast }
 import ./scenes { has_saved_trial, read_copy, run_script, unit_listing, was_logged, with_mast }
 
@@ -201,5 +201,39 @@ test "a long rollback outlasts a console that drops late, twice" {
     left: List<Setback> = [85, 75].map(accepted => Setback { accepted, fault: :dies })
     result = restore_guests(200, Setbacks { delay_ms: 200, left }, "--retry-time 15s")
     expect result.exit_code == 3 and result.stdout.count("Not restored") == 2
+  })
+}
+
+type Accepted = Int where 0 <= it <= 3
+type Faults = List<(Accepted, Fault)> where it.size <= 5
+type RetrySeconds = Int where 0 <= it <= 30
+
+test "a rollback gives up just when pauses and later failures have used up its retry time" (
+  faults: Faults,
+  is_slow: Bool,
+  retry_seconds: RetrySeconds,
+) {
+  delay = if is_slow { 3s } else { 0s }
+
+  // The model leaves out the few milliseconds that it takes to open a console and write the log.
+  retry_time = 1s * retry_seconds + 500ms
+  var time_left = retry_time, failures = 0, gives_up = false
+  for (_, fault) in faults {
+    if failures > 0 {
+      time_left -= if fault is :hangs { 4s } else { delay }
+    }
+
+    failures += 1
+    time_left -= 5s
+    gives_up = time_left < 0s
+    if gives_up { break }
+  }
+
+  with_mast(() => {
+    left = faults.map(((accepted, fault)) => Setback { accepted, fault })
+    setbacks = Setbacks { delay_ms: delay.ms(), left }
+    result = restore_guests(16, setbacks, "--answer-time 4s --retry-time {retry_time}")
+    expect result.exit_code == if gives_up { 4 } else { 3 }
+    expect result.stdout.count("Not restored") == failures
   })
 }
