@@ -1,7 +1,10 @@
 # Notes
 
 ## Open questions
-None.
+- **Does a listing count toward `--retry-time`?** Time on commands that the unit accepts doesn't.
+  I took that to cover the relay's own `show` and `echo` too, so that a slow listing can't use the
+  time up. A rollback that keeps failing on a slow unit then takes longer to end, though it never
+  makes more than one further attempt for each 5 seconds of `--retry-time`.
 
 ## Rules that must always hold
 1. My change never reaches the unit until the configuration from before it is safely on disk.
@@ -54,8 +57,11 @@ None.
 - A line of more than 1,048,576 bytes, not counting its newline, counts as those do. It's refused
   once, without waiting for its end, and the rest of it is skipped. A rollback has no such limit.
 - A line that the unit refuses doesn't affect the exit code, and nor does output that's lost.
-- A rollback that fails is tried again every 5 seconds, for `--retry-time`. When the unit refuses a
-  command, that attempt skips the rest for that item, and goes on with the other items.
+- A rollback's first failure is the end of its first attempt. Another attempt is made if it would
+  start within `--retry-time`. The pauses count toward that, and so do opening a console and any
+  command that's refused or never fully answered.
+- When the unit refuses a command in a rollback, that attempt skips the rest for that item, and goes
+  on with the other items.
 - An answer includes the console's echo of the command. Toward a rollback's limit of 16 MiB, CR LF
   counts as one byte.
 - Whenever a console is opened, it's sent an `echo`, and until it answers, another at 30% and at 55%

@@ -42,6 +42,9 @@ pub type Link {
   answer_time: Duration,
   session: Session? = none,
   is_patient: Bool = false,
+
+  // How long the unit has spent on the commands that it accepted, apart from greetings.
+  pub readonly accepted_time: Duration = 0s,
 }
 
 // Dropping a session kills its child, and closes its terminal.
@@ -102,9 +105,13 @@ pub fn Link.type_line(edit self, line: Str) -> Text {
 }
 
 fn Link.ask(edit self, line: Str) -> Text {
+  start = Clock.monotonic()
   output = @exchange(line, @is_patient, ends_with_prompt).into_text() else fail Problem.garbled
-  answer = output.trim_suffix(commands.prompt)
-  answer.trim_prefix("{line}\n")  // Some consoles echo what's typed.
+
+  // Some consoles echo what's typed.
+  answer = output.trim_suffix(commands.prompt).trim_prefix("{line}\n")
+  if not commands.was_refused(line, answer) { @accepted_time += Clock.monotonic() - start }
+  answer
 }
 
 fn ends_with_prompt(output: [u8]) -> Bool {
@@ -114,6 +121,7 @@ fn ends_with_prompt(output: [u8]) -> Bool {
 // Has the unit print a random word, and drops all that comes before it. A banner, or a late answer
 // to an earlier `show`, then can't be taken for a fresh listing.
 fn Link.skip_earlier_output(edit self, is_patient: Bool) {
+  start = Clock.monotonic()
   marker = new_marker()
   ending = "{marker}\n{commands.prompt}"
   _ = @exchange(
@@ -121,6 +129,8 @@ fn Link.skip_earlier_output(edit self, is_patient: Bool) {
     is_patient,
     output => output.ends_with(ending) and not output.ends_with("echo {ending}"),
   )
+
+  @accepted_time += Clock.monotonic() - start
 }
 
 fn new_marker() -> Text { codec.hex(Random.bytes(8)) }

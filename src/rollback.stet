@@ -20,8 +20,9 @@ StillDiffers is Shown {
 
 const retry_pause = 5s
 
-// A unit may be restarting, so this starts new attempts until `retry_time` has passed. Each plans
-// from a new listing, since it's unknown how much of the last one took effect.
+// A unit may be restarting, so this starts new attempts until `retry_time` has passed since the
+// first one failed. Each plans from a new listing, since it's unknown how much of the last one took
+// effect.
 pub fn run(
   edit link: Link,
   state: State,
@@ -89,7 +90,7 @@ pub fn run(
   // The change that's being undone may itself have made the listing slow.
   link.be_patient()
 
-  last_start = Clock.monotonic() + retry_time
+  var last_start: MonotonicTime? = none
   while not attempt(edit link, state, original, edit work) {
     invariant work.record.original == original.text
     invariant if (old work).record.stage is :partway { work.record == (old work).record }
@@ -100,7 +101,10 @@ pub fn run(
       Link.type_line never called
     }
 
-    if Clock.monotonic() + retry_pause > last_start or tasks.sleep(retry_pause) is not :woke {
+    now = retry_clock(link)
+    limit = last_start else (now + retry_time)
+    last_start = limit
+    if now + retry_pause > limit or tasks.sleep(retry_pause) is not :woke {
       report_failure(state, work)
       work.finish(state)
       return :failed
@@ -115,6 +119,10 @@ pub fn run(
 
   :restored
 }
+
+// This clock stands still while the unit works on a command that it accepts. Every pause counts, so
+// a unit that accepts commands without obeying still runs it out.
+fn retry_clock(link: Link) -> MonotonicTime { Clock.monotonic() - link.accepted_time }
 
 fn report_success(state: State) {
   announce(state, "Rolled back. A fresh listing matches the original.")
