@@ -367,3 +367,15 @@ test "whatever fails, the unit has only the start of a line, and all of it if th
     if result.stdout.contains("Confirmed") { expect unit_listing() == whole }
   })
 }
+
+test "a command that was copied with its prompt is refused, however the console echoes it" {
+  with_mast(() => {
+    console = each("good", "serial")
+    result = run_script("{pair.trim().replace("together", "together radio>")}; confirm", console)
+    expect result.stdout.ends_with("\nerror: not a command, try help\n{skipped}")
+    expect result.exit_code == 1 and unit_listing() == mast
+
+    expect run_script("together set motd radio> hello; confirm", console).exit_code == 0
+    expect unit_listing().contains("\nmotd = radio> hello\n")
+  })
+}
