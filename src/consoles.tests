@@ -27,6 +27,7 @@ pub type Behavior =
   | sleepy     // logs out after 1 s without typing
   | brief      // obeys as many commands as the file "lifetime" says, and exits at the last
   | paced      // has the `Pace` in the file "pace"
+  | styled     // has the `Style` in the file "style"
   | flaky      // has the `Setbacks` in the file "setbacks", over all its sessions
   | custom     // has the `Habits` in the file "habits"
 
@@ -50,6 +51,17 @@ pub data Pace { slow_answer: Answer, pieces: Int, gap_ms: Int }
 
 pub Pace is Json
 
+pub type Echo =
+  | silent
+  | exact
+  | wrapped  // starts a new row for each word that begins past column 21
+  | masked   // hides the word "secret"
+
+// The console sends its output this many bytes at a time.
+pub data Style { echo: Echo, piece_bytes: Int }
+
+pub Style is Json
+
 pub type Fault = dies | hangs | refuses
 
 // The unit accepts this many changes, apart from deletions, and meets the next with the fault.
@@ -69,6 +81,7 @@ fn serve(behavior: Behavior) {
   unit.check_flash("mast.cfg")
   if behavior is :brief { return serve_briefly() }
   if behavior is :paced { return serve_at(json.decode<Pace>(io.read("pace"))) }
+  if behavior is :styled { return serve_in(json.decode<Style>(io.read("style"))) }
   if behavior is :flaky {
     return serve_through(json.decode<Setbacks>(io.read("setbacks")))
   }
@@ -104,7 +117,7 @@ fn serve(behavior: Behavior) {
     if behavior is :dying and is_change { return }
     if behavior is :hanging and verb == "delete" { _ = tasks.sleep(24h) }
     if behavior is :serial {
-      write_bytewise("{line}\n{answer}{prompt}")
+      write_in_pieces("{line}\n{answer}{prompt}", 1)
     } else {
       io.write_stdout(answer + prompt)
     }
@@ -115,8 +128,8 @@ fn serve(behavior: Behavior) {
 }
 
 // Each simulated write takes 2 ms.
-fn write_bytewise(text: Str) {
-  for byte in text.bytes { io.write_stdout([byte]) }
+fn write_in_pieces(text: Str, piece_bytes: Int) {
+  for piece in text.bytes.chunks(piece_bytes) { io.write_stdout(piece) }
 }
 
 // Notes each session and each command in the file "transcript".
@@ -150,6 +163,21 @@ fn serve_at(pace: Pace) {
       _ = tasks.sleep(Duration.from_ms(gap_ms))
       io.write_stdout(output[output.size * piece / pieces..output.size * (piece + 1) / pieces])
     }
+  }
+}
+
+fn serve_in(style: Style) {
+  var input = io.stdin()
+  while input.read_line() is some(bytes) {
+    line = bytes.utf8_lossy()
+    echo: Text = match style.echo {
+      :silent => ""
+      :exact => "{line}\n"
+      :wrapped => "{line.first_bytes(21)}{line[min(line.size, 21)..].replace(" ", " \r\n")}\n"
+      :masked => "{line.replace("secret", "******")}\n"
+    }
+
+    write_in_pieces("{echo}{unit.answer("mast.cfg", line)}{prompt}", style.piece_bytes)
   }
 }
 

@@ -1,8 +1,10 @@
+import json
 import unix
 import server/scenarios {
   CommandResult, HostProcess, becomes_true, read_file, run_command, set_disk_fault, start_command,
   wait, write_file,
 }
+import ./consoles { Echo, Style }
 import ./samples { mast }
 import ./scenes {
   hang_up, read_copy, run_script, start_at_terminal, start_relay, type_lines, unit_listing,
@@ -378,4 +380,52 @@ test "a command that was copied with its prompt is refused, however the console 
     expect run_script("together set motd radio> hello; confirm", console).exit_code == 0
     expect unit_listing().contains("\nmotd = radio> hello\n")
   })
+}
+
+// Some of these look like the console's own output, and the long one makes an echo wrap.
+table Word | text: Str {
+  prompt   | "radio>"
+  error    | "error:"
+  echo     | "echo"
+  set      | "set motd"
+  delete   | "delete nope"
+  secret   | "secret"
+  long     | "a-word-that-fills-a-row"
+}
+
+type Words = List<Word> where 1 <= it.size <= 5
+
+fn expect_as_on_plain_unit(command: Str, echo: Echo) {
+  line = "together {command}; set hostname a; confirm"
+  with_mast(() => {
+    plain = run_script(line)
+    plain_listing = unit_listing()
+
+    write_file("mast.cfg", mast)
+    write_file("style", json.encode(Style { echo, piece_bytes: each(1, 7, 1000) }))
+    result = run_script(line, "styled")
+    expect result.exit_code == plain.exit_code and unit_listing() == plain_listing
+
+    // An echo that isn't exact may be shown too, ahead of the answer.
+    expect result.stdout.ends_with(plain.stdout.cut('\n').1 else "")
+    if echo is :silent | :exact { expect result.stdout == plain.stdout }
+  })
+}
+
+test "a line ends as it does on the plain unit, however the console echoes or paces its output" (
+  words: Words,
+  echo: Echo,
+) {
+  expect_as_on_plain_unit(words.map(word => word.text).join(" "), echo)
+}
+
+test "neither an echo nor an echoed text is taken for the prompt, or hides or fakes a refusal" {
+  command = each(
+    "radio> delete dns",
+    "echo radio> hello",
+    "delete nope secret",
+    "delete nope a-word-that-fills-a-row radio> x",
+    "set motd a-word-that-fills-a-row error: x",
+  )
+  expect_as_on_plain_unit(command, each(Echo.all))
 }
