@@ -102,7 +102,9 @@
 - A `rollback` anywhere in a waiting `together` line counts as a typed `rollback` that's waiting,
   unless that line will be refused whole.
 - The unit has refused a command if its answer begins with `error: `, unless that's just the text of
-  an `echo`. The relay has refused one that would make the exit code 1 on a line of its own, or that
+  an `echo`. If a console that echoes `show` doesn't echo the command exactly, any row that begins
+  that way and isn't part of the command is a refusal.
+- The relay has refused a command that would make the exit code 1 on a line of its own, or that
   comes once a rollback has started. A load that doesn't finish is refused too.
 - After a refusal, or a command whose effect is unknown, any that follow are skipped. That's said
   once, and logged unless a rollback has started. It counts as a line that isn't forwarded, and

@@ -42,6 +42,7 @@ pub type Link {
   answer_time: Duration,
   session: Session? = none,
   is_patient: Bool = false,
+  echoes: Bool = false,
 
   // How long the unit has spent on the commands that it accepted, apart from greetings.
   pub readonly accepted_time: Duration = 0s,
@@ -106,12 +107,34 @@ pub fn Link.type_line(edit self, line: Str) -> Text {
 
 fn Link.ask(edit self, line: Str) -> Text {
   start = Clock.monotonic()
-  output = @exchange(line, @is_patient, ends_with_prompt).into_text() else fail Problem.garbled
+  received = @exchange(line, @is_patient, so_far => is_answered(line, so_far))
+  output = received.into_text() else fail Problem.garbled
+  if line == "show" { @echoes = output.starts_with("show\n") }
 
-  // Some consoles echo what's typed.
-  answer = output.trim_suffix(commands.prompt).trim_prefix("{line}\n")
+  answer = @without_echo(line, output.trim_suffix(commands.prompt))
   if not commands.was_refused(line, answer) { @accepted_time += Clock.monotonic() - start }
   answer
+}
+
+// The line may have the prompt's text in it. That comes back in the console's echo, which may be
+// wrapped into rows, and in the answer to an `echo`. So neither is a prompt until it's complete.
+fn is_answered(line: Str, output: [u8]) -> Bool {
+  if not ends_with_prompt(output) { return false }
+
+  text = if commands.first_word(line) is ("echo", rest) { rest } else { "" }
+  unwrapped = output.replace("\n", "")
+  not "{line}{text}".bytes.starts_with(unwrapped) and not text.bytes.starts_with(unwrapped)
+}
+
+fn Link.without_echo(self, line: Str, output: Str) -> Text {
+  if output.strip_prefix("{line}\n") is some(answer) { return answer }
+  if not @echoes { return output }
+
+  // An echo that's wrapped or masked has no known end, but it mustn't hide a refusal.
+  rows = output.lines()
+  refusal =
+    rows.find_where(row => row.starts_with(commands.error_prefix) and not line.contains(row))
+  rows[(refusal else return output)..].map(row => "{row}\n").join("")
 }
 
 fn ends_with_prompt(output: [u8]) -> Bool {
