@@ -429,3 +429,39 @@ test "neither an echo nor an echoed text is taken for the prompt, or hides or fa
   )
   expect_as_on_plain_unit(command, each(Echo.all))
 }
+
+// The log's lines, without their times.
+fn log_entries() -> List<Text> {
+  (read_file("state/log") else "").lines().map(line => copy (line.cut(' ').1 else ""))
+}
+
+const mistyped = "set radio/uplink/securty/key dry-socks"
+
+test "the log says that a line's last command was refused after a hangup" {
+  with_mast(() => {
+    relay = start_on_slow_unit()
+    relay.type_text("together set radio/uplink/channel 149; {mistyped}\n")
+    wait(300ms)
+    hang_up(relay)
+    wait(3s)
+    expect log_entries()[..4] == [
+      "The opposite of `set radio/uplink/channel 149` is:",
+      "  set radio/uplink/channel 36",
+      "On trial. Confirm within 5s, or it's rolled back.",
+      "`{mistyped}` was refused: error: the parent section doesn't exist",
+    ]
+    expect relay.wait_for_exit(10s) == 3 and unit_listing() == mast and not was_logged("Skipped")
+  })
+}
+
+test "the log has the relay's refusal of a command, and then that the rest was skipped" {
+  with_mast(() => {
+    result = run_script("together set hostname a; load nope; delete dns\nconfirm")
+    expect log_entries()[3..] == [
+      "`load nope` was refused: Not loaded: there's no copy with that name",
+      "Skipped the rest of the line.",
+      "Confirmed. The changes are kept.",
+    ]
+    expect result.exit_code == 1 and unit_listing() == renamed
+  })
+}
