@@ -1,8 +1,8 @@
 import json
 import unix
 import server/scenarios {
-  CommandResult, HostProcess, becomes_true, read_file, run_command, set_disk_fault, start_command,
-  wait, write_file,
+  CommandResult, HostProcess, becomes_true, main_host, read_file, run_command, set_disk_fault,
+  start_command, wait, write_file,
 }
 import ./consoles { Echo, Style }
 import ./samples { mast }
@@ -463,5 +463,75 @@ test "the log has the relay's refusal of a command, and then that the rest was s
       "Confirmed. The changes are kept.",
     ]
     expect result.exit_code == 1 and unit_listing() == renamed
+  })
+}
+
+fn logged_refusals() -> List<Text> {
+  log_entries().filter(entry => entry.contains("` was refused: ") or entry.starts_with("Skipped"))
+}
+
+table Refused     | command: Str  | reason: Str {
+  by_unit         | "delete nope" | "error: no such item"
+  with_prompt     | "radio> show" | "error: not a command, try help"
+  missing_load    | "load nope"   | "Not loaded: there's no copy with that name"
+  missing_diff    | "diff nope"   | "Not compared: there's no copy with that name"
+  reserved_save   | "save before" | "Not saved: the relay keeps that copy itself"
+  unfinished_load | "load taken"  | "The load stopped: the unit refused a command"
+  idle_or_early   | "confirm"     | "Not confirmed: "
+}
+
+type Commands = Int where 0 <= it <= 2
+
+test "whichever command is refused, and wherever it stands, the log has just that one" (
+  leading: Commands,
+  trailing: Commands,
+  hangs_up: Bool,
+) {
+  refused = each(Refused.all)
+  line = "{"append dns x;".repeat(leading)} {refused.command}{"; delete vpn".repeat(trailing)}"
+  with_mast(() => {
+    write_copy("taken", mast.replace("mast-3", "mast-4"))
+    relay = start_at_terminal("picky")
+    relay.type_text("together show; {line}\n")
+    wait(5ms)
+    if hangs_up { hang_up(relay) }
+    wait(5s)
+
+    entries = logged_refusals()
+    expect entries.first() is some(entry)
+      and entry.starts_with("`{refused.command}` was refused: {refused.reason}")
+    expect entries[1..] == if trailing > 0 { ["Skipped the rest of the line."] } else { [] }
+  })
+}
+
+test "a refusal is logged even if the console then fails, or the disk was the cause" {
+  with_mast(() => {
+    // This console is sent an `echo` and a `show` twice, then the command, and exits at the next.
+    write_file("lifetime", "6")
+    _ = run_script("together delete nope", "brief")
+    expect was_logged("may or may not have taken effect")
+    expect logged_refusals() == ["`delete nope` was refused: error: no such item"]
+
+    relay = start_at_terminal()
+    main_host().edit_disk(disk => { disk.failing_syncs = 1 })
+    relay.type_text("together set hostname a\n")
+    expect becomes_true(2m, () => was_logged("`set hostname a` was refused: Not forwarded: "))
+  })
+}
+
+test "a line that's refused whole is logged whole, and can't control a terminal from there" {
+  with_mast(() => {
+    _ = run_script("together set a 1; together show\n together set a \u{1b}[2J")
+    expect logged_refusals() == [
+      "`together set a 1; together show` was refused: Not forwarded: {Refusal.nested.message}",
+      "`together set a \u{fffd}[2J` was refused: Not forwarded: the line has a control character",
+    ]
+  })
+}
+
+test "no refusal is logged for an ordinary line, or once a rollback has started" {
+  with_mast(() => {
+    _ = run_script("delete nope\nload nope\ntogether set hostname a; rollback; delete nope; show")
+    expect logged_refusals().is_empty()
   })
 }
