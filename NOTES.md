@@ -23,6 +23,7 @@
 11. I'm only told that a copy is loaded when a fresh listing has exactly its settings.
 12. `undone` is never half loaded or half restored, but for the one case under Copies.
 13. A line's commands reach the unit in order, once at most, and none after one that was refused.
+    Unless a rollback has started, the log tells me which that was.
 14. Being cut off partway through a line doesn't lose the rest of its changes.
 
 ## Other rules
@@ -109,6 +110,9 @@
 - After a refusal, or a command whose effect is unknown, any that follow are skipped. That's said
   once, and logged unless a rollback has started. It counts as a line that isn't forwarded, and
   what's on trial stays on trial.
+- A `together` line that's refused whole is logged whole, unless it's over the limit on a line's
+  size or was never taken up. Control characters are masked there. An ordinary line's refusal isn't
+  logged.
 
 ## Copies
 - A copy is a listing in the state folder, as copies/NAME.cfg. A name is 1 to 64 ASCII letters,

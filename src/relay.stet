@@ -78,6 +78,10 @@ pub fn run(
   // Nothing is left of a line once one of its commands wasn't done.
   claim before Inputs.next(waiting, _, _) { waiting.rest.is_empty() or not was_last_refused() }
 
+  // A line's command that's refused is logged with its reason, before the session goes on or ends.
+  claim before Inputs.next(_, _, _) { are_refusals_logged() }
+  claim are_refusals_logged()
+
   // The session doesn't end partway through a line, unless a rollback is due.
   claim if succeeds { inputs.rest.is_empty() or is_over() }
 
@@ -103,6 +107,7 @@ pub fn run(
     }
 
     invariant is_marked()
+    invariant are_refusals_logged()
     invariant inputs.rest.is_empty() or relay.rollback_reason is none or was_rollback_asked()
     invariant inputs.rest.is_empty() or not was_last_refused()
 
@@ -111,7 +116,7 @@ pub fn run(
       :interrupted => return relay.ending("the relay was told to stop")
       :line(typed, is_early) => {
         outcome = relay.handle_line(edit link, state, edit inputs, sources, typed, is_early)
-        relay.follow_up(state, edit inputs, sources, outcome)
+        relay.follow_up(state, edit inputs, sources, typed, outcome)
       }
       :caller(caller, is_early) => control.answer(caller, request => {
         would_overtake =
@@ -140,7 +145,15 @@ spec fn is_marked() -> Bool {
 }
 
 spec fn was_last_refused() -> Bool {
-  last Relay.handle_line returned outcome and not outcome.is_done
+  last Relay.handle_line returned outcome and outcome.status is not :done
+}
+
+spec fn are_refusals_logged() -> Bool {
+  after Relay.handle_line(typed: line) returned outcome {
+    if line is :command(refused) and outcome.status is :refused(why) {
+      screen.log_refusal(command: refused, reason: why) called
+    }
+  }
 }
 
 // The record has the listing from just before the load that didn't finish.
@@ -245,7 +258,7 @@ fn Relay.handle_line(
   claim trial.forward.calls.size + trial.load.calls.size <= 1
 
   // A command is done unless the relay or the unit refused it, or its effect is unknown.
-  claim result.is_done
+  claim (result.status is :done)
     == not (read_command failed
       or together.parse failed
       or Link.read_listing failed
@@ -256,7 +269,7 @@ fn Relay.handle_line(
       or trial.load failed
       or loading.run failed
       or trial.forward failed
-      or trial.forward returned Outcome { is_done: false, .. })
+      or trial.forward returned Outcome { status: :refused(_) | :effect_unknown, .. })
 
   // A `together` line queues just its commands, and no other line touches that queue.
   claim if last together.parse returned some(found) {
@@ -269,14 +282,14 @@ fn Relay.handle_line(
   several = together.parse(line) catch e { return @refuse("Not forwarded: {e.message}") }
   if several is some(found) {
     inputs.begin_commands(found, is_early)
-    return Outcome { is_done: true }
+    return Outcome { status: :done }
   }
 
   if Request.from_name(line) is some(request) {
     reply = @handle_request(state, request, objection_if(is_early))
     if not reply.is_done { return @refuse(reply.message) }
     say(reply.message)
-    return Outcome { is_done: true }
+    return Outcome { status: :done }
   }
 
   match commands.first_word(line) {
@@ -302,7 +315,7 @@ fn Relay.handle_line(
     }
   }
 
-  Outcome { is_done: true }
+  Outcome { status: :done }
 }
 
 fn Relay.load(
@@ -320,35 +333,52 @@ fn Relay.load(
   match load {
     :already_matched => {
       say(copies.already_matches(name))
-      Outcome { is_done: true }
+      Outcome { status: :done }
     }
-    :finished(report) => Outcome { is_done: true, report }
-    :unfinished => {
+    :finished(report) => Outcome { status: :done, report }
+    :unfinished(reason) => {
       @rollback_reason = "the load of {name} didn't finish"
-      Outcome { is_done: false }
+      Outcome { status: :refused(reason) }
     }
   }
 }
 
-// Reports a command's change, and decides what becomes of the rest of its line.
+// Reports a command's change or logs its refusal, and decides what becomes of the rest of its line.
 fn Relay.follow_up(
   edit self,
   state: State,
   edit inputs: Inputs,
   sources: Sources,
+  typed: Line,
   outcome: Outcome,
 ) {
-  claim if outcome.is_done { inputs.rest == (old inputs).rest } else { inputs.rest.is_empty() }
+  claim if outcome.status is :done {
+    inputs.rest == (old inputs).rest
+  } else {
+    inputs.rest.is_empty()
+  }
 
   if outcome.report is some(report) {
     inputs.mark_early(sources, @deadline())
     announce(state, report)
   }
 
-  if not outcome.is_done and inputs.drop_rest() {
+  if outcome.status is :refused(reason) and together_text(typed) is some(command) {
+    screen.log_refusal(state, command, reason)
+  }
+
+  if outcome.status is not :done and inputs.drop_rest() {
     @complain(skipped)
     screen.log(state, skipped)
   }
+}
+
+// Returns one command of a `together` line, or the whole of such a line, and none for any other.
+fn together_text(typed: Line) -> Text? {
+  if typed is :command(command) { return command }
+  :whole(bytes) = typed else return none
+  line = bytes.trim().utf8_lossy()
+  if together.operands(line) is none { none } else { line }
 }
 
 fn objection_if(is_early: Bool) -> Refusal? {
@@ -399,7 +429,7 @@ fn Relay.complain(edit self, message: Str) {
 
 fn Relay.refuse(edit self, message: Str) -> Outcome {
   @complain(message)
-  Outcome { is_done: false }
+  Outcome { status: :refused(message) }
 }
 
 fn Relay.status(self) -> Text {

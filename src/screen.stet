@@ -34,9 +34,10 @@ fn write_messages() {
 }
 
 // The unit's words pass through here, so they're kept from controlling the terminal.
-pub fn show(message: Str) {
-  text = message.lines().map(line => "{printf.replace_control_chars(line)}\n").join("")
-  _ = queue.try_put(outbox, text)
+pub fn show(message: Str) { _ = queue.try_put(outbox, made_safe(message)) }
+
+fn made_safe(message: Str) -> Text {
+  message.lines().map(line => "{printf.replace_control_chars(line)}\n").join("")
 }
 
 pub fn prompt(text: Str) {
@@ -55,4 +56,9 @@ pub fn announce(state: State, message: Str) {
 // A full disk mustn't stop a rollback, so a failure is only reported.
 pub fn log(state: State, message: Str) {
   state.log(message) catch e { say("The log couldn't be written: {e}") }
+}
+
+// Either text may have control characters, and the log is read at a terminal too.
+pub fn log_refusal(state: State, command: Str, reason: Str) {
+  log(state, made_safe("`{command}` was refused: {reason}"))
 }

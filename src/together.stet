@@ -15,7 +15,8 @@ pub fn parse(line: Str) -> List<Text>? {
   found
 }
 
-fn operands(line: Str) -> Str? {
+// Returns what follows `together`, or none if it's an ordinary line.
+pub fn operands(line: Str) -> Str? {
   ("together", rest) = commands.first_word(line) else return none
   rest
 }

@@ -38,9 +38,11 @@ pub spec fn is_on_trial(original: Listing) -> Bool {
 
 // What became of a command.
 pub data Outcome {
-  is_done: Bool,         // it wasn't refused, and its effect is known
+  status: Status,
   report: Text? = none,  // the report of a change, which hasn't been announced yet
 }
+
+pub type Status = done | refused(reason: Text) | effect_unknown
 
 // Forwards one line. Only the listings say whether it's a change, so every line is treated as one
 // until they show otherwise. If this fails, the line wasn't forwarded.
@@ -108,10 +110,15 @@ pub fn forward(
 
   // It's done just when the unit answered without refusing it, and then gave a listing.
   claim if succeeds {
-    result.is_done
+    (result.status is :done)
       == (last Link.type_line returned answer
         and not commands.was_refused(line, answer)
         and Link.read_listing never failed)
+  }
+
+  // A refusal is passed on in the unit's words, even if no listing came after it.
+  claim if last Link.type_line returned answer and commands.was_refused(line, answer) {
+    succeeds and result.status is :refused(reason) and reason == answer
   }
 
   claim if fails { identical(open, old open) }
@@ -129,7 +136,7 @@ pub fn forward(
   save_before_typing(edit open, state, record)
 
   var report = ""
-  (is_done, current) = type_and_list(edit link, line, edit report)
+  (status, current) = type_and_list(edit link, line, edit report)
 
   has_changed = current?.text != previous.text
 
@@ -149,8 +156,8 @@ pub fn forward(
   }
 
   if current?.text == original.text { close_by_itself(edit open, state) }
-  if not has_changed { return Outcome { is_done } }
-  Outcome { is_done, report: report + standing(open, period) }
+  if not has_changed { return Outcome { status } }
+  Outcome { status, report: report + standing(open, period) }
 }
 
 fn save_before_typing(edit open: Trial?, state: State, record: Record) {
@@ -180,21 +187,31 @@ spec fn is_seen_unchanged() -> Bool {
     and any State.save(_, saved) returned _ { saved.previous == listed.text }
 }
 
-// Returns whether the unit accepted the line, and a listing from after it. If it's unknown what the
-// line did, those are false and none.
-fn type_and_list(edit link: Link, line: Str, edit report: Text) -> (Bool, Listing?) {
-  {
+// Returns what became of the line, and a listing from after it unless the console failed.
+fn type_and_list(edit link: Link, line: Str, edit report: Text) -> (Status, Listing?) {
+  claim if result.1 is some(listed) {
+    Link.read_listing.calls.size == 1
+      and last Link.read_listing returned fresh
+      and identical(fresh, listed)
+  }
+
+  var status = Status.done
+  current = {
     answer = link.type_line(line)
     screen.show(answer)
-    (not commands.was_refused(line, answer), some(link.read_listing()))
+    if commands.was_refused(line, answer) { status = :refused(answer) }
+    some(link.read_listing())
   } catch e {
     report.add("`{line}` may or may not have taken effect: {e}\n")
-    (false, none)
+    if status is :done { status = :effect_unknown }
+    none
   }
+
+  (status, current)
 }
 
 // The caller announces the report of a load that finished, and rolls back one that didn't.
-pub type Load = already_matched | finished(report: Text) | unfinished
+pub type Load = already_matched | finished(report: Text) | unfinished(reason: Text)
 
 // Makes the unit match a copy, as one change. If this fails, nothing was typed.
 pub fn load(
@@ -227,7 +244,7 @@ pub fn load(
 
   // It's called finished only if it was. If it never began, the trial is as it was.
   claim (succeeds and result is :finished(_)) == (loading.run returned _)
-  claim (succeeds and result is :unfinished) == (loading.run failed)
+  claim (succeeds and result is :unfinished(_)) == (loading.run failed)
   claim if loading.run never called { identical(open, old open) }
   claim if succeeds and result is :already_matched {
     last Link.read_listing returned listed
@@ -236,7 +253,7 @@ pub fn load(
   }
 
   // An unfinished load leaves a trial whose time is up, and whose record has none of that load.
-  claim if succeeds and result is :unfinished {
+  claim if succeeds and result is :unfinished(_) {
     open is some(trial)
       and last Clock.monotonic returned now
       and trial.deadline <= now
@@ -278,11 +295,12 @@ pub fn load(
 
   announce(state, "Loading {name}.")
   current = loading.run(edit link, state, edit inputs, sources, previous, wanted) catch e {
-    announce(state, "The load stopped: {e}")
+    reason = "The load stopped: {e}"
+    announce(state, reason)
 
     // This leaves no time in which to confirm it.
     open = Trial { original, deadline: Clock.monotonic(), record }
-    return :unfinished
+    return :unfinished(reason)
   }
 
   loaded = Record { ..record, previous: current.text, stage: :whole }
