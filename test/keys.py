@@ -28,7 +28,7 @@ def wait_until(condition, case):
 class Trial:
     """A relay that's waiting at its prompt, with `delete dns` on trial."""
 
-    def __init__(self, period):
+    def __init__(self, period, *wrapper):
         FLASH.write_text(MAST)
         shutil.rmtree(STATE, ignore_errors=True)
         self.status = None
@@ -36,7 +36,8 @@ class Trial:
         self.pid, self.terminal = pty.fork()
         if self.pid == 0:
             options = ["--state", STATE, "--trial", period]
-            os.execv(PROGRAM, [PROGRAM, "relay", *options, PROGRAM, "unit", FLASH])
+            command = [*wrapper, PROGRAM, "relay", *options, PROGRAM, "unit", FLASH]
+            os.execvp(command[0], command)
 
     def __enter__(self):
         os.write(self.terminal, b"delete dns\r")
@@ -132,3 +133,16 @@ for setup, is_flooded, cause in itertools.product(SETUPS, [False, True], CAUSES)
 
         # After Ctrl-S, the relay only exits once it can print.
         wait_until(lambda: FLASH.read_text() == MAST, (setup, keys, is_flooded, cause))
+
+# After `su`, the terminal is still the first user's, so opening it again by its own path is denied.
+AFTER_SU = """strace -D --quiet=all -o /dev/null -P /proc/self/fd/0 -P /proc/self/fd/1
+    -e trace=openat -e inject=openat:error=EACCES""".split()
+
+with Trial("1s", *AFTER_SU) as trial:
+    trial.wait_for_bytes(5, 255)
+    trial.press(b"x", gap=0)
+    wait_until(lambda: FLASH.read_text() == MAST, "a read after su")
+
+with Trial("3s", *AFTER_SU) as trial:
+    trial.press(b"show\r" * 600, gap=0)  # Nobody reads the listings, so they fill the terminal.
+    wait_until(lambda: FLASH.read_text() == MAST, "a write after su")
