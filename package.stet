@@ -2,7 +2,8 @@ stet 55 sha384:26ddffcae810c9e652173bd82c143449b901fbec22662ef3d37be99e9c436ea6b
 
 // All that this program may access. If its code needs more, stet check says what to add.
 limits src/main.stet
-  may edit args
+  // /dev/tty is the terminal that standard input or output is already on.
+  may edit args, /dev/tty
   may listen on $--state/socket
   may connect to $--state/socket
   // The technician names the console program, and its arguments.

@@ -12,14 +12,20 @@ const check_every = 200ms
 
 const read_bytes = 4096
 
-pub type Stream { pub readonly is_terminal: Bool, terminal: net.ConnId? }
+pub type Stream { pub readonly is_terminal: Bool, terminal: net.ConnId?, is_dev_tty: Bool = false }
 
-// Each of these may open a descriptor, so call it once.
+// Each of these may open descriptors, so call it once.
 pub fn input() -> Stream { open(:input, Terminal.is_terminal(:input)) }
 pub fn output() -> Stream { open(:output, Terminal.is_terminal(:output)) }
 
 fn open(stream: exec.Stream, is_terminal: Bool) -> Stream {
   if is_terminal and Exec.standard_stream(stream) is :ok(terminal) {
+    // That one can block if the terminal is another user's, as after `su`. /dev/tty is open to all,
+    // and is the same terminal if it has a foreground.
+    if Exec.foreground(terminal) is :ok(_) and Exec.open_stream("/dev/tty", :both) is :ok(tty) {
+      return Stream { is_terminal, terminal: tty.into_id(), is_dev_tty: true }
+    }
+
     return Stream { is_terminal, terminal }
   }
 
@@ -55,7 +61,11 @@ pub fn Stream.write(self, text: Str) {
     if tasks.sleep(check_every) is not :woke { return }
   }
 
-  io.write_stdout(text)
+  if @is_dev_tty and @terminal is some(terminal) {
+    if Net.write(terminal, text) is not :sent { fail io.error("/dev/tty", :closed) }
+  } else {
+    io.write_stdout(text)
+  }
 }
 
 fn stops_writers(terminal: net.ConnId) -> Bool {

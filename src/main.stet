@@ -22,7 +22,14 @@ claim never uses Link.type_line except [trial.forward, trial.load, rollback.run]
 // Nothing else is sent to the unit, apart from what it takes to get a listing.
 claim never uses Link.exchange except [Link.type_line, Link.read_listing]
 claim never uses link.greet except [Link.read_listing]
-claim never uses Net.write except [Link.exchange, link.greet, control.answer, control.ask]
+
+claim never uses Net.write except [
+  Link.exchange,
+  link.greet,
+  control.answer,
+  control.ask,
+  job.Stream.write,
+]
 
 // Nothing else gives the unit more than its answer time.
 claim never uses Link.be_patient except [rollback.run]
