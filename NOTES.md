@@ -25,6 +25,8 @@
 13. A line's commands reach the unit in order, once at most, and none after one that was refused.
     Unless a rollback has started, the log tells me which that was.
 14. Being cut off partway through a line doesn't lose the rest of its changes.
+15. Within the limits that README.md gives, a slow or dropped console doesn't make a rollback give
+    up.
 
 ## Other rules
 - The console language is this project's own, and the simulated unit speaks it.

@@ -34,7 +34,7 @@ claim never uses Net.write except [
 // Nothing else gives the unit more than its answer time.
 claim never uses Link.be_patient except [rollback.run]
 
-// All the technician's typing comes through one function, whose claim says that it can't block.
+// All the technician's typing comes through one function, whose claim says how a terminal is read.
 claim never uses Stdin except [job.Stream.read, unit.run]
 
 // Nothing is confirmed, forwarded or loaded once a rollback has started.

@@ -271,6 +271,13 @@ fn Relay.handle_line(
       or trial.forward failed
       or trial.forward returned Outcome { status: :refused(_) | :effect_unknown, .. })
 
+  // One that isn't done counts as refused, unless the unit left its effect unknown.
+  claim if last trial.forward returned forwarded {
+    result.status == forwarded.status
+  } else {
+    result.status is not :effect_unknown
+  }
+
   // A `together` line queues just its commands, and no other line touches that queue.
   claim if last together.parse returned some(found) {
     inputs.rest.stand_in() == found

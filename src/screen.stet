@@ -60,5 +60,7 @@ pub fn log(state: State, message: Str) {
 
 // Either text may have control characters, and the log is read at a terminal too.
 pub fn log_refusal(state: State, command: Str, reason: Str) {
+  claim State.log called
+
   log(state, made_safe("`{command}` was refused: {reason}"))
 }
