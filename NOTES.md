@@ -1,11 +1,5 @@
 # Notes
 
-## Open questions
-- **Does a listing count toward `--retry-time`?** Time on commands that the unit accepts doesn't.
-  I took that to cover the relay's own `show` and `echo` too, so that a slow listing can't use the
-  time up. A rollback that keeps failing on a slow unit then takes longer to end, though it never
-  makes more than one further attempt for each 5 seconds of `--retry-time`.
-
 ## Rules that must always hold
 1. My change never reaches the unit until the configuration from before it is safely on disk.
 2. If I don't confirm in time, my changes are undone, whatever keys I press, and even if my terminal
@@ -62,7 +56,8 @@
 - A line that the unit refuses doesn't affect the exit code, and nor does output that's lost.
 - A rollback's first failure is the end of its first attempt. Another attempt is made if it would
   start within `--retry-time`. The pauses count toward that, and so do opening a console and any
-  command that's refused or never fully answered.
+  command that's refused or never fully answered. The relay's own `show` and `echo` count as
+  accepted commands, so a slow listing doesn't use the time up.
 - When the unit refuses a command in a rollback, that attempt skips the rest for that item, and goes
   on with the other items.
 - An answer includes the console's echo of the command. Toward a rollback's limit of 16 MiB, CR LF
