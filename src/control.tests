@@ -1,7 +1,9 @@
 import sim
 import server/scenarios { CommandResult, run_command, wait }
 import ./samples { mast }
-import ./scenes { hang_up, start_relay, type_lines, unit_listing, was_logged, with_mast }
+import ./scenes {
+  hang_up, start_relay, type_lines, unit_listing, unit_with_delay, was_logged, with_mast,
+}
 
 with scenarios
 
@@ -136,5 +138,25 @@ test "a confirmation from another terminal doesn't overtake a signal to stop" {
     expect run_command("confirm --state state")
       == CommandResult { exit_code: 1, stdout: "Refused: the rollback has started.\n" }
     expect relay.wait_for_exit(10s) == 3 and unit_listing() == mast
+  })
+}
+
+test "callers and Ctrl-C are told that a rollback is being typed, and don't disturb it" {
+  with_mast(() => {
+    relay = start_relay(unit_with_delay(200ms))
+    type_lines(relay, "delete radio", "On trial")
+    expect run_command("rollback --state state")
+      == CommandResult { stdout: "The rollback is starting.\n" }
+
+    wait(1s)
+    expect was_logged("Typing 9 commands.") and unit_listing() != mast
+    for request in ["status", "rollback"] {
+      expect run_command("{request} --state state")
+        == CommandResult { stdout: "The rollback has started.\n" }
+    }
+
+    relay.signal(:int)
+    expect relay.wait_for_exit(5s) == 3 and unit_listing() == mast
+    expect relay.stdout().contains("* The rollback has to finish first.\n")
   })
 }

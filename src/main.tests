@@ -1,7 +1,10 @@
 // The whole program, while its disk and its machine fail.
+import io
 import server/scenarios { main_host, power_loss, run_command, set_disk_fault, wait, write_file }
 import ./samples { mast }
-import ./scenes { has_saved_trial, read_copy, start_relay, type_lines, unit_listing, with_mast }
+import ./scenes {
+  has_saved_trial, read_copy, run_script, start_relay, type_lines, unit_listing, with_mast,
+}
 
 with scenarios
 
@@ -202,5 +205,28 @@ test "a rollback that fails leaves its original on disk, even after a failed con
     type_lines(relay, "confirm", "Not confirmed")
     expect relay.wait_for_exit(2m) == 4 and relay.stdout().contains("The original is still saved")
     expect run_command("recover --state state good").exit_code == 3 and unit_listing() == mast
+  })
+}
+
+test "a log that can't be written stops neither a change nor its rollback" {
+  with_mast(() => {
+    write_file("state/log/inner", "in the way")
+    result = run_script("delete dns\nrollback")
+    expect result.stdout.contains("* The opposite of `delete dns` is:\n")
+
+    reasons =
+      result.stdout.lines().filter_map(line => line.strip_prefix("* The log couldn't be written: "))
+    expect reasons.size == 4 and reasons.all(reason => reason == `"state/log": it's a folder`)
+    expect result.exit_code == 3 and unit_listing() == mast and not has_saved_trial()
+  })
+}
+
+test "a wrong command line makes no state folder, and changes nothing" {
+  with_mast(() => {
+    (options, complaint) =
+      each(("--state state --trial 0s", "--trial must be more than 0s"), ("", "--state is needed"))
+    result = run_command("relay {options} good", input: "delete dns\n")
+    expect result.exit_code == 2 and result.stderr.contains(complaint)
+    expect not io.exists("state") and unit_listing() == mast
   })
 }

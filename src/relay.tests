@@ -266,3 +266,12 @@ test "typing that's dropped is reported, however the input ends" {
     expect relay.stdout().contains("Not forwarded") == not is_blank and unit_listing() == mast
   })
 }
+
+test "only `confirm` itself confirms, and a line that's like it goes to the unit" {
+  with_mast(() => {
+    script = "delete dns\nconfirm now\nConfirm\n"
+    result = run_command("relay --state state --trial 1s good", input: script)
+    expect result.stdout.lines().count(line => line == "error: not a command, try help") == 2
+    expect result.exit_code == 3 and unit_listing() == mast
+  })
+}

@@ -535,3 +535,14 @@ test "no refusal is logged for an ordinary line, or once a rollback has started"
     expect logged_refusals().is_empty()
   })
 }
+
+test "a `copies` that can't read its folder is refused, and skips the rest" {
+  with_mast(() => {
+    write_file("state/copies", "in the way")
+    result = run_script("together copies; delete dns")
+    refusal = `Not listed: "state/copies": it isn't a folder`
+    expect result.stdout.ends_with("\n* {refusal}\n{skipped}")
+    expect log_entries() == ["`copies` was refused: {refusal}", "Skipped the rest of the line."]
+    expect result.exit_code == 1 and unit_listing() == mast
+  })
+}
