@@ -2,13 +2,13 @@
 import ./commands
 import ./control { Reply, Request }
 import ./copies
-import ./inputs { Event, Inputs, Line, Sources, terminal_bytes }
+import ./inputs { Event, Inputs, Line, Sources }
+import ./lines { Instruction }
 import ./link { Link }
 import ./listing { Listing }
 import ./loading
 import ./screen { announce, say }
 import ./state { Record, State }
-import ./together
 import ./trial { Outcome, Refusal, Trial, is_on_trial, is_settled }
 import ./undone { Work }
 
@@ -120,7 +120,7 @@ pub fn run(
       }
       :caller(caller, is_early) => control.answer(caller, request => {
         would_overtake =
-          request is :confirm and inputs.has_typed_ahead(relay.deadline(), has_rollback)
+          request is :confirm and inputs.has_typed_ahead(relay.deadline(), lines.has_rollback)
         objection: Refusal? = if would_overtake {
           :rollback_waiting
         } else {
@@ -224,28 +224,6 @@ fn Relay.finish(self) -> Ending {
   if @has_errors { :finished_with_errors } else { :finished }
 }
 
-table BadLine       | message: Str {
-  too_long          | "the line is too long"
-  cut_short         | "the terminal may have cut this long line short, so pipe it in"
-  not_utf8          | "the line isn't UTF-8"
-  control_character | "the line has a control character"
-}
-
-fn read_command(typed: Line) -> Str {
-  if typed is :command(command) { return command }
-  :whole(bytes) = typed else fail BadLine.too_long
-  if bytes.size == terminal_bytes and Terminal.is_terminal(:input) { fail BadLine.cut_short }
-  line = bytes.trim().utf8() else fail BadLine.not_utf8
-  if not commands.can_be_typed(line) { fail BadLine.control_character }
-  line
-}
-
-fn has_rollback(typed: Line) -> Bool {
-  line = read_command(typed) catch BadLine(_) { return false }
-  several = together.parse(line) catch together.Refusal(_) { return false }
-  (several else [line]).any(command => Request.from_name(command) is some(:rollback))
-}
-
 fn Relay.handle_line(
   edit self,
   edit link: Link,
@@ -259,8 +237,7 @@ fn Relay.handle_line(
 
   // A command is done unless the relay or the unit refused it, or its effect is unknown.
   claim (result.status is :done)
-    == not (read_command failed
-      or together.parse failed
+    == not (lines.parse returned :malformed(_) | :malformed_together(_, _)
       or Link.read_listing failed
       or copies.save failed
       or copies.list failed
@@ -279,47 +256,77 @@ fn Relay.handle_line(
   }
 
   // A `together` line queues just its commands, and no other line touches that queue.
-  claim if last together.parse returned some(found) {
+  claim if last lines.parse returned :together(found) {
     inputs.rest.stand_in() == found
   } else {
     inputs.rest == (old inputs).rest
   }
 
-  line = read_command(typed) catch e { return @refuse("Not forwarded: {e.message}") }
-  several = together.parse(line) catch e { return @refuse("Not forwarded: {e.message}") }
-  if several is some(found) {
-    inputs.begin_commands(found, is_early)
-    return Outcome { status: :done }
+  match lines.parse(typed) {
+    :single(command) => @carry_out(edit link, state, edit inputs, sources, command, is_early)
+    :together(several) => {
+      inputs.begin_commands(several, is_early)
+      Outcome { status: :done }
+    }
+    :malformed(flaw) => @refuse("Not forwarded: {flaw.message}")
+    :malformed_together(flaw, text) => {
+      reason = "Not forwarded: {flaw.message}"
+      outcome = @refuse(reason)
+      screen.log_refusal(state, text, reason)
+      outcome
+    }
+  }
+}
+
+fn Relay.carry_out(
+  edit self,
+  edit link: Link,
+  state: State,
+  edit inputs: Inputs,
+  sources: Sources,
+  command: Str,
+  is_early: Bool,
+) -> Outcome {
+  instruction = Instruction.parse(command)
+  outcome = @dispatch(edit link, state, edit inputs, sources, instruction, is_early) catch e {
+    @refuse("{refusal_heading(instruction)}: {e}")
   }
 
-  if Request.from_name(line) is some(request) {
-    reply = @handle_request(state, request, objection_if(is_early))
-    if not reply.is_done { return @refuse(reply.message) }
-    say(reply.message)
-    return Outcome { status: :done }
-  }
+  if command == "help" { screen.show(help) }
+  outcome
+}
 
-  match commands.first_word(line) {
-    ("", _) => {}
-    ("show", "") => screen.show(link.read_listing(after_pause: true).text) catch e {
-      return @refuse("No listing: {e}")
-    }
-    ("save", name) => say(copies.save(edit link, state, name)) catch e {
-      return @refuse("Not saved: {e}")
-    }
-    ("copies", "") => say(copies.list(state)) catch e { return @refuse("Not listed: {e}") }
-    ("diff", name) => say(copies.diff(edit link, state, name)) catch e {
-      return @refuse("Not compared: {e}")
-    }
-    ("load", name) => return @load(edit link, state, edit inputs, sources, name)
-    else => {
-      outcome = trial.forward(edit @open, edit link, state, line, @period) catch e {
-        @refuse("Not forwarded: {e}")
-      }
+table refusal_heading(instruction: Instruction) -> Str {
+  :show        => "No listing"
+  :save(_)     => "Not saved"
+  :list_copies => "Not listed"
+  :diff(_)     => "Not compared"
+  :load(_)     => "Not loaded"
+  else         => "Not forwarded"
+}
 
-      if line == "help" { screen.show(help) }
-      return outcome
+fn Relay.dispatch(
+  edit self,
+  edit link: Link,
+  state: State,
+  edit inputs: Inputs,
+  sources: Sources,
+  instruction: Instruction,
+  is_early: Bool,
+) -> Outcome {
+  match instruction {
+    :nothing => {}
+    :request(request) => {
+      reply = @handle_request(state, request, objection_if(is_early))
+      if not reply.is_done { return @refuse(reply.message) }
+      say(reply.message)
     }
+    :show => screen.show(link.read_listing(after_pause: true).text)
+    :save(name) => say(copies.save(edit link, state, name))
+    :list_copies => say(copies.list(state))
+    :diff(name) => say(copies.diff(edit link, state, name))
+    :load(name) => return @load(edit link, state, edit inputs, sources, name)
+    :forward(line) => return trial.forward(edit @open, edit link, state, line, @period)
   }
 
   Outcome { status: :done }
@@ -333,10 +340,7 @@ fn Relay.load(
   sources: Sources,
   name: Str,
 ) -> Outcome {
-  load = trial.load(edit @open, edit link, state, edit inputs, sources, name, @period) catch e {
-    return @refuse("Not loaded: {e}")
-  }
-
+  load = trial.load(edit @open, edit link, state, edit inputs, sources, name, @period)
   match load {
     :already_matched => {
       say(copies.already_matches(name))
@@ -370,7 +374,7 @@ fn Relay.follow_up(
     announce(state, report)
   }
 
-  if outcome.status is :refused(reason) and together_text(typed) is some(command) {
+  if outcome.status is :refused(reason) and typed is :command(command) {
     screen.log_refusal(state, command, reason)
   }
 
@@ -378,14 +382,6 @@ fn Relay.follow_up(
     @complain(skipped)
     screen.log(state, skipped)
   }
-}
-
-// Returns one command of a `together` line, or the whole of such a line, and none for any other.
-fn together_text(typed: Line) -> Text? {
-  if typed is :command(command) { return command }
-  :whole(bytes) = typed else return none
-  line = bytes.trim().utf8_lossy()
-  if together.operands(line) is none { none } else { line }
 }
 
 fn objection_if(is_early: Bool) -> Refusal? {

@@ -5,6 +5,7 @@ import server/scenarios {
   start_command, wait, write_file,
 }
 import ./consoles { Echo, Style }
+import ./lines { Flaw }
 import ./samples { mast }
 import ./scenes {
   hang_up, read_copy, run_script, start_at_terminal, start_relay, type_lines, unit_listing,
@@ -46,11 +47,6 @@ test "empty commands are ignored, and a semicolon on any other line is text" {
     expect result.exit_code == 0
     expect unit_listing() == without_dns.replace("Main Stage", "Rock; Roll")
   })
-}
-
-test "only a first word of just `together` counts" {
-  expect parse(each("togetherness a; b", "together;show", "Together show", "echo together")) is none
-  expect parse("together  echo together ; togetherness") == ["echo together", "togetherness"]
 }
 
 test "a malformed line is refused whole, and once" {
@@ -523,7 +519,7 @@ test "a line that's refused whole is logged whole, and can't control a terminal 
   with_mast(() => {
     _ = run_script("together set a 1; together show\n together set a \u{1b}[2J")
     expect logged_refusals() == [
-      "`together set a 1; together show` was refused: Not forwarded: {Refusal.nested.message}",
+      "`together set a 1; together show` was refused: Not forwarded: {Flaw.nested.message}",
       "`together set a \u{fffd}[2J` was refused: Not forwarded: the line has a control character",
     ]
   })
