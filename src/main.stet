@@ -11,6 +11,7 @@ import ./listing
 import ./relay
 import ./rollback
 import ./screen
+import ./session { Session }
 import ./state { State }
 import ./trial
 import ./undone { Work }
@@ -47,7 +48,7 @@ claim never uses State.clear except [trial.close, rollback.run]
 claim never uses trial.close except [trial.confirm, trial.forward, trial.load]
 
 // Nothing else replaces a copy.
-claim never uses State.replace_copy except [relay.Relay.confirm, rollback.run]
+claim never uses State.replace_copy except [Session.confirm, rollback.run]
 
 // Adds a trial period to a radio unit's configuration console.
 type Subcommand =
