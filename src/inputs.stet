@@ -11,13 +11,14 @@ pub type Event =
   | line(typed: Line, is_early: Bool)
   | caller(connection: net.Conn, is_early: Bool)
   | keyboard_closed
-  | interrupted
-  | time_up
+  | stop(Stop)
 
-pub type Line =
-  | whole(List<u8>)
-  | too_long
-  | command(Text)  // one of several on a line, which has already been checked
+pub table Stop | reason: Str {
+  time_up      | "the trial ran out without a confirmation"
+  interrupted  | "the relay was told to stop"
+}
+
+pub type Line = whole(List<u8>) | too_long
 
 const max_line_bytes = 1_048_576
 
@@ -42,10 +43,6 @@ pub data Sources { signals: read SignalQueue, listener: read net.Conn? }
 
 pub type Inputs {
   keyboard: job.Stream,
-
-  // The commands that are left of a line that holds several. Other lines and callers wait for them.
-  pub readonly rest: Deque<Text> = Deque(),
-  is_rest_early: Bool = false,
   lines: Deque<Line> = Deque(),
 
   // This is never passed on without its newline: "channel 1" may be the start of "channel 149".
@@ -68,9 +65,10 @@ pub type Inputs {
   pub readonly has_dropped_typing: Bool = false,
 }
   claim @unfinished_line.size <= max_line_bytes
-  claim @has_keyboard or @rest.is_empty()
 
 pub fn Inputs.new(has_keyboard: Bool) -> Inputs { Inputs { keyboard: job.input(), has_keyboard } }
+
+pub fn Inputs.is_terminal(self) -> Bool { @keyboard.is_terminal }
 
 // The deadline comes before anything that's waiting, so no amount of typing can put it off. A
 // canceled task gets the lines that were waiting, and then `:time_up`.
@@ -87,21 +85,7 @@ pub fn Inputs.next(edit self, sources: Sources, deadline: MonotonicTime) -> Even
   }
 
   // Nor is such a signal forgotten.
-  claim if was_told_to_stop() { result is :interrupted or @is_interrupted }
-
-  // A line's commands are given out in order, once each, and ahead of other lines and callers. Only
-  // the deadline or a signal to stop gets in their way, and a hangup doesn't.
-  claim if (old @rest).first() is some(first) {
-    match result {
-      :line(:command(command), _) =>
-        command == first and @rest.stand_in() == (old @rest).stand_in()[1..]
-      :interrupted => old @is_interrupted or was_told_to_stop()
-      :time_up => last Clock.monotonic returned now and now >= deadline
-      else => false
-    }
-  } else {
-    @rest.is_empty()
-  }
+  claim if was_told_to_stop() { result is :stop(:interrupted) or @is_interrupted }
 
   // No wait starts after the deadline, or is meant to outlast it by more than a quick look.
   claim before Inputs.gather(_, _, wait) {
@@ -111,21 +95,14 @@ pub fn Inputs.next(edit self, sources: Sources, deadline: MonotonicTime) -> Even
   had_keyboard = @has_keyboard
   var has_looked = false
   loop {
-    invariant @keeps_rest(old @rest)
-
     while sources.signals.next(0s) is some(signal) { @add_signal(signal) }
 
     if @has_keyboard and @is_typing_over() { @close_keyboard() }
 
     // A process that was held up wakes late, and a change would then start the period again.
     time_left = deadline - Clock.monotonic()
-    if time_left <= 0s { return :time_up }
-    if replace(edit @is_interrupted, false) { return :interrupted }
+    if @take_stop(time_left) is some(stop) { return :stop(stop) }
     if had_keyboard and not @has_keyboard { return :keyboard_closed }
-    if @rest.pop_front() is some(command) {
-      return :line(:command(command), @is_rest_early and @keyboard.is_terminal)
-    }
-
     if @callers.pop_front() is some(caller) {
       return :caller(caller, count_off(edit @early_callers) or @is_behind)
     }
@@ -136,7 +113,7 @@ pub fn Inputs.next(edit self, sources: Sources, deadline: MonotonicTime) -> Even
         return :line(line, is_early and @keyboard.is_terminal)
       }
 
-      if tasks.is_canceled() { return :time_up }
+      if tasks.is_canceled() { return :stop(:time_up) }
     }
 
     // With lines waiting, only take a quick look for something more urgent.
@@ -145,20 +122,24 @@ pub fn Inputs.next(edit self, sources: Sources, deadline: MonotonicTime) -> Even
   }
 }
 
-spec fn Inputs.keeps_rest(self, earlier: Deque<Text>) -> Bool {
-  identical(@rest, earlier) or (@rest.is_empty() and (earlier.is_empty() or @is_interrupted))
+// Looks for a reason to stop, as `next` does first. It doesn't wait, and leaves a hangup to `next`.
+pub fn Inputs.look_for_stop(edit self, sources: Sources, deadline: MonotonicTime) -> Stop? {
+  claim last SignalQueue.next returned none
+  claim last Clock.monotonic returned now and (result is some(:time_up)) == (now >= deadline)
+  claim (result is some(:interrupted) or (result is some(:time_up) and @is_interrupted))
+    == (old @is_interrupted or was_told_to_stop())
+  claim if result is none { @has_keyboard == old @has_keyboard and not @is_interrupted }
+
+  while sources.signals.next(0s) is some(signal) { @add_signal(signal) }
+
+  if @is_interrupted { @close_keyboard() }
+  @take_stop(deadline - Clock.monotonic())
 }
 
-// Has `next` give out the commands of the line that it gave out last.
-pub fn Inputs.begin_commands(edit self, take commands: List<Text>, is_early: Bool) {
-  require @has_keyboard
-
-  @rest = Deque.of(commands)
-  @is_rest_early = is_early
+fn Inputs.take_stop(edit self, time_left: Duration) -> Stop? {
+  if time_left <= 0s { return :time_up }
+  if replace(edit @is_interrupted, false) { :interrupted } else { none }
 }
-
-// Returns false if there was nothing left to drop.
-pub fn Inputs.drop_rest(edit self) -> Bool { not replace(edit @rest, Deque()).is_empty() }
 
 // Takes one off the count, and returns false if there was none left.
 fn count_off(edit count: Size) -> Bool {
@@ -206,7 +187,6 @@ pub fn Inputs.mark_early(edit self, sources: Sources, deadline: MonotonicTime) {
     @is_behind = not @read_ahead(deadline, () => accept_caller(sources))
   }
 
-  @is_rest_early = true
   @early_lines = @lines.size
   @early_callers = @callers.size
 }
@@ -253,24 +233,23 @@ fn Inputs.add_arrivals(edit self, take accepted: Net.accept, typing: Stdin.read)
   true
 }
 
-// The end of the input waits its turn behind the lines, but a hangup only waits for one that has
-// begun. A terminal that has hung up is no longer a terminal, even if no signal said so.
+// The end of the input waits its turn behind the lines, but a hangup doesn't. A terminal that has
+// hung up is no longer a terminal, even if no signal said so.
 fn Inputs.is_typing_over(self) -> Bool {
-  if not @rest.is_empty() { return false }
   if @was_signaled { return true }
   if @lines.is_empty() { return @has_read_end }
   @keyboard.is_terminal and not Terminal.is_terminal(:input)
 }
 
 fn Inputs.add_signal(edit self, signal: unix.SignalKind) {
-  if signal is :hup and not @rest.is_empty() { @was_signaled = true } else { @close_keyboard() }
+  @was_signaled = true
   if signal is not :hup { @is_interrupted = true }
 }
 
 // Lines that were typed ahead are dropped. One could confirm the very change that cut the link.
 fn Inputs.close_keyboard(edit self) {
   @end_line()
-  if @drop_rest() or @lines.any(line => not is_blank(line)) { @has_dropped_typing = true }
+  if @lines.any(line => not is_blank(line)) { @has_dropped_typing = true }
   @lines = Deque()
   @has_keyboard = false
 }

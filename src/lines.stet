@@ -18,8 +18,9 @@ pub table Flaw      | message: Str {
   nested            | "`together` can't have another `together` as a command"
 }
 
+pub fn Flaw.refusal(self) -> Text { "Not forwarded: {@message}" }
+
 pub fn parse(line: Line) -> Meaning {
-  if line is :command(command) { return :single(command) }
   :whole(bytes) = line else return :malformed(:too_long)
   text = bytes.trim().utf8_lossy()
   match (find_flaw(bytes), together_operands(text)) {

@@ -13,6 +13,7 @@ import ./rollback
 import ./screen
 import ./session { Session }
 import ./state { State }
+import ./together { Together }
 import ./trial
 import ./undone { Work }
 import ./unit
@@ -118,7 +119,7 @@ fn call_relay(folder: cli.File, request: control.Request) -> u8 {
 
 fn supervise(options: Options, is_interactive: Bool) -> u8 {
   // A trial that an earlier run left is never offered for confirmation.
-  claim before relay.run(_, _, _, _, _) { last State.load returned none }
+  claim before relay.run(_, _, _, _, _, _) { last State.load returned none }
 
   // A rollback is handed the original of that trial, or of the one that this session left open.
   claim before rollback.run(_, _, original, _, _) {
@@ -161,6 +162,7 @@ fn supervise(options: Options, is_interactive: Bool) -> u8 {
 
   sockets.receive_signals(caught_signals, signals => {
     sources = Sources { signals, listener }
+    var together = Together()
     ending: relay.Ending = if saved is some(record) {
       // Its rollback may already have begun, so it gets no more time to be confirmed.
       :roll_back(
@@ -169,7 +171,7 @@ fn supervise(options: Options, is_interactive: Bool) -> u8 {
         "an earlier trial was never confirmed",
       )
     } else if is_interactive {
-      relay.run(edit link, state, edit inputs, sources, options.trial)
+      relay.run(edit link, state, edit inputs, sources, edit together, options.trial)
     } else {
       screen.say("No trial was left open.")
       :finished
@@ -183,7 +185,7 @@ fn supervise(options: Options, is_interactive: Bool) -> u8 {
         outcome = tasks.cancel_when_with(
           edit inputs,
           () => rollback.run(edit link, state, original, work, options.retry_time),
-          (edit lent) => relay.refuse_everything(edit lent, sources),
+          (edit lent) => relay.refuse_everything(edit lent, sources, together),
         )
         if outcome is :restored { 3 } else { 4 }
       }

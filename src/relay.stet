@@ -8,6 +8,7 @@ import ./loading
 import ./screen { announce, say }
 import ./session { Session }
 import ./state { Record, State }
+import ./together { Together }
 import ./trial { Outcome, is_on_trial, is_settled }
 import ./undone { Work }
 
@@ -18,19 +19,22 @@ pub type Ending =
   | finished_with_errors
   | roll_back(original: Listing, work: Work, reason: Text)
 
-const skipped = "Skipped the rest of the line."
-
+// If a rollback cuts a `together` line off, the rest of it is left for `refuse_everything`.
 pub fn run(
   edit link: Link,
   state: State,
   edit inputs: Inputs,
   sources: Sources,
+  edit together: Together,
   period: Duration,
 ) -> Ending {
-  // Each trial gets the period that was asked for, and every wait for input has its deadline.
+  proved require together.is_finished()
+
+  // Each trial gets the period that was asked for, and every look at the inputs has its deadline.
   claim before trial.forward(_, _, _, _, given) { given == period }
   claim before trial.load(_, _, _, _, _, _, given) { given == period }
   claim never uses Inputs.next except [next_event]
+  claim never uses Inputs.look_for_stop except [Together.step]
 
   // Nothing is forwarded, loaded or confirmed once a rollback is due.
   claim before trial.load(_, _, _, _, _, _, _) { not is_over() }
@@ -40,31 +44,24 @@ pub fn run(
   // A load that didn't finish is never confirmed, and is rolled back without another wait.
   claim before trial.confirm(_, _, _) { loading.run never failed }
   claim before Inputs.next(_, _, _) { loading.run never failed }
+  claim before Inputs.look_for_stop(_, _, _) { loading.run never failed }
   claim if loading.run failed {
     succeeds and result is :roll_back(_, work, _) and is_load_left_out(work.record)
   }
 
-  // A confirmation meets an objection just when it came early, or is a caller's and a typed
-  // rollback was found waiting.
-  claim before trial.confirm(_, _, objection) {
-    last Inputs.next returned event
-      and (objection is none)
-        == (event is :line(_, false)
-          or (event is :caller(_, false) and last Inputs.has_typed_ahead returned false))
-  }
+  // Every command and call is covered by the claims of these two.
+  claim never uses Session.carry_out except [handle_event, Together.step]
+  claim never uses trial.confirm except [handle_event, Together.step]
 
-  // What has arrived is marked as early after every change, before anything else is taken up.
+  // What has arrived is marked as early after every change, before anything else is looked at.
   claim before Inputs.next(_, _, _) { is_marked() }
+  claim before Inputs.look_for_stop(_, _, _) { is_marked() }
 
-  // Nothing is left of a line once one of its commands wasn't done.
-  claim before Inputs.next(waiting, _, _) { waiting.rest.is_empty() or not was_last_refused() }
-
-  // A line's command that's refused is logged with its reason, before the session goes on or ends.
-  claim before Inputs.next(_, _, _) { are_refusals_logged() }
-  claim are_refusals_logged()
-
-  // The session doesn't end partway through a line, unless a rollback is due.
-  claim if succeeds { inputs.rest.is_empty() or is_over() }
+  // A `together` line comes ahead of other lines, callers and a hangup. The session doesn't end
+  // partway through one, unless a rollback is due.
+  claim before handle_event(together: waiting) { waiting.is_finished() }
+  claim never uses next_event except [handle_event]
+  claim if succeeds { together.is_finished() or is_over() }
 
   // The session ends without a rollback only if every line's trial was closed after it was typed.
   claim if fails or result is not :roll_back(_, _, _) { is_settled() }
@@ -88,21 +85,14 @@ pub fn run(
     }
 
     invariant is_marked()
-    invariant are_refusals_logged()
-    invariant inputs.rest.is_empty() or session.rollback_reason is none or is_over()
-    invariant inputs.rest.is_empty() or not was_last_refused()
+    invariant together.is_finished()
+      or is_over()
+      or (session.rollback_reason is none and inputs.has_keyboard)
 
-    match next_event(edit session, edit inputs, sources) {
-      :time_up => session.end("the trial ran out without a confirmation")
-      :interrupted => session.end("the relay was told to stop")
-      :line(typed, is_early) => {
-        outcome = handle_line(edit session, edit link, state, edit inputs, sources, typed, is_early)
-        follow_up(edit session, state, edit inputs, typed, outcome)
-      }
-      :caller(caller, is_early) => session.answer_caller(state, edit inputs, caller, is_early)
-      :keyboard_closed => if session.open is not none {
-        announce(state, "The input has ended. {session.status()}")
-      }
+    if together.is_finished() {
+      handle_event(edit session, edit link, state, edit inputs, sources, edit together)
+    } else {
+      together.step(edit session, edit link, state, edit inputs, sources)
     }
   }
 
@@ -115,18 +105,6 @@ spec fn is_marked() -> Bool {
   } and after loading.run(_, _, _, _, _, _) returned _ { Inputs.mark_early returned _ }
 }
 
-spec fn was_last_refused() -> Bool {
-  last handle_line returned outcome and outcome.status is not :done
-}
-
-spec fn are_refusals_logged() -> Bool {
-  after handle_line(typed: line) returned outcome {
-    if line is :command(refused) and outcome.status is :refused(why) {
-      screen.log_refusal(command: refused, reason: why) called
-    }
-  }
-}
-
 // The record has the listing from just before the load that didn't finish.
 spec fn is_load_left_out(record: Record) -> Bool {
   record.stage is :partway
@@ -134,7 +112,7 @@ spec fn is_load_left_out(record: Record) -> Bool {
 }
 
 spec fn is_over() -> Bool {
-  Inputs.next returned :time_up or Inputs.next returned :interrupted or was_rollback_asked()
+  Inputs.next returned :stop(_) or Inputs.look_for_stop returned some(_) or was_rollback_asked()
 }
 
 spec fn was_rollback_asked() -> Bool {
@@ -143,24 +121,54 @@ spec fn was_rollback_asked() -> Bool {
   }
 }
 
-// Runs beside a rollback until it's canceled, so that the technician isn't left waiting for an
-// answer.
-pub fn refuse_everything(edit inputs: Inputs, sources: Sources) {
-  refusal = "Refused: the rollback has started."
-  loop {
-    match inputs.next(sources, MonotonicTime.distant_future()) {
-      :line(_, _) => {
-        say(refusal)
-        if inputs.drop_rest() { say(skipped) }
+// Waits for a line, a caller or a reason to stop, and acts on it.
+fn handle_event(
+  edit session: Session,
+  edit link: Link,
+  state: State,
+  edit inputs: Inputs,
+  sources: Sources,
+  edit together: Together,
+) {
+  claim trial.forward.calls.size + trial.load.calls.size <= 1
+
+  // A confirmation meets an objection just when it came early, or is a caller's and a typed
+  // rollback was found waiting.
+  claim before trial.confirm(_, _, objection) {
+    last Inputs.next returned event
+      and (objection is none)
+        == (event is :line(_, false)
+          or (event is :caller(_, false) and last Inputs.has_typed_ahead returned false))
+  }
+
+  // An ordinary line is carried out, and one that's malformed isn't.
+  claim (Session.carry_out called)
+    == (Inputs.next returned :line(_, _) and lines.parse returned :single(_))
+
+  // A `together` line queues just its commands, and nothing else touches that queue.
+  claim if last Inputs.next returned :line(_, is_early)
+      and last lines.parse returned :together(found) {
+    together.commands_left.stand_in() == found and together.is_early == is_early
+  } else {
+    identical(together, old together)
+  }
+
+  match next_event(edit session, edit inputs, sources) {
+    :line(line, is_early) => match lines.parse(line) {
+      :single(command) =>
+        _ = session.carry_out(edit link, state, edit inputs, sources, command, is_early)
+      :together(commands) => together = Together(commands, is_early)
+      :malformed(flaw) => session.complain(flaw.refusal())
+      :malformed_together(flaw, text) => {
+        session.complain(flaw.refusal())
+        screen.log_refusal(state, text, flaw.refusal())
       }
-      :caller(caller, _) => control.answer(caller, request => match request {
-        :confirm => Reply { is_done: false, message: refusal }
-        :rollback | :status => Reply { is_done: true, message: "The rollback has started." }
-      })
-      :interrupted => say("The rollback has to finish first.")
-      :keyboard_closed => {}
-      :time_up => return
     }
+    :caller(caller, is_early) => session.answer_caller(state, edit inputs, caller, is_early)
+    :keyboard_closed => if session.open is not none {
+      announce(state, "The input has ended. {session.status()}")
+    }
+    :stop(stop) => session.end(stop.reason)
   }
 }
 
@@ -170,17 +178,13 @@ fn next_event(edit session: Session, edit inputs: Inputs, sources: Sources) -> E
   }
 
   had_keyboard = inputs.has_keyboard
-  is_prompting = had_keyboard and inputs.rest.is_empty()
-  if is_prompting { screen.prompt(session.prompt()) }
+  if had_keyboard { screen.prompt(session.prompt()) }
   event = inputs.next(sources, session.deadline())
 
   // Nobody pressed Enter, so the prompt's line is still open.
-  if is_prompting and event is not :line(_, _) { screen.prompt("\n") }
+  if had_keyboard and event is not :line(_, _) { screen.prompt("\n") }
 
-  if had_keyboard and inputs.has_dropped_typing {
-    session.complain("Not forwarded: the input ended with a line unfinished or still waiting")
-  }
-
+  if had_keyboard and inputs.has_dropped_typing { session.report_dropped_typing() }
   event
 }
 
@@ -192,63 +196,30 @@ fn ending(session: Session) -> Ending {
   if session.has_errors { :finished_with_errors } else { :finished }
 }
 
-fn handle_line(
-  edit session: Session,
-  edit link: Link,
-  state: State,
-  edit inputs: Inputs,
-  sources: Sources,
-  typed: Line,
-  is_early: Bool,
-) -> Outcome {
-  claim trial.forward.calls.size + trial.load.calls.size <= 1
+const too_late = "Refused: the rollback has started."
+const cannot_stop = "The rollback has to finish first."
 
-  // A line that's malformed does nothing, and any other ordinary one is carried out.
-  claim (Session.carry_out called) == (lines.parse returned :single(_))
-
-  // A `together` line queues just its commands, and no other line touches that queue.
-  claim if last lines.parse returned :together(found) {
-    inputs.rest.stand_in() == found
-  } else {
-    inputs.rest == (old inputs).rest
-  }
-
-  match lines.parse(typed) {
-    :single(command) => session.carry_out(edit link, state, edit inputs, sources, command, is_early)
-    :together(several) => {
-      inputs.begin_commands(several, is_early)
-      Outcome { status: :done }
-    }
-    :malformed(flaw) => session.refuse("Not forwarded: {flaw.message}")
-    :malformed_together(flaw, text) => {
-      reason = "Not forwarded: {flaw.message}"
-      outcome = session.refuse(reason)
-      screen.log_refusal(state, text, reason)
-      outcome
+// Runs beside a rollback until it's canceled, so that the technician isn't left waiting for an
+// answer.
+pub fn refuse_everything(edit inputs: Inputs, sources: Sources, together: Together) {
+  if not together.is_finished() {
+    if inputs.take_signal_to_stop(sources) {
+      say(cannot_stop)
+    } else {
+      together.refuse_rest(too_late)
     }
   }
-}
 
-// Logs a command's refusal, and decides what becomes of the rest of its line.
-fn follow_up(
-  edit session: Session,
-  state: State,
-  edit inputs: Inputs,
-  typed: Line,
-  outcome: Outcome,
-) {
-  claim if outcome.status is :done {
-    inputs.rest == (old inputs).rest
-  } else {
-    inputs.rest.is_empty()
-  }
-
-  if outcome.status is :refused(reason) and typed is :command(command) {
-    screen.log_refusal(state, command, reason)
-  }
-
-  if outcome.status is not :done and inputs.drop_rest() {
-    session.complain(skipped)
-    screen.log(state, skipped)
+  loop {
+    match inputs.next(sources, MonotonicTime.distant_future()) {
+      :line(_, _) => say(too_late)
+      :caller(caller, _) => control.answer(caller, request => match request {
+        :confirm => Reply { is_done: false, message: too_late }
+        :rollback | :status => Reply { is_done: true, message: "The rollback has started." }
+      })
+      :keyboard_closed => {}
+      :stop(:interrupted) => say(cannot_stop)
+      :stop(:time_up) => return
+    }
   }
 }

@@ -45,6 +45,9 @@ pub fn Session.carry_out(
 ) -> Outcome {
   claim trial.forward.calls.size + trial.load.calls.size <= 1
 
+  // A typed confirmation meets an objection just when it came early.
+  claim before trial.confirm(_, _, objection) { (objection is none) == not is_early }
+
   // A command is done unless the relay or the unit refused it, or its effect is unknown.
   claim (result.status is :done)
     == not (Link.read_listing failed
@@ -199,7 +202,11 @@ pub fn Session.complain(edit self, message: Str) {
   say(message)
 }
 
-pub fn Session.refuse(edit self, message: Str) -> Outcome {
+pub fn Session.report_dropped_typing(edit self) {
+  @complain("Not forwarded: the input ended with a line unfinished or still waiting")
+}
+
+fn Session.refuse(edit self, message: Str) -> Outcome {
   @complain(message)
   Outcome { status: :refused(message) }
 }

@@ -542,3 +542,24 @@ test "a `copies` that can't read its folder is refused, and skips the rest" {
     expect result.exit_code == 1 and unit_listing() == mast
   })
 }
+
+test "the commands that a rollback cuts off are refused, unless a signal has dropped them" {
+  with_mast(() => {
+    relay = start_relay("slow")
+    type_lines(relay, "set hostname a", "On trial")
+
+    // The log hangs, which leaves time for a signal just as the rollback starts.
+    left = each(1, 2)
+    set_disk_fault(:stalled("state"))
+    type_lines(relay, "together rollback{"; status".repeat(left)}", "Rolling back")
+    is_signaled = each(false, true)
+    if is_signaled { relay.signal(:int) }
+    set_disk_fault(:ok)
+
+    expect relay.wait_for_exit(1m) == 3 and unit_listing() == mast
+    output = relay.stdout()
+    expect output.count("Refused: the rollback has started.") == if is_signaled { 0 } else { 1 }
+    expect output.contains(skipped) == (left == 2 and not is_signaled)
+    expect output.contains("The rollback has to finish first.") == is_signaled
+  })
+}
