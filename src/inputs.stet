@@ -3,6 +3,8 @@ import net
 import sockets { SignalQueue }
 import tasks
 import unix
+import ./backlog { Backlog }
+import ./cutter { Cutter, Line }
 import ./job
 
 // A line or a caller is early if it arrived before the latest change was reported. A line that
@@ -17,10 +19,6 @@ pub table Stop | reason: Str {
   time_up      | "the trial ran out without a confirmation"
   interrupted  | "the relay was told to stop"
 }
-
-pub type Line = whole(List<u8>) | too_long
-
-const max_line_bytes = 1_048_576
 
 // In its usual modes, a terminal holds this many bytes, and silently drops the rest of a longer
 // line.
@@ -43,17 +41,10 @@ pub data Sources { signals: read SignalQueue, listener: read net.Conn? }
 
 pub type Inputs {
   keyboard: job.Stream,
-  lines: Deque<Line> = Deque(),
-
-  // This is never passed on without its newline: "channel 1" may be the start of "channel 149".
-  unfinished_line: List<u8> = [],
-  is_skipping_line: Bool = false,
+  cutter: Cutter = Cutter(),
   has_read_end: Bool = false,
-  callers: Deque<net.Conn> = Deque(),
-
-  // How many at the front of each queue are early.
-  early_lines: Size = 0,
-  early_callers: Size = 0,
+  lines: Backlog<Line> = Backlog(),
+  callers: Backlog<net.Conn> = Backlog(),
 
   // Something early may still be unread, so everything counts as early for now.
   is_behind: Bool = false,
@@ -64,7 +55,6 @@ pub type Inputs {
   pub readonly has_keyboard: Bool,
   pub readonly has_dropped_typing: Bool = false,
 }
-  claim @unfinished_line.size <= max_line_bytes
 
 pub fn Inputs.new(has_keyboard: Bool) -> Inputs { Inputs { keyboard: job.input(), has_keyboard } }
 
@@ -103,14 +93,13 @@ pub fn Inputs.next(edit self, sources: Sources, deadline: MonotonicTime) -> Even
     time_left = deadline - Clock.monotonic()
     if @take_stop(time_left) is some(stop) { return :stop(stop) }
     if had_keyboard and not @has_keyboard { return :keyboard_closed }
-    if @callers.pop_front() is some(caller) {
-      return :caller(caller, count_off(edit @early_callers) or @is_behind)
+    if @callers.pop() is some((caller, is_marked)) {
+      return :caller(caller, is_marked or @is_behind)
     }
 
     if has_looked {
-      if @lines.pop_front() is some(line) {
-        is_early = count_off(edit @early_lines) or @is_behind
-        return :line(line, is_early and @keyboard.is_terminal)
+      if @lines.pop() is some((line, is_marked)) {
+        return :line(line, (is_marked or @is_behind) and @keyboard.is_terminal)
       }
 
       if tasks.is_canceled() { return :stop(:time_up) }
@@ -139,13 +128,6 @@ pub fn Inputs.look_for_stop(edit self, sources: Sources, deadline: MonotonicTime
 fn Inputs.take_stop(edit self, time_left: Duration) -> Stop? {
   if time_left <= 0s { return :time_up }
   if replace(edit @is_interrupted, false) { :interrupted } else { none }
-}
-
-// Takes one off the count, and returns false if there was none left.
-fn count_off(edit count: Size) -> Bool {
-  if count == 0 { return false }
-  count -= 1
-  true
 }
 
 spec fn was_told_to_stop() -> Bool {
@@ -187,8 +169,8 @@ pub fn Inputs.mark_early(edit self, sources: Sources, deadline: MonotonicTime) {
     @is_behind = not @read_ahead(deadline, () => accept_caller(sources))
   }
 
-  @early_lines = @lines.size
-  @early_callers = @callers.size
+  @lines.mark_early()
+  @callers.mark_early()
 }
 
 // Says whether such a line has been typed at a terminal, and not yet given out.
@@ -199,7 +181,7 @@ pub fn Inputs.has_typed_ahead(
 ) -> Bool {
   if not @keyboard.is_terminal { return false }
   _ = @read_ahead(deadline, accept_nobody)
-  @lines.any(line => is_wanted(line))
+  @lines.any(is_wanted)
 }
 
 // Takes in the callers, and the typing at a terminal, that the kernel is holding. Returns false if
@@ -223,13 +205,13 @@ fn Inputs.read_ahead(edit self, deadline: MonotonicTime, accept: fn() -> Net.acc
 // Returns false if both waits ended with nothing.
 fn Inputs.add_arrivals(edit self, take accepted: Net.accept, typing: Stdin.read) -> Bool {
   match typing {
-    :ok(bytes) => @add_typing(bytes)
+    :ok(bytes) => @cutter.cut(bytes, edit @lines)
     :timed_out | :canceled => {}
     :closed | :failed(_) | :malformed => @has_read_end = true
   }
 
   :ok(caller) = take accepted else return typing is not :timed_out | :canceled
-  @callers.push_back(caller)
+  @callers.push(caller)
   true
 }
 
@@ -248,13 +230,11 @@ fn Inputs.add_signal(edit self, signal: unix.SignalKind) {
 
 // Lines that were typed ahead are dropped. One could confirm the very change that cut the link.
 fn Inputs.close_keyboard(edit self) {
-  @end_line()
-  if @lines.any(line => not is_blank(line)) { @has_dropped_typing = true }
-  @lines = Deque()
+  @lines.push(@cutter.take_unfinished())
+  if @lines.any(line => not line.is_blank()) { @has_dropped_typing = true }
+  @lines = Backlog()
   @has_keyboard = false
 }
-
-fn is_blank(line: Line) -> Bool { line is :whole(bytes) and bytes.trim().is_empty() }
 
 fn accept_caller(sources: Sources) -> Net.accept {
   if sources.listener is some(listener) { Net.accept(listener) } else { accept_nobody() }
@@ -269,24 +249,4 @@ fn read_typing(keyboard: job.Stream, is_wanted: Bool) -> Stdin.read {
   if is_wanted { return keyboard.read() }
   _ = tasks.sleep(forever)
   :canceled
-}
-
-fn Inputs.add_typing(edit self, bytes: [u8]) {
-  for byte in bytes {
-    if byte == '\n' {
-      @end_line()
-    } else if @unfinished_line.size == max_line_bytes {
-      // This doesn't wait for the newline, which may never come.
-      @lines.push_back(:too_long)
-      @unfinished_line = []
-      @is_skipping_line = true
-    } else if not @is_skipping_line {
-      @unfinished_line.push(byte)
-    }
-  }
-}
-
-fn Inputs.end_line(edit self) {
-  if not @is_skipping_line { @lines.push_back(:whole(replace(edit @unfinished_line, []))) }
-  @is_skipping_line = false
 }

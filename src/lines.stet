@@ -1,7 +1,8 @@
 // Works out what one of the technician's lines says.
 import ./commands
 import ./control { Request }
-import ./inputs { Line, terminal_bytes }
+import ./cutter { Line }
+import ./inputs { terminal_bytes }
 
 pub type Meaning =
   | single(command: Text)

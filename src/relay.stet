@@ -1,6 +1,6 @@
 // The technician's session, from the first line to the end of the last trial.
 import ./control { Reply }
-import ./inputs { Event, Inputs, Line, Sources }
+import ./inputs { Event, Inputs, Sources }
 import ./lines
 import ./link { Link }
 import ./listing { Listing }
