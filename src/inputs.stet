@@ -2,17 +2,17 @@
 import net
 import sockets { SignalQueue }
 import tasks
-import unix
 import ./backlog { Backlog }
 import ./cutter { Cutter, Line }
 import ./job
+import ./signals { Signals, was_told_to_stop }
 
 // A line or a caller is early if it arrived before the latest change was reported. A line that
 // doesn't come from a terminal never is, so that scripts can confirm.
 pub type Event =
   | line(typed: Line, is_early: Bool)
   | caller(connection: net.Conn, is_early: Bool)
-  | keyboard_closed
+  | stdin_closed
   | stop(Stop)
 
 pub table Stop | reason: Str {
@@ -32,33 +32,36 @@ const refill_time = 100ms
 // Typing that never stops mustn't hold the relay up.
 const read_ahead_time = 1s
 
-// Left alone, each of these would end or suspend the relay with a change still on trial.
-pub const caught_signals: List<unix.SignalKind> =
-  unix.SignalKind.all.filter(kind => kind.can_be_received and kind is not :winch | :chld | :cont)
-
 // Where events come from, besides standard input.
-pub data Sources { signals: read SignalQueue, listener: read net.Conn? }
+pub data Sources { signal_queue: read SignalQueue, listener: read net.Conn? }
+
+type StdinState =
+  | open
+  | read_to_end  // but lines from before the end may still be waiting
+  | closed(has_dropped_typing: Bool)
 
 pub type Inputs {
-  keyboard: job.Stream,
+  stdin: job.Stream,
+  stdin_state: StdinState,
   cutter: Cutter = Cutter(),
-  has_read_end: Bool = false,
   lines: Backlog<Line> = Backlog(),
   callers: Backlog<net.Conn> = Backlog(),
+  signals: Signals = Signals(),
 
   // Something early may still be unread, so everything counts as early for now.
   is_behind: Bool = false,
-  is_interrupted: Bool = false,
-
-  // A signal was read partway through a load or a line, and `next` has yet to close the keyboard.
-  was_signaled: Bool = false,
-  pub readonly has_keyboard: Bool,
-  pub readonly has_dropped_typing: Bool = false,
 }
 
-pub fn Inputs.new(has_keyboard: Bool) -> Inputs { Inputs { keyboard: job.input(), has_keyboard } }
+pub fn Inputs.new(reads_stdin: Bool) -> Inputs {
+  Inputs { stdin: job.input(), stdin_state: if reads_stdin { :open } else { :closed(false) } }
+}
 
-pub fn Inputs.is_terminal(self) -> Bool { @keyboard.is_terminal }
+// Says whether `next` may give out any more lines.
+pub fn Inputs.is_stdin_open(self) -> Bool { @stdin_state is not :closed(_) }
+
+pub fn Inputs.has_dropped_typing(self) -> Bool { @stdin_state is :closed(true) }
+
+pub fn Inputs.is_terminal(self) -> Bool { @stdin.is_terminal }
 
 // The deadline comes before anything that's waiting, so no amount of typing can put it off. A
 // canceled task gets the lines that were waiting, and then `:time_up`.
@@ -71,35 +74,37 @@ pub fn Inputs.next(edit self, sources: Sources, deadline: MonotonicTime) -> Even
 
   // No line or caller goes ahead of a signal to stop, whether that's been read or is still queued.
   claim if result is :line(_, _) | :caller(_, _) {
-    not old @is_interrupted and not was_told_to_stop() and last SignalQueue.next returned none
+    not (old self).signals.is_stop_waiting
+      and not @signals.is_stop_waiting
+      and not was_told_to_stop()
+      and last SignalQueue.next returned none
   }
 
   // Nor is such a signal forgotten.
-  claim if was_told_to_stop() { result is :stop(:interrupted) or @is_interrupted }
+  claim if was_told_to_stop() { result is :stop(:interrupted) or @signals.is_stop_waiting }
 
   // No wait starts after the deadline, or is meant to outlast it by more than a quick look.
   claim before Inputs.gather(_, _, wait) {
     last Clock.monotonic returned now and now < deadline and wait <= max(deadline - now, 1ms)
   }
 
-  had_keyboard = @has_keyboard
+  was_open = @is_stdin_open()
   var has_looked = false
   loop {
-    while sources.signals.next(0s) is some(signal) { @add_signal(signal) }
-
-    if @has_keyboard and @is_typing_over() { @close_keyboard() }
+    @signals.read_all(sources.signal_queue)
+    if @is_stdin_open() and @is_typing_over() { @close_stdin() }
 
     // A process that was held up wakes late, and a change would then start the period again.
     time_left = deadline - Clock.monotonic()
     if @take_stop(time_left) is some(stop) { return :stop(stop) }
-    if had_keyboard and not @has_keyboard { return :keyboard_closed }
+    if was_open and not @is_stdin_open() { return :stdin_closed }
     if @callers.pop() is some((caller, is_marked)) {
       return :caller(caller, is_marked or @is_behind)
     }
 
     if has_looked {
       if @lines.pop() is some((line, is_marked)) {
-        return :line(line, (is_marked or @is_behind) and @keyboard.is_terminal)
+        return :line(line, (is_marked or @is_behind) and @stdin.is_terminal)
       }
 
       if tasks.is_canceled() { return :stop(:time_up) }
@@ -115,50 +120,43 @@ pub fn Inputs.next(edit self, sources: Sources, deadline: MonotonicTime) -> Even
 pub fn Inputs.look_for_stop(edit self, sources: Sources, deadline: MonotonicTime) -> Stop? {
   claim last SignalQueue.next returned none
   claim last Clock.monotonic returned now and (result is some(:time_up)) == (now >= deadline)
-  claim (result is some(:interrupted) or (result is some(:time_up) and @is_interrupted))
-    == (old @is_interrupted or was_told_to_stop())
-  claim if result is none { @has_keyboard == old @has_keyboard and not @is_interrupted }
+  claim (result is some(:interrupted) or (result is some(:time_up) and @signals.is_stop_waiting))
+    == ((old self).signals.is_stop_waiting or was_told_to_stop())
+  claim if result is none {
+    @is_stdin_open() == (old self).is_stdin_open() and not @signals.is_stop_waiting
+  }
 
-  while sources.signals.next(0s) is some(signal) { @add_signal(signal) }
-
-  if @is_interrupted { @close_keyboard() }
+  @signals.read_all(sources.signal_queue)
+  if @signals.is_stop_waiting { @close_stdin() }
   @take_stop(deadline - Clock.monotonic())
 }
 
 fn Inputs.take_stop(edit self, time_left: Duration) -> Stop? {
   if time_left <= 0s { return :time_up }
-  if replace(edit @is_interrupted, false) { :interrupted } else { none }
-}
-
-spec fn was_told_to_stop() -> Bool {
-  any SignalQueue.next(_, _) returned some(signal) { signal is not :hup }
+  if @signals.take_stop() { :interrupted } else { none }
 }
 
 // Reads the signals that are waiting, and says whether any is one to stop. `next` won't report it.
 pub fn Inputs.take_signal_to_stop(edit self, sources: Sources) -> Bool {
-  claim result == was_told_to_stop() and last SignalQueue.next returned none
+  claim result == ((old self).signals.is_stop_waiting or was_told_to_stop())
+  claim last SignalQueue.next returned none
 
-  var has_stop = false
-  while sources.signals.next(0s) is some(signal) {
-    @was_signaled = true
-    if signal is not :hup { has_stop = true }
-  }
-
-  has_stop
+  @signals.read_all(sources.signal_queue)
+  @signals.take_stop()
 }
 
 // Takes note of any typing, signal or new caller.
 fn Inputs.gather(edit self, sources: Sources, wait: Duration) {
-  wants_typing = @has_keyboard and @lines.is_empty()
+  wants_typing = @is_stdin_open() and @lines.is_empty()
   (accepted, typing, signal) = tasks.race(
     () => accept_caller(sources),
-    () => read_typing(@keyboard, wants_typing),
-    () => sources.signals.next(wait),
+    () => read_typing(@stdin, wants_typing),
+    () => sources.signal_queue.next(wait),
   )
 
   has_news = @add_arrivals(accepted, typing)
   if not has_news and signal is none and @lines.is_empty() { @is_behind = false }
-  if signal is some(kind) { @add_signal(kind) }
+  if signal is some(kind) { @signals.add(kind) }
 }
 
 // Marks all that has arrived by now as early. Call it just before a change is reported, with no
@@ -179,7 +177,7 @@ pub fn Inputs.has_typed_ahead(
   deadline: MonotonicTime,
   is_wanted: fn(Line) -> Bool,
 ) -> Bool {
-  if not @keyboard.is_terminal { return false }
+  if not @stdin.is_terminal { return false }
   _ = @read_ahead(deadline, accept_nobody)
   @lines.any(is_wanted)
 }
@@ -193,9 +191,9 @@ fn Inputs.read_ahead(edit self, deadline: MonotonicTime, accept: fn() -> Net.acc
     wait = if bytes_read < terminal_bytes { quick_look } else { refill_time }
     if wait > give_up - Clock.monotonic() { return false }
 
-    wants_typing = @keyboard.is_terminal and @has_keyboard and not @has_read_end
+    wants_typing = @stdin.is_terminal and @stdin_state is :open
     (accepted, typing, _) =
-      tasks.race(accept, () => read_typing(@keyboard, wants_typing), () => tasks.sleep(wait))
+      tasks.race(accept, () => read_typing(@stdin, wants_typing), () => tasks.sleep(wait))
 
     if typing is :ok(bytes) { bytes_read += bytes.size }
     if not @add_arrivals(accepted, typing) { return true }
@@ -207,7 +205,7 @@ fn Inputs.add_arrivals(edit self, take accepted: Net.accept, typing: Stdin.read)
   match typing {
     :ok(bytes) => @cutter.cut(bytes, edit @lines)
     :timed_out | :canceled => {}
-    :closed | :failed(_) | :malformed => @has_read_end = true
+    :closed | :failed(_) | :malformed => @stdin_state = :read_to_end
   }
 
   :ok(caller) = take accepted else return typing is not :timed_out | :canceled
@@ -218,22 +216,16 @@ fn Inputs.add_arrivals(edit self, take accepted: Net.accept, typing: Stdin.read)
 // The end of the input waits its turn behind the lines, but a hangup doesn't. A terminal that has
 // hung up is no longer a terminal, even if no signal said so.
 fn Inputs.is_typing_over(self) -> Bool {
-  if @was_signaled { return true }
-  if @lines.is_empty() { return @has_read_end }
-  @keyboard.is_terminal and not Terminal.is_terminal(:input)
-}
-
-fn Inputs.add_signal(edit self, signal: unix.SignalKind) {
-  @was_signaled = true
-  if signal is not :hup { @is_interrupted = true }
+  if @signals.have_ended_input { return true }
+  if @lines.is_empty() { return @stdin_state is :read_to_end }
+  @stdin.is_terminal and not Terminal.is_terminal(:input)
 }
 
 // Lines that were typed ahead are dropped. One could confirm the very change that cut the link.
-fn Inputs.close_keyboard(edit self) {
+fn Inputs.close_stdin(edit self) {
   @lines.push(@cutter.take_unfinished())
-  if @lines.any(line => not line.is_blank()) { @has_dropped_typing = true }
+  @stdin_state = :closed(@lines.any(line => not line.is_blank()))
   @lines = Backlog()
-  @has_keyboard = false
 }
 
 fn accept_caller(sources: Sources) -> Net.accept {
@@ -245,8 +237,8 @@ fn accept_nobody() -> Net.accept {
   :canceled
 }
 
-fn read_typing(keyboard: job.Stream, is_wanted: Bool) -> Stdin.read {
-  if is_wanted { return keyboard.read() }
+fn read_typing(stdin: job.Stream, is_wanted: Bool) -> Stdin.read {
+  if is_wanted { return stdin.read() }
   _ = tasks.sleep(forever)
   :canceled
 }

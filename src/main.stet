@@ -4,7 +4,7 @@ import io
 import sockets
 import tasks
 import ./control
-import ./inputs { Inputs, Sources, caught_signals }
+import ./inputs { Inputs, Sources }
 import ./job
 import ./link { Link }
 import ./listing
@@ -12,6 +12,7 @@ import ./relay
 import ./rollback
 import ./screen
 import ./session { Session }
+import ./signals { caught_signals }
 import ./state { State }
 import ./together { Together }
 import ./trial
@@ -158,10 +159,10 @@ fn supervise(options: Options, is_interactive: Bool) -> u8 {
   }
 
   command = exec.any_program(options.program.setting(), options.arguments.texts())
-  var link = Link(command, options.answer_time), inputs = Inputs(has_keyboard: is_interactive)
+  var link = Link(command, options.answer_time), inputs = Inputs(reads_stdin: is_interactive)
 
-  sockets.receive_signals(caught_signals, signals => {
-    sources = Sources { signals, listener }
+  sockets.receive_signals(caught_signals, signal_queue => {
+    sources = Sources { signal_queue, listener }
     var together = Together()
     ending: relay.Ending = if saved is some(record) {
       // Its rollback may already have begun, so it gets no more time to be confirmed.

@@ -75,7 +75,7 @@ pub fn run(
   say("Connected to {link.read_listing().serial}. Type help for the commands, or Ctrl-D to leave.")
 
   var session = Session(period)
-  while session.rollback_reason is none and (inputs.has_keyboard or session.open is not none) {
+  while session.rollback_reason is none and (inputs.is_stdin_open() or session.open is not none) {
     invariant if session.open is some(open) { is_on_trial(open.original) } else { is_settled() }
     invariant session.rollback_reason is not none or not is_over()
     invariant if loading.run failed {
@@ -87,7 +87,7 @@ pub fn run(
     invariant is_marked()
     invariant together.is_finished()
       or is_over()
-      or (session.rollback_reason is none and inputs.has_keyboard)
+      or (session.rollback_reason is none and inputs.is_stdin_open())
 
     if together.is_finished() {
       handle_event(edit session, edit link, state, edit inputs, sources, edit together)
@@ -165,7 +165,7 @@ fn handle_event(
       }
     }
     :caller(caller, is_early) => session.answer_caller(state, edit inputs, caller, is_early)
-    :keyboard_closed => if session.open is not none {
+    :stdin_closed => if session.open is not none {
       announce(state, "The input has ended. {session.status()}")
     }
     :stop(stop) => session.end(stop.reason)
@@ -177,14 +177,14 @@ fn next_event(edit session: Session, edit inputs: Inputs, sources: Sources) -> E
     if (old session).open is some(open) { deadline == open.deadline }
   }
 
-  had_keyboard = inputs.has_keyboard
-  if had_keyboard { screen.prompt(session.prompt()) }
+  was_open = inputs.is_stdin_open()
+  if was_open { screen.prompt(session.prompt()) }
   event = inputs.next(sources, session.deadline())
 
   // Nobody pressed Enter, so the prompt's line is still open.
-  if had_keyboard and event is not :line(_, _) { screen.prompt("\n") }
+  if was_open and event is not :line(_, _) { screen.prompt("\n") }
 
-  if had_keyboard and inputs.has_dropped_typing { session.report_dropped_typing() }
+  if was_open and inputs.has_dropped_typing() { session.report_dropped_typing() }
   event
 }
 
@@ -217,7 +217,7 @@ pub fn refuse_everything(edit inputs: Inputs, sources: Sources, together: Togeth
         :confirm => Reply { is_done: false, message: too_late }
         :rollback | :status => Reply { is_done: true, message: "The rollback has started." }
       })
-      :keyboard_closed => {}
+      :stdin_closed => {}
       :stop(:interrupted) => say(cannot_stop)
       :stop(:time_up) => return
     }

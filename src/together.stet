@@ -55,7 +55,7 @@ pub fn Together.step(
 
   if inputs.look_for_stop(sources, session.deadline()) is some(stop) {
     // A signal drops these commands with all other typing. The deadline leaves them to be refused.
-    if not inputs.has_keyboard {
+    if not inputs.is_stdin_open() {
       @commands_left = Deque()
       session.report_dropped_typing()
     }
