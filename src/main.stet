@@ -4,6 +4,7 @@ import io
 import sockets
 import tasks
 import ./control
+import ./greeting
 import ./inputs { Inputs, Sources }
 import ./job
 import ./link { Link }
@@ -24,11 +25,11 @@ claim never uses Link.type_line except [trial.forward, trial.load, rollback.run]
 
 // Nothing else is sent to the unit, apart from what it takes to get a listing.
 claim never uses Link.exchange except [Link.type_line, Link.read_listing]
-claim never uses link.greet except [Link.read_listing]
+claim never uses greeting.greet except [Link.read_listing]
 
 claim never uses Net.write except [
   Link.exchange,
-  link.greet,
+  greeting.greet,
   control.answer,
   control.ask,
   job.Stream.write,
