@@ -1,10 +1,11 @@
-// The link to the unit: a program that gives its console, held open on a pseudo-terminal.
+// The link to the unit, which reads listings and types lines, and opens the console as it's needed.
 import exec
 import net
 import ./commands
 import ./connection { Connection, Problem }
 import ./greeting
 import ./listing { Listing }
+import ./question { Answer, Question }
 import ./time_limits { TimeLimits }
 
 pub type Link {
@@ -31,7 +32,7 @@ pub fn Link.be_patient(edit self) { @is_patient = true }
 pub fn Link.read_listing(edit self, after_pause: Bool = false) -> Listing {
   // Nothing is cached: the listing is the unit's answer to a `show` that this call typed.
   claim if succeeds {
-    last Link.ask(_, line) returned answer and line == "show" and result.text == answer
+    last Link.ask(_, asked) returned answer and asked is :listing and result.text == answer.text
   }
 
   claim never uses Link.ask except [Link.list]
@@ -44,12 +45,18 @@ pub fn Link.read_listing(edit self, after_pause: Bool = false) -> Listing {
 }
 
 fn Link.list(edit self) -> Listing {
-  claim before Link.ask(_, line) {
-    line == "show" and (Link.skip_earlier_output returned _ or greeting.greet returned true)
+  claim before Link.ask(_, question) {
+    question is :marker(_)
+      or (question is :listing
+        and (Link.skip_earlier_output returned _ or greeting.greet returned true))
   }
 
   if @connection is none { @connect() } else { @skip_earlier_output() }
-  listing.parse(@ask("show"))
+  answer = @ask(:listing)
+
+  // `show` is too short to be wrapped, and has nothing to mask.
+  @echoes = answer.had_exact_echo
+  listing.parse(answer.text)
 }
 
 fn Link.connect(edit self) {
@@ -62,6 +69,9 @@ fn Link.connect(edit self) {
   }
 }
 
+// A banner, or a late answer to an earlier `show`, mustn't be taken for a fresh listing.
+fn Link.skip_earlier_output(edit self) { _ = @ask(:marker(greeting.new_marker())) }
+
 // Types one line, and returns the unit's answer. After a failure the unit may still have obeyed.
 pub fn Link.type_line(edit self, line: Str) -> Text {
   require commands.can_be_typed(line)
@@ -72,57 +82,17 @@ pub fn Link.type_line(edit self, line: Str) -> Text {
   claim Link.exchange.calls.size == 1
   claim never uses Connection.open
 
-  @ask(line)
+  @ask(:command(line, @echoes)).text
 }
 
-fn Link.ask(edit self, line: Str) -> Text {
-  start = Clock.monotonic()
-  received = @exchange(line, so_far => is_answered(line, so_far))
-  output = received.into_text() else fail Problem.garbled
-  if line == "show" { @echoes = output.starts_with("show\n") }
+fn Link.ask(edit self, question: Question) -> Answer {
+  claim before Link.exchange(_, sent, _) { question is not :listing or sent == "show" }
 
-  answer = @without_echo(line, output.trim_suffix(commands.prompt))
-  if not commands.was_refused(line, answer) { @accepted_time += Clock.monotonic() - start }
+  line = question.line()
+  start = Clock.monotonic()
+  answer = question.find_answer(@exchange(line, output => question.is_answered(output)))
+  if not commands.was_refused(line, answer.text) { @accepted_time += Clock.monotonic() - start }
   answer
-}
-
-// The line may have the prompt's text in it. That comes back in the console's echo, which may be
-// wrapped into rows, and in the answer to an `echo`. So neither is a prompt until it's complete.
-fn is_answered(line: Str, output: [u8]) -> Bool {
-  if not ends_with_prompt(output) { return false }
-
-  text = if commands.first_word(line) is ("echo", rest) { rest } else { "" }
-  unwrapped = output.replace("\n", "")
-  not "{line}{text}".bytes.starts_with(unwrapped) and not text.bytes.starts_with(unwrapped)
-}
-
-fn Link.without_echo(self, line: Str, output: Str) -> Text {
-  if output.strip_prefix("{line}\n") is some(answer) { return answer }
-  if not @echoes { return output }
-
-  // An echo that's wrapped or masked has no known end, but it mustn't hide a refusal.
-  rows = output.lines()
-  refusal =
-    rows.find_where(row => row.starts_with(commands.error_prefix) and not line.contains(row))
-  rows[(refusal else return output)..].map(row => "{row}\n").join("")
-}
-
-fn ends_with_prompt(output: [u8]) -> Bool {
-  output.strip_suffix(commands.prompt) is some(answer) and answer.last() is none | some('\n')
-}
-
-// Has the unit print a random word, and drops all that comes before it. A banner, or a late answer
-// to an earlier `show`, then can't be taken for a fresh listing.
-fn Link.skip_earlier_output(edit self) {
-  start = Clock.monotonic()
-  marker = greeting.new_marker()
-  ending = "{marker}\n{commands.prompt}"
-  _ = @exchange(
-    "echo {marker}",
-    output => output.ends_with(ending) and not output.ends_with("echo {ending}"),
-  )
-
-  @accepted_time += Clock.monotonic() - start
 }
 
 fn Link.exchange(edit self, line: Str, is_complete: fn([u8]) -> Bool) -> List<u8> {

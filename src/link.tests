@@ -56,11 +56,6 @@ test "a console that closes is opened again" {
     == "the console closed after printing nothing\n{mast.replace("mast-3", "mast-4")}"
 }
 
-test "a value that looks like the prompt doesn't end a listing" {
-  expect ends_with_prompt("radio> ") and ends_with_prompt("end\nradio> ")
-  expect not ends_with_prompt("motd = radio> ")
-}
-
 test "line noise is reported, and not patched up" {
   expect output_of("noisy 'delete vpn'") == "the unit's answer isn't UTF-8\n{mast}"
 }
