@@ -5,11 +5,12 @@ import ./lines
 import ./link { Link }
 import ./listing { Listing }
 import ./loading
+import ./outcome { Outcome }
 import ./screen { announce, say }
 import ./session { Session }
 import ./state { Record, State }
 import ./together { Together }
-import ./trial { Outcome, is_on_trial, is_settled }
+import ./trial { is_on_trial, is_settled }
 import ./undone { Work }
 
 // A rollback ends the session. Otherwise the rest of a pasted script would go on to be applied, and
@@ -100,7 +101,7 @@ pub fn run(
 }
 
 spec fn is_marked() -> Bool {
-  after trial.forward(_, _, _, _, _) returned Outcome { report: some(_), .. } {
+  after trial.forward(_, _, _, _, _) returned Outcome { unshown_report: some(_), .. } {
     Inputs.mark_early returned _
   } and after loading.run(_, _, _, _, _, _) returned _ { Inputs.mark_early returned _ }
 }

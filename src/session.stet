@@ -7,9 +7,10 @@ import ./inputs { Inputs, Sources }
 import ./lines { Instruction }
 import ./link { Link }
 import ./loading
+import ./outcome { Outcome }
 import ./screen { announce, say }
 import ./state { State }
-import ./trial { Outcome, Refusal, Trial }
+import ./trial { Refusal, Trial }
 
 pub type Session {
   pub readonly period: Duration,
@@ -73,7 +74,7 @@ pub fn Session.carry_out(
   }
 
   if command == "help" { screen.show(help) }
-  if outcome.report is some(report) {
+  if outcome.unshown_report is some(report) {
     inputs.mark_early(sources, @deadline())
     announce(state, report)
   }
@@ -110,33 +111,15 @@ fn Session.dispatch(
     :save(name) => say(copies.save(edit link, state, name))
     :list_copies => say(copies.list(state))
     :diff(name) => say(copies.diff(edit link, state, name))
-    :load(name) => return @load(edit link, state, edit inputs, sources, name)
+    :load(name) => {
+      outcome = trial.load(edit @open, edit link, state, edit inputs, sources, name, @period)
+      if outcome.status is :refused(_) { @end("the load of {name} didn't finish") }
+      return outcome
+    }
     :forward(line) => return trial.forward(edit @open, edit link, state, line, @period)
   }
 
   Outcome { status: :done }
-}
-
-fn Session.load(
-  edit self,
-  edit link: Link,
-  state: State,
-  edit inputs: Inputs,
-  sources: Sources,
-  name: Str,
-) -> Outcome {
-  load = trial.load(edit @open, edit link, state, edit inputs, sources, name, @period)
-  match load {
-    :already_matched => {
-      say(copies.already_matches(name))
-      Outcome { status: :done }
-    }
-    :finished(report) => Outcome { status: :done, report }
-    :unfinished(reason) => {
-      @end("the load of {name} didn't finish")
-      Outcome { status: :refused(reason) }
-    }
-  }
 }
 
 pub fn Session.answer_caller(

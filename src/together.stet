@@ -67,7 +67,7 @@ pub fn Together.step(
   outcome = session.carry_out(edit link, state, edit inputs, sources, command, @is_early)
 
   // The whole line arrived before this report.
-  if outcome.report is not none and inputs.is_terminal() { @is_early = true }
+  if outcome.unshown_report is not none and inputs.is_terminal() { @is_early = true }
 
   if outcome.status is :refused(reason) { screen.log_refusal(state, command, reason) }
   if outcome.status is not :done and not @is_finished() {

@@ -5,8 +5,9 @@ import ./inputs { Inputs, Sources }
 import ./link { Link }
 import ./listing { Listing }
 import ./loading
+import ./outcome { Outcome, Status }
 import ./screen { announce }
-import ./state { Record, State }
+import ./state { Record, Stage, State }
 import ./undo
 
 // The changes that have been forwarded since the last confirmation.
@@ -35,14 +36,6 @@ pub spec fn is_on_trial(original: Listing) -> Bool {
       any State.save(_, saved) returned _ { saved.original == original.text }
     }
 }
-
-// What became of a command.
-pub data Outcome {
-  status: Status,
-  report: Text? = none,  // the report of a change, which hasn't been announced yet
-}
-
-pub type Status = done | refused(reason: Text) | effect_unknown
 
 // Forwards one line. Only the listings say whether it's a change, so every line is treated as one
 // until they show otherwise. If this fails, the line wasn't forwarded.
@@ -106,7 +99,7 @@ pub fn forward(
   }
 
   // Only a line that was seen to change nothing goes without a report.
-  claim if succeeds { (result.report is none) == is_seen_unchanged() }
+  claim if succeeds { (result.unshown_report is none) == is_seen_unchanged() }
 
   // It's done just when the unit answered without refusing it, and then gave a listing.
   claim if succeeds {
@@ -128,12 +121,9 @@ pub fn forward(
     after State.save(_, _) failed _ { State.clear called }
   }
 
-  previous = link.read_listing(after_pause: true)
-  original = copy (open?.original else previous)
-  previous.check_same_unit(original)
-
-  record = Record { original: original.text, previous: previous.text, change: line, stage: :whole }
-  save_before_typing(edit open, state, record)
+  start = Start.read(open, edit link)
+  record = start.save(edit open, state, line, :whole)
+  Start { previous, original } = take start
 
   var report = ""
   (status, current) = type_and_list(edit link, line, edit report)
@@ -148,19 +138,29 @@ pub fn forward(
     Clock.monotonic() + period
   }
 
-  open = Trial { original, deadline, record }
-
   if current is some(after) and has_changed {
     opposite = commands.format_all(undo.plan(after.config, previous.config))
     report.add("The opposite of `{line}` is:\n{opposite}")
   }
 
-  if current?.text == original.text { close_by_itself(edit open, state) }
+  put_on_trial(edit open, state, Trial { original, deadline, record }, current)
   if not has_changed { return Outcome { status } }
-  Outcome { status, report: report + standing(open, period) }
+  Outcome { status, unshown_report: report + standing(open, period) }
 }
 
-fn save_before_typing(edit open: Trial?, state: State, record: Record) {
+// The unit just before a line or a load is typed, and what a rollback would go back to.
+type Start { previous: Listing, original: Listing }
+
+fn Start.read(open: Trial?, edit link: Link) -> Start {
+  previous = link.read_listing(after_pause: true)
+  original = copy (open?.original else previous)
+  previous.check_same_unit(original)
+  Start { previous, original }
+}
+
+// Nothing may be typed until this has returned the record that it saved.
+fn Start.save(self, edit open: Trial?, state: State, change: Str, stage: Stage) -> Record {
+  record = Record { original: @original.text, previous: @previous.text, change, stage }
   state.save(record) catch e {
     if open is none {
       close(edit open, state) catch problem {
@@ -170,10 +170,17 @@ fn save_before_typing(edit open: Trial?, state: State, record: Record) {
 
     fail e
   }
+
+  record
 }
 
-fn close_by_itself(edit open: Trial?, state: State) {
-  close(edit open, state) catch e { announce(state, "The trial couldn't be closed: {e}") }
+// The trial ends at once if the unit is seen to be back as it was.
+fn put_on_trial(edit open: Trial?, state: State, take trial: Trial, current: read Listing?) {
+  is_back = current?.text == trial.original.text
+  open = trial
+  if is_back {
+    close(edit open, state) catch e { announce(state, "The trial couldn't be closed: {e}") }
+  }
 }
 
 // The last line of a change's report.
@@ -199,7 +206,7 @@ fn type_and_list(edit link: Link, line: Str, edit report: Text) -> (Status, List
   current = {
     answer = link.type_line(line)
     screen.show(answer)
-    if commands.was_refused(line, answer) { status = :refused(answer) }
+    status = Status.of_answer(line, answer)
     some(link.read_listing())
   } catch e {
     report.add("`{line}` may or may not have taken effect: {e}\n")
@@ -210,10 +217,8 @@ fn type_and_list(edit link: Link, line: Str, edit report: Text) -> (Status, List
   (status, current)
 }
 
-// The caller announces the report of a load that finished, and rolls back one that didn't.
-pub type Load = already_matched | finished(report: Text) | unfinished(reason: Text)
-
-// Makes the unit match a copy, as one change. If this fails, nothing was typed.
+// Makes the unit match a copy, as one change. If this fails, nothing was typed. If it's refused,
+// the load didn't finish, and the caller has to roll the trial back.
 pub fn load(
   edit open: Trial?,
   edit link: Link,
@@ -222,7 +227,7 @@ pub fn load(
   sources: Sources,
   name: Str,
   period: Duration,
-) -> Load {
+) -> Outcome {
   // It begins only once a new listing of the right unit has been saved, with the trial's original.
   claim before loading.run(_, _, _, _, from, to) {
     last Link.read_listing returned listed
@@ -242,18 +247,20 @@ pub fn load(
 
   claim never uses Link.type_line except [loading.run]
 
-  // It's called finished only if it was. If it never began, the trial is as it was.
-  claim (succeeds and result is :finished(_)) == (loading.run returned _)
-  claim (succeeds and result is :unfinished(_)) == (loading.run failed)
+  // It has a report just if it finished, and is done unless it began and didn't finish. If it never
+  // began, the trial is as it was.
+  claim (succeeds and result.unshown_report is not none) == (loading.run returned _)
+  claim (succeeds and result.status is :refused(_)) == (loading.run failed)
+  claim if succeeds { result.status is not :effect_unknown }
   claim if loading.run never called { identical(open, old open) }
-  claim if succeeds and result is :already_matched {
+  claim if succeeds and loading.run never called {
     last Link.read_listing returned listed
       and last copies.read returned wanted
       and listed.config == wanted.config
   }
 
   // An unfinished load leaves a trial whose time is up, and whose record has none of that load.
-  claim if succeeds and result is :unfinished(_) {
+  claim if succeeds and result.status is :refused(_) {
     open is some(trial)
       and last Clock.monotonic returned now
       and trial.deadline <= now
@@ -265,7 +272,7 @@ pub fn load(
   claim before State.save(_, _) { loading.run never failed }
 
   // A finished one starts the period, unless it has brought back the original.
-  claim if succeeds and result is :finished(_) and open is some(trial) {
+  claim if succeeds and result.unshown_report is not none and open is some(trial) {
     any Clock.monotonic() returned now { trial.deadline == now + period }
   }
 
@@ -284,14 +291,15 @@ pub fn load(
   }
 
   wanted = copies.read(state, name)
-  previous = link.read_listing(after_pause: true)
-  original = copy (open?.original else previous)
-  previous.check_same_unit(original)
-  copies.check_unit(wanted, previous)
-  if copies.is_matched(wanted, previous) { return :already_matched }
+  start = Start.read(open, edit link)
+  copies.check_unit(wanted, start.previous)
+  if copies.is_matched(wanted, start.previous) {
+    screen.say(copies.already_matches(name))
+    return Outcome { status: :done }
+  }
 
-  record = Record { original: original.text, previous: previous.text, change: "", stage: :partway }
-  save_before_typing(edit open, state, record)
+  record = start.save(edit open, state, "", :partway)
+  Start { previous, original } = take start
 
   announce(state, "Loading {name}.")
   current = loading.run(edit link, state, edit inputs, sources, previous, wanted) catch e {
@@ -300,7 +308,7 @@ pub fn load(
 
     // This leaves no time in which to confirm it.
     open = Trial { original, deadline: Clock.monotonic(), record }
-    return :unfinished(reason)
+    return Outcome { status: :refused(reason) }
   }
 
   loaded = Record { ..record, previous: current.text, stage: :whole }
@@ -308,9 +316,10 @@ pub fn load(
     announce(state, "A later run's rollback may leave this load out of `undone`: {e}")
   }
 
-  open = Trial { original, deadline: Clock.monotonic() + period, record: loaded }
-  if current.text == original.text { close_by_itself(edit open, state) }
-  :finished("Loaded {name}. A fresh listing matches it.\n{standing(open, period)}")
+  deadline = Clock.monotonic() + period
+  put_on_trial(edit open, state, Trial { original, deadline, record: loaded }, current)
+  report = "Loaded {name}. A fresh listing matches it.\n{standing(open, period)}"
+  Outcome { status: :done, unshown_report: report }
 }
 
 pub table Refusal  | message: LogLine {
