@@ -74,7 +74,7 @@ pub fn run(
     invariant rollback.type_change.calls.size == index and not has_gone_wrong()
 
     if inputs.take_signal_to_stop(sources) { fail Problem.interrupted }
-    if not rollback.type_change(edit link, state, change) { fail Problem.refused }
+    if rollback.type_change(edit link, state, change) is not :done { fail Problem.refused }
   }
 
   fresh = link.read_listing()
@@ -84,7 +84,7 @@ pub fn run(
 }
 
 spec fn has_gone_wrong() -> Bool {
-  rollback.type_change returned false
+  rollback.type_change returned :refused(_)
     or rollback.type_change failed
     or Inputs.take_signal_to_stop returned true
 }

@@ -5,6 +5,7 @@ import ./config { Address, Change }
 import ./copies
 import ./link { Link }
 import ./listing { Listing }
+import ./outcome { Status }
 import ./screen { announce }
 import ./state { State }
 import ./undo
@@ -191,7 +192,7 @@ pub fn announce_plan(state: State, changes: [Change]) {
 fn type_changes(edit link: Link, state: State, changes: [Change]) {
   // Until a refusal, the changes are typed in order, and none is left out. Nothing else ever is.
   claim before type_change(_, _, change) {
-    if type_change returned false {
+    if type_change returned :refused(_) {
       changes.has(change)
     } else {
       changes.get(type_change.calls.size) == change
@@ -199,13 +200,13 @@ fn type_changes(edit link: Link, state: State, changes: [Change]) {
   }
 
   claim if succeeds {
-    type_change returned false or type_change.calls.size == changes.size
+    type_change returned :refused(_) or type_change.calls.size == changes.size
   }
 
   // Nothing more is typed for an item that was refused, or for anything inside it.
   claim before type_change(_, _, change) {
-    every type_change(_, _, earlier) returned is_accepted {
-      is_accepted or not earlier.address.is_prefix_of(change.address)
+    every type_change(_, _, earlier) returned status {
+      status is :done or not earlier.address.is_prefix_of(change.address)
     }
   }
 
@@ -223,11 +224,11 @@ fn type_changes(edit link: Link, state: State, changes: [Change]) {
     invariant if refused.is_empty() {
       type_change.calls.size == index
     } else {
-      type_change returned false
+      type_change returned :refused(_)
     }
 
-    invariant every type_change(_, _, earlier) returned is_accepted {
-      is_accepted or refused.has(earlier.address)
+    invariant every type_change(_, _, earlier) returned status {
+      status is :done or refused.has(earlier.address)
     }
 
     invariant every done in changes[..index] {
@@ -237,27 +238,34 @@ fn type_changes(edit link: Link, state: State, changes: [Change]) {
     }
 
     if refused.any(address => config.is_within(change.address, address)) { continue }
-    if not type_change(edit link, state, change) { refused.push(change.address) }
+    if type_change(edit link, state, change) is not :done { refused.push(change.address) }
   }
 }
 
 spec fn was_made(section: Address) -> Bool {
-  any type_change(_, _, change) returned true {
+  any type_change(_, _, change) returned :done {
     change.address == section and change.action is :make_section
   }
 }
 
-// Returns whether the unit accepted the change.
-pub fn type_change(edit link: Link, state: State, change: Change) -> Bool {
+// Types one planned change, and announces the unit's refusal. It fails if the effect is unknown.
+pub fn type_change(edit link: Link, state: State, change: Change) -> Status {
   claim before Link.type_line(_, line) { line == commands.format(change) }
   claim Link.type_line.calls.size == 1
   claim if succeeds {
-    last Link.type_line returned answer and result == not answer.starts_with(commands.error_prefix)
+    last Link.type_line returned answer
+      and if answer.starts_with(commands.error_prefix) {
+        result is :refused(reason) and reason == answer
+      } else {
+        result is :done
+      }
   }
 
   line = commands.format(change)
-  answer = link.type_line(line)
-  reason = answer.strip_prefix(commands.error_prefix) else return true
-  announce(state, "The unit refused `{line}`: {reason}")
-  false
+  status = Status.of_answer(line, link.type_line(line))
+  if status is :refused(reason) {
+    announce(state, "The unit refused `{line}`: {reason.trim_prefix(commands.error_prefix)}")
+  }
+
+  status
 }
