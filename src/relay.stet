@@ -7,10 +7,10 @@ import ./listing { Listing }
 import ./loading
 import ./outcome { Outcome }
 import ./screen { announce, say }
-import ./session { Session }
+import ./session { Session, ends_unfinished_load }
 import ./state { Record, State }
 import ./together { Together }
-import ./trial { is_on_trial, is_settled }
+import ./trial { is_carried_over, is_load_left_out, is_on_trial, is_settled }
 import ./undone { Work }
 
 // A rollback ends the session. Otherwise the rest of a pasted script would go on to be applied, and
@@ -64,6 +64,9 @@ pub fn run(
   claim never uses next_event except [handle_event]
   claim if succeeds { together.is_finished() or is_over() }
 
+  // Nothing is left of a line once one of its commands wasn't done.
+  claim before Together.step(_, _, _, _, _, _) { has_moved_on_from_refusals() }
+
   // The session ends without a rollback only if every line's trial was closed after it was typed.
   claim if fails or result is not :roll_back(_, _, _) { is_settled() }
 
@@ -76,24 +79,20 @@ pub fn run(
   say("Connected to {link.read_listing().serial}. Type help for the commands, or Ctrl-D to leave.")
 
   var session = Session(period)
-  while session.rollback_reason is none and (inputs.is_stdin_open() or session.open is not none) {
+  while session.rollback_reason is none {
     invariant if session.open is some(open) { is_on_trial(open.original) } else { is_settled() }
     invariant session.rollback_reason is not none or not is_over()
-    invariant if loading.run failed {
-      session.rollback_reason is not none
-        and session.open is some(open)
-        and is_load_left_out(open.record)
-    }
-
+    invariant ends_unfinished_load(session)
     invariant is_marked()
-    invariant together.is_finished()
-      or is_over()
-      or (session.rollback_reason is none and inputs.is_stdin_open())
+    invariant together.is_finished() or has_moved_on_from_refusals()
+    invariant together.is_finished() or session.rollback_reason is none or is_over()
 
-    if together.is_finished() {
+    if not together.is_finished() {
+      together.step(edit session, edit link, state, edit inputs, sources)
+    } else if inputs.is_stdin_open() or session.open is not none {
       handle_event(edit session, edit link, state, edit inputs, sources, edit together)
     } else {
-      together.step(edit session, edit link, state, edit inputs, sources)
+      break
     }
   }
 
@@ -106,10 +105,8 @@ spec fn is_marked() -> Bool {
   } and after loading.run(_, _, _, _, _, _) returned _ { Inputs.mark_early returned _ }
 }
 
-// The record has the listing from just before the load that didn't finish.
-spec fn is_load_left_out(record: Record) -> Bool {
-  record.stage is :partway
-    and every loading.run(_, _, _, _, from, _) failed _ { record.previous == from.text }
+spec fn has_moved_on_from_refusals() -> Bool {
+  after Session.carry_out returned outcome { outcome.status is :done or Inputs.next called }
 }
 
 spec fn is_over() -> Bool {
@@ -132,6 +129,9 @@ fn handle_event(
   edit together: Together,
 ) {
   claim trial.forward.calls.size + trial.load.calls.size <= 1
+
+  // The proof of the relay's loop builds on this.
+  claim is_carried_over((old session).open, session.open) and ends_unfinished_load(session)
 
   // A confirmation meets an objection just when it came early, or is a caller's and a typed
   // rollback was found waiting.
@@ -156,8 +156,12 @@ fn handle_event(
 
   match next_event(edit session, edit inputs, sources) {
     :line(line, is_early) => match lines.parse(line) {
-      :single(command) =>
-        _ = session.carry_out(edit link, state, edit inputs, sources, command, is_early)
+      :single(command) => {
+        outcome = session.carry_out(edit link, state, edit inputs, sources, command, is_early)
+        if outcome.unshown_report is some(report) {
+          session.show_report(state, edit inputs, sources, report)
+        }
+      }
       :together(commands) => together = Together(commands, is_early)
       :malformed(flaw) => session.complain(flaw.refusal())
       :malformed_together(flaw, text) => {

@@ -10,7 +10,7 @@ import ./loading
 import ./outcome { Outcome }
 import ./screen { announce, say }
 import ./state { State }
-import ./trial { Refusal, Trial }
+import ./trial { Refusal, Trial, is_carried_over, is_load_left_out }
 
 pub type Session {
   pub readonly period: Duration,
@@ -34,7 +34,16 @@ const help = """
 
 pub fn Session.new(period: Duration) -> Session { Session { period } }
 
-// Carries out one command, and shows its report or its refusal.
+// If a load didn't finish, the session is over, and has that load's trial to roll back.
+pub spec fn ends_unfinished_load(session: Session) -> Bool {
+  if loading.run failed {
+    session.rollback_reason is not none
+      and session.open is some(open)
+      and is_load_left_out(open.record)
+  }
+}
+
+// Carries out one command, and shows its answer or its refusal. Pass any report to `show_report`.
 pub fn Session.carry_out(
   edit self,
   edit link: Link,
@@ -45,6 +54,7 @@ pub fn Session.carry_out(
   is_early: Bool,
 ) -> Outcome {
   claim trial.forward.calls.size + trial.load.calls.size <= 1
+  claim is_carried_over(old @open, @open) and ends_unfinished_load(self)
 
   // A typed confirmation meets an objection just when it came early.
   claim before trial.confirm(_, _, objection) { (objection is none) == not is_early }
@@ -74,12 +84,13 @@ pub fn Session.carry_out(
   }
 
   if command == "help" { screen.show(help) }
-  if outcome.unshown_report is some(report) {
-    inputs.mark_early(sources, @deadline())
-    announce(state, report)
-  }
-
   outcome
+}
+
+// Whatever has arrived by now was sent without seeing this report.
+pub fn Session.show_report(self, state: State, edit inputs: Inputs, sources: Sources, report: Str) {
+  inputs.mark_early(sources, @deadline())
+  announce(state, report)
 }
 
 table refusal_heading(instruction: Instruction) -> Str {

@@ -2,8 +2,9 @@
 import ./inputs { Inputs, Sources }
 import ./link { Link }
 import ./screen { say }
-import ./session { Session }
+import ./session { Session, ends_unfinished_load }
 import ./state { State }
+import ./trial { is_carried_over }
 
 // What's left of the latest such line. Other lines, callers and a hangup wait until it's finished.
 pub type Together { pub readonly commands_left: Deque<Text>, pub readonly is_early: Bool }
@@ -48,6 +49,9 @@ pub fn Together.step(
     }
   }
 
+  // The proof of the relay's loop builds on this.
+  claim is_carried_over((old session).open, session.open) and ends_unfinished_load(session)
+
   // One that's refused is logged with its reason.
   claim after Session.carry_out(command: refused) returned outcome {
     if outcome.status is :refused(why) { screen.log_refusal(command: refused, reason: why) called }
@@ -65,9 +69,10 @@ pub fn Together.step(
 
   command = @commands_left.pop_front() else panic("the line isn't finished")
   outcome = session.carry_out(edit link, state, edit inputs, sources, command, @is_early)
-
-  // The whole line arrived before this report.
-  if outcome.unshown_report is not none and inputs.is_terminal() { @is_early = true }
+  if outcome.unshown_report is some(report) {
+    session.show_report(state, edit inputs, sources, report)
+    if inputs.is_terminal() { @is_early = true }  // The whole line arrived before that report.
+  }
 
   if outcome.status is :refused(reason) { screen.log_refusal(state, command, reason) }
   if outcome.status is not :done and not @is_finished() {

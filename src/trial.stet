@@ -37,6 +37,17 @@ pub spec fn is_on_trial(original: Listing) -> Bool {
     }
 }
 
+// What `is_on_trial` or `is_settled` said of `earlier` before this call now holds of `later`.
+pub spec fn is_carried_over(earlier: Trial?, later: Trial?) -> Bool {
+  match later {
+    some(trial) => is_on_trial(trial.original)
+      or (earlier is some(kept)
+        and kept.original.text == trial.original.text
+        and State.clear never returned _)
+    none => is_settled() and (earlier is none or State.clear returned _)
+  }
+}
+
 // Forwards one line. Only the listings say whether it's a change, so every line is treated as one
 // until they show otherwise. If this fails, the line wasn't forwarded.
 pub fn forward(
@@ -115,6 +126,7 @@ pub fn forward(
   }
 
   claim if fails { identical(open, old open) }
+  claim is_carried_over(old open, open)
 
   // A save that fails may still have left a record, which mustn't stay without an open trial.
   claim if open is none {
@@ -217,6 +229,12 @@ fn type_and_list(edit link: Link, line: Str, edit report: Text) -> (Status, List
   (status, current)
 }
 
+// The record has the listing from just before the load that didn't finish.
+pub spec fn is_load_left_out(record: Record) -> Bool {
+  record.stage is :partway
+    and every loading.run(_, _, _, _, from, _) failed _ { record.previous == from.text }
+}
+
 // Makes the unit match a copy, as one change. If this fails, nothing was typed. If it's refused,
 // the load didn't finish, and the caller has to roll the trial back.
 pub fn load(
@@ -252,6 +270,8 @@ pub fn load(
   claim (succeeds and result.unshown_report is not none) == (loading.run returned _)
   claim (succeeds and result.status is :refused(_)) == (loading.run failed)
   claim if succeeds { result.status is not :effect_unknown }
+  claim if succeeds and result.status is :done { Link.read_listing never failed }
+  claim if fails { loading.run never called }
   claim if loading.run never called { identical(open, old open) }
   claim if succeeds and loading.run never called {
     last Link.read_listing returned listed
@@ -266,10 +286,11 @@ pub fn load(
       and trial.deadline <= now
       and last State.save(_, saved) returned _
       and trial.record == saved
-      and saved.stage is :partway
+      and is_load_left_out(trial.record)
   }
 
   claim before State.save(_, _) { loading.run never failed }
+  claim is_carried_over(old open, open)
 
   // A finished one starts the period, unless it has brought back the original.
   claim if succeeds and result.unshown_report is not none and open is some(trial) {
