@@ -1,6 +1,6 @@
 import sim
 import server/scenarios { CommandResult, run_command, wait }
-import ./samples { mast }
+import ./samples { mast, renamed }
 import ./scenes {
   hang_up, start_relay, type_lines, unit_listing, unit_with_delay, was_logged, with_mast,
 }
@@ -17,7 +17,7 @@ test "a technician who was cut off confirms from another terminal" {
     expect run_command("status --state state").stdout == "The rollback starts in 40s.\n"
     expect run_command("confirm --state state")
       == CommandResult { stdout: "Confirmed. The changes are kept.\n" }
-    expect relay.wait_for_exit(1s) == 0 and unit_listing() == mast.replace("mast-3", "mast-4")
+    expect relay.wait_for_exit(1s) == 0 and unit_listing() == renamed
   })
 }
 
@@ -61,7 +61,7 @@ test "when callers race each other and the deadline, the change stays only if on
       expect exit_code == 3 and unit_listing() == mast
     } else {
       expect confirmations == 1 and exit_code == 0 and not was_logged("Rolling back")
-      expect unit_listing() == mast.replace("mast-3", "mast-4")
+      expect unit_listing() == renamed
     }
   })
 }
@@ -84,7 +84,7 @@ test "a caller who connects in time has to confirm in time too" {
       expect relay.wait_for_exit(5s) == 3 and unit_listing() == mast
     } else {
       expect reply.is_done and relay.wait_for_exit(5s) == 0
-      expect unit_listing() == mast.replace("mast-3", "mast-4")
+      expect unit_listing() == renamed
     }
   })
 }

@@ -1,15 +1,13 @@
 import file_details
 import system
 import server/scenarios { main_host, power_loss, run_command, set_disk_fault, wait, write_file }
-import ./samples { mast }
+import ./samples { mast, renamed }
 import ./scenes {
   has_saved_trial, read_copy, run_script, start_relay, type_lines, unit_listing, with_mast,
   write_copy,
 }
 
 with scenarios
-
-const renamed = mast.replace("mast-3", "mast-4")
 
 test "a copy is a fresh listing, and outlasts a power cut once it's called saved" {
   with_mast(() => {

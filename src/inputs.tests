@@ -3,16 +3,15 @@ import net
 import server/scenarios {
   CommandResult, HostProcess, run_command, set_disk_fault, start_command, wait,
 }
-import ./samples { mast }
+import ./samples { mast, mast_named }
 import ./scenes {
-  hang_up, start_at_terminal, start_relay, type_lines, unit_listing, unit_with_delay, with_mast,
+  confirmed, hang_up, start_at_terminal, start_relay, too_early, type_lines, unit_listing,
+  unit_with_delay, with_mast,
 }
 
 with scenarios
 
-const confirmed = "Confirmed. The changes are kept.\n"
 const no_trial = "Not confirmed: no change is on trial\n"
-const too_early = "Not confirmed: it was sent before the latest change was reported\n"
 const rollback_waiting = "Not confirmed: a rollback is waiting\n"
 
 test "a confirmation that's pasted along with its change is refused" {
@@ -226,13 +225,12 @@ test "a line of over 1,048,576 bytes is refused once" {
     letters = "x".repeat(each(1_048_570, 1_048_571))
     result =
       run_command("relay --state state good", input: "set a {letters}\nset hostname b\nconfirm\n")
-    renamed = mast.replace("mast-3", "b")
     if letters.size == 1_048_571 {
       expect result.exit_code == 1 and result.stdout.count(too_long) == 1
-      expect unit_listing() == renamed
+      expect unit_listing() == mast_named("b")
     } else {
       expect result.exit_code == 0
-      expect unit_listing() == renamed.replace("dns [", "a = {letters}\ndns [")
+      expect unit_listing() == mast_named("b").replace("dns [", "a = {letters}\ndns [")
     }
   })
 }

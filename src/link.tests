@@ -2,8 +2,10 @@ import io
 import json
 import server/scenarios { read_file, run_command, start_command, wait, write_file }
 import ./consoles { Discarding, FirstPrompt, Habits }
-import ./samples { mast }
-import ./scenes { start_at_terminal, start_relay, type_lines, unit_listing, with_mast }
+import ./samples { mast, mast_named, renamed }
+import ./scenes {
+  expect_recovered, kill, start_at_terminal, start_relay, type_lines, unit_listing, with_mast,
+}
 
 with scenarios
 
@@ -43,7 +45,7 @@ test "echoes and leftover output aren't taken for answers" {
 }
 
 test "an earlier listing that comes again isn't taken for a fresh one" {
-  expect output_of("repeating 'set hostname mast-4'") == mast.replace("mast-3", "mast-4")
+  expect output_of("repeating 'set hostname mast-4'") == renamed
 }
 
 test "a console that stops answering is opened again" {
@@ -53,7 +55,7 @@ test "a console that stops answering is opened again" {
 
 test "a console that closes is opened again" {
   expect output_of("dying 'set hostname mast-4'")
-    == "the console closed after printing nothing\n{mast.replace("mast-3", "mast-4")}"
+    == "the console closed after printing nothing\n{renamed}"
 }
 
 test "line noise is reported, and not patched up" {
@@ -68,7 +70,7 @@ test "a console that logged out while idle loses no line" {
     type_lines(relay, "confirm", "Confirmed")
     relay.close_input()
     expect relay.wait_for_exit(1s) == 0
-    expect unit_listing() == mast.replace("mast-3", "a").replace("0.2\n", "0.2\n  3 10.40.0.3\n")
+    expect unit_listing() == mast_named("a").replace("0.2\n", "0.2\n  3 10.40.0.3\n")
   })
 }
 
@@ -165,10 +167,8 @@ fn expect_to_work(habits: Habits) {
     wait(3m)
     expect relay.stdout().contains("remove dns 3") and unit_listing().count("10.9.9.9") == 1
 
-    relay.signal(:kill)
-    _ = relay.wait_for_exit(1s)
-    expect run_command("recover --state state --retry-time 0s custom").exit_code == 3
-    expect unit_listing() == mast
+    kill(relay)
+    expect_recovered("--retry-time 0s custom")
   })
 }
 

@@ -1,20 +1,16 @@
 import unix
 import server/scenarios {
-  CommandResult, HostProcess, becomes_true, read_file, run_command, set_disk_fault, start_command,
-  wait, write_file,
+  CommandResult, read_file, run_command, set_disk_fault, start_command, wait, write_file,
 }
 import ./config { Config }
 import ./listing
-import ./samples { Step, after_steps, big, mast }
+import ./samples { Step, after_steps, big, mast, renamed }
 import ./scenes {
-  hang_up, has_saved_trial, read_copy, run_script, start_at_terminal, start_relay, type_lines,
-  unit_listing, unit_with_delay, was_logged, with_mast, write_copy,
+  hang_up, has_saved_trial, read_copy, run_script, start_at_terminal, start_relay, too_early,
+  type_lines, unit_listing, unit_with_delay, was_logged, with_mast, write_copy,
 }
 
 with scenarios
-
-const renamed = mast.replace("mast-3", "mast-4")
-const too_early = "Not confirmed: it was sent before the latest change was reported\n"
 
 test "a load types what the diff showed, and is rolled back like any change" {
   with_mast(() => {
@@ -153,18 +149,13 @@ test "a load whose console fails types no more, and is rolled back" {
   })
 }
 
-// The unit takes 100 ms over each command, so loading `big` takes longer than the trial.
-fn start_with_big() -> HostProcess {
-  write_copy("big", big)
-  console = unit_with_delay(100ms)
-  relay = start_command("relay --state state --trial 3s {console}", has_terminal: true)
-  expect becomes_true(30s, () => relay.stdout().contains("Connected"))
-  relay
-}
+// Loading `big` into this takes longer than a trial of 3 s.
+const slow_unit = unit_with_delay(100ms)
 
 test "a load outlasts the earlier deadline, and can be confirmed only after its report" {
   with_mast(() => {
-    relay = start_with_big()
+    write_copy("big", big)
+    relay = start_at_terminal(slow_unit, trial: 3s)
     type_lines(relay, "set hostname x", "On trial")
     started = Clock.monotonic()
     relay.type_text("load big\n")
@@ -180,7 +171,8 @@ test "a load outlasts the earlier deadline, and can be confirmed only after its 
 
 test "a confirmation that's pasted along with a load is refused" {
   with_mast(() => {
-    relay = start_with_big()
+    write_copy("big", big)
+    relay = start_at_terminal(slow_unit, trial: 3s)
     type_lines(relay, "load big\nconfirm", too_early)
     expect relay.wait_for_exit(10s) == 3 and unit_listing() == mast
   })
@@ -188,7 +180,8 @@ test "a confirmation that's pasted along with a load is refused" {
 
 test "a signal to stop ends a load at once, and no waiting confirmation gets through" {
   with_mast(() => {
-    relay = start_with_big()
+    write_copy("big", big)
+    relay = start_at_terminal(slow_unit, trial: 3s)
     relay.type_text("load big\nconfirm\n")
     wait(1s)
     caller = start_command("confirm --state state")
@@ -215,7 +208,7 @@ test "a signal during the last listing leaves a load unfinished" {
 test "a load carries on past a hangup, which drops what was typed ahead" {
   with_mast(() => {
     write_copy("big", big)
-    relay = start_relay(unit_with_delay(100ms))
+    relay = start_relay(slow_unit)
     relay.type_text("load big\nconfirm\n")
     wait(1s)
     hang_up(relay)

@@ -1,9 +1,10 @@
 // The whole program, while its disk and its machine fail.
 import io
 import server/scenarios { main_host, power_loss, run_command, set_disk_fault, wait, write_file }
-import ./samples { mast }
+import ./samples { mast, mast_named, renamed }
 import ./scenes {
-  has_saved_trial, read_copy, run_script, start_relay, type_lines, unit_listing, with_mast,
+  expect_recovered, has_saved_trial, read_copy, run_script, start_relay, type_lines, unit_listing,
+  with_mast,
 }
 
 with scenarios
@@ -25,10 +26,10 @@ test "whatever fails, a change that was called confirmed is never undone" {
     result = simulate(
       () => run_command("relay --state state good", input: "set hostname mast-4\nconfirm\n")
     )
-    confirmed = unit_listing()
+    kept = unit_listing()
 
     expect run_command("recover --state state good").exit_code is 0 | 3
-    if result.stdout.contains("Confirmed") { expect unit_listing() == confirmed }
+    if result.stdout.contains("Confirmed") { expect unit_listing() == kept }
   })
 }
 
@@ -37,7 +38,7 @@ test "a trial outlasts a power cut" {
     type_lines(start_relay(), changes, "section radio/stage")
     power_loss()
     expect unit_listing() != mast
-    expect run_command("recover --state state good").exit_code == 3 and unit_listing() == mast
+    expect_recovered()
   })
 }
 
@@ -78,7 +79,7 @@ test "a trial is still on disk after a confirmation that the disk failed" {
     expect has_saved_trial()
 
     power_loss()
-    expect run_command("recover --state state good").exit_code == 3 and unit_listing() == mast
+    expect_recovered()
   })
 }
 
@@ -120,7 +121,7 @@ fn Expected.roll_back(edit self) {
   @current = @confirmed
 }
 
-fn mast_named(number: Hostname) -> Text { mast.replace("mast-3", "mast-{number}") }
+fn mast_numbered(number: Hostname) -> Text { mast_named("mast-{number}") }
 
 test "any session agrees with a plain model" (steps: Steps) {
   with_mast(() => {
@@ -167,10 +168,11 @@ test "any session agrees with a plain model" (steps: Steps) {
       }
 
       wait(500ms)
-      expect unit_listing() == mast_named(expected.current)
+      expect unit_listing() == mast_numbered(expected.current)
       expect has_saved_trial() == (expected.current != expected.confirmed)
       for kept in Kept.all {
-        expect read_copy(kept.name) == expected.copies.get(kept).map(number => mast_named(number))
+        expect read_copy(kept.name)
+          == expected.copies.get(kept).map(number => mast_numbered(number))
       }
     }
   })
@@ -190,7 +192,7 @@ test "a line that wasn't forwarded leaves no trial for a later run" {
 
     _ = run_command("unit mast.cfg", input: "set hostname mast-4\n")
     expect run_command("recover --state state good").exit_code == 0
-    expect unit_listing() == mast_named(4)
+    expect unit_listing() == renamed
   })
 }
 
@@ -204,7 +206,7 @@ test "a rollback that fails leaves its original on disk, even after a failed con
     main_host().edit_disk(disk => { disk.failing_syncs = 2 })
     type_lines(relay, "confirm", "Not confirmed")
     expect relay.wait_for_exit(2m) == 4 and relay.stdout().contains("The original is still saved")
-    expect run_command("recover --state state good").exit_code == 3 and unit_listing() == mast
+    expect_recovered()
   })
 }
 

@@ -1,14 +1,12 @@
 import json
 import unix
 import server/scenarios { read_file, run_command, wait, write_file }
-import ./samples { mast }
+import ./samples { mast, mast_named, renamed }
 import ./scenes {
-  hang_up, was_logged, has_saved_trial, start_relay, type_lines, unit_listing, with_mast,
+  hang_up, has_saved_trial, kill, start_relay, type_lines, unit_listing, was_logged, with_mast,
 }
 
 with scenarios
-
-const renamed = mast.replace("mast-3", "mast-4")
 
 test "a confirmed change is kept" {
   with_mast(() => {
@@ -80,8 +78,7 @@ test "a trial that a killed relay left can't be confirmed by the next" {
     type_lines(relay, "delete radio", "On trial")
     expect run_command("relay --state state good").stderr.contains("another relay")
 
-    relay.signal(:kill)
-    _ = relay.wait_for_exit(1s)
+    kill(relay)
     expect run_command("relay --state state good", input: "confirm\n").exit_code == 3
     expect unit_listing() == mast
   })
@@ -248,7 +245,7 @@ test "a long line that's piped in is forwarded whole" {
   with_mast(() => {
     value = "x".repeat(each(4095, 6000) - "set hostname ".size)
     result = run_command("relay --state state good", input: "set hostname {value}\nconfirm\n")
-    expect result.exit_code == 0 and unit_listing() == mast.replace("mast-3", value)
+    expect result.exit_code == 0 and unit_listing() == mast_named(value)
   })
 }
 

@@ -3,7 +3,10 @@ import net
 import server/scenarios { CommandResult, main_host, run_command, write_file }
 import ./consoles { Answer, Fault, Pace, Setback, Setbacks }
 import ./samples { mast }
-import ./scenes { has_saved_trial, read_copy, run_script, unit_listing, was_logged, with_mast }
+import ./scenes {
+  confirmed, expect_recovered, has_saved_trial, read_copy, run_script, unit_listing, was_logged,
+  with_mast,
+}
 
 with scenarios
 
@@ -45,8 +48,7 @@ test "a rollback gets through a console that misbehaves" {
   with_mast(() => {
     interrupt_trial(three_changes)
     console = each("echoing", "stale", "noisy", "slow", "hanging", "dying")
-    expect run_command("recover --state state {console}").exit_code == 3
-    expect unit_listing() == mast
+    expect_recovered(console)
   })
 }
 
@@ -56,8 +58,7 @@ test "a unit that accepts commands without obeying isn't called restored" {
     expect run_command("recover --state state --retry-time 20s forgetful").exit_code == 4
     expect was_logged("ROLLBACK FAILED") and not was_logged("Rolled back")
 
-    expect run_command("recover --state state good").exit_code == 3
-    expect unit_listing() == mast
+    expect_recovered()
   })
 }
 
@@ -75,8 +76,8 @@ test "after a refusal, that list is left alone and the rest is restored" {
 test "nested sections are restored at the first attempt" {
   with_mast(() => {
     interrupt_trial("delete radio\ndelete firewall\nset firewall off\n")
-    expect run_command("recover --state state --retry-time 0s good").exit_code == 3
-    expect unit_listing() == mast and not was_logged("refused")
+    expect_recovered("--retry-time 0s good")
+    expect not was_logged("refused")
   })
 }
 
@@ -119,7 +120,7 @@ test "a saved trial is rolled back even if the disk can't sync the state folder"
   with_mast(() => {
     interrupt_trial(three_changes)
     main_host().edit_disk(disk => { disk.failing_syncs = 1 })
-    expect run_command("recover --state state good").exit_code == 3 and unit_listing() == mast
+    expect_recovered()
   })
 }
 
@@ -128,7 +129,7 @@ test "a saved trial is rolled back whichever write to the disk fails" {
     interrupt_trial("set hostname mast-4\n")
     writes_that_work = each(0..12)
     main_host().edit_disk(disk => { disk.failing_changes = [writes_that_work] })
-    expect run_command("recover --state state good").exit_code == 3 and unit_listing() == mast
+    expect_recovered()
   })
 }
 

@@ -4,6 +4,10 @@ import ./config { Action, Change, Config }
 const mast_bytes: [u8] = embed "../examples/mast.cfg"
 pub const mast = mast_bytes.utf8_lossy()
 
+pub fn mast_named(hostname: Str) -> Text { mast.replace("mast-3", hostname) }
+
+pub const renamed = mast_named("mast-4")
+
 // The example with 40 more values, k01 to k40.
 pub const big = mast.replace("radio \{", "{forty_values()}radio \{")
 

@@ -6,6 +6,10 @@ import ./consoles
 import ./main
 import ./samples { mast }
 
+pub const confirmed = "Confirmed. The changes are kept.\n"
+pub const too_early = "Not confirmed: it was sent before the latest change was reported\n"
+pub const skipped = "* Skipped the rest of the line.\n"
+
 pub fn with_mast(scene: fn()) {
   scenarios.run(
     main.main,
@@ -36,11 +40,16 @@ pub fn start_relay(console: Str = "good") -> HostProcess {
   start_command("relay --state state --trial 1m --retry-time 20s {console}")
 }
 
-// The same at a terminal, and waits until it has connected.
-pub fn start_at_terminal(console: Str = "good") -> HostProcess {
-  relay = start_command("relay --state state --trial 1m {console}", has_terminal: true)
+// Starts a relay, and waits until it has connected.
+pub fn start_connected(console: Str, trial: Duration, has_terminal: Bool) -> HostProcess {
+  command = "relay --state state --trial {trial} {console}"
+  relay = start_command(command, has_terminal: has_terminal)
   expect becomes_true(30s, () => relay.stdout().contains("Connected"))
   relay
+}
+
+pub fn start_at_terminal(console: Str = "good", trial: Duration = 1m) -> HostProcess {
+  start_connected(console, trial, has_terminal: true)
 }
 
 // The simulated unit's own console, where every command takes this long.
@@ -57,4 +66,15 @@ pub fn hang_up(relay: HostProcess) {
   relay.close_input()
   relay.close_output()
   relay.signal(:hup)
+}
+
+pub fn kill(relay: HostProcess) {
+  relay.signal(:kill)
+  _ = relay.wait_for_exit(1s)
+}
+
+// Has a new run roll back the trial that was left.
+pub fn expect_recovered(arguments: Str = "good") {
+  expect run_command("recover --state state {arguments}").exit_code == 3
+  expect unit_listing() == mast and not has_saved_trial()
 }

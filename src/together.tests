@@ -1,24 +1,22 @@
 import json
 import unix
 import server/scenarios {
-  CommandResult, HostProcess, becomes_true, main_host, read_file, run_command, set_disk_fault,
-  start_command, wait, write_file,
+  CommandResult, becomes_true, main_host, read_file, run_command, set_disk_fault, start_command,
+  wait, write_file,
 }
 import ./consoles { Echo, Style }
 import ./lines { Flaw }
-import ./samples { mast }
+import ./samples { mast, mast_named, renamed }
 import ./scenes {
-  hang_up, read_copy, run_script, start_at_terminal, start_relay, type_lines, unit_listing,
-  unit_with_delay, was_logged, with_mast, write_copy,
+  confirmed, hang_up, read_copy, run_script, skipped, start_at_terminal, start_connected,
+  start_relay, too_early, type_lines, unit_listing, unit_with_delay, was_logged, with_mast,
+  write_copy,
 }
 
 with scenarios
 
-const renamed = mast.replace("mast-3", "a")
-const tuned = renamed.replace("= 36", "= 44")
-const confirmed = "Confirmed. The changes are kept.\n"
-const too_early = "Not confirmed: it was sent before the latest change was reported\n"
-const skipped = "* Skipped the rest of the line.\n"
+const named_a = mast_named("a")
+const tuned = named_a.replace("= 36", "= 44")
 
 test "each command gets its usual report, in order" {
   with_mast(() => {
@@ -43,7 +41,7 @@ test "empty commands are ignored, and a semicolon on any other line is text" {
     result = run_script(
       "set radio/stage/ssid Rock; Roll\ntogether ; set hostname a ;; delete dns;\nconfirm"
     )
-    without_dns = renamed.replace("dns [\n  1 10.40.0.1\n  2 10.40.0.2\n]\n", "")
+    without_dns = named_a.replace("dns [\n  1 10.40.0.1\n  2 10.40.0.2\n]\n", "")
     expect result.exit_code == 0
     expect unit_listing() == without_dns.replace("Main Stage", "Rock; Roll")
   })
@@ -81,7 +79,7 @@ test "a refusal skips the rest of the line, and leaves the trial open" {
     )
     result = run_script("together set hostname a; {command}; delete dns; delete radio\nconfirm")
     expect result.stdout.ends_with("\n{refusal}\n{skipped}* {confirmed}")
-    expect result.exit_code == 1 and unit_listing() == renamed and was_logged("Skipped the rest")
+    expect result.exit_code == 1 and unit_listing() == named_a and was_logged("Skipped the rest")
   })
 }
 
@@ -93,7 +91,7 @@ test "nothing is skipped after the last command, or one that only had nothing to
       "together load same; rollback; set hostname mast-3; echo error: none; set hostname a",
     )
     result = run_script("{line}\nconfirm")
-    expect result.exit_code == 0 and unit_listing() == renamed
+    expect result.exit_code == 0 and unit_listing() == named_a
     expect not result.stdout.contains(skipped)
   })
 }
@@ -119,7 +117,7 @@ test "a change that can't be saved first skips the rest" {
 
 test "nothing follows a load that didn't finish" {
   with_mast(() => {
-    write_copy("taken", mast.replace("mast-3", "mast-4"))
+    write_copy("taken", renamed)
     result = run_script("together load taken; delete dns; confirm", each("picky", "deaf"))
     expect result.exit_code == 3 and result.stdout.count(skipped) == 1
     expect read_file("transcript") == "set hostname mast-4\n"
@@ -150,7 +148,7 @@ test "each change starts the period again, and other commands don't put the dead
 
 test "a line that's typed at a terminal can't confirm a change that it hasn't seen reported" {
   with_mast(() => {
-    write_copy("renamed", renamed)
+    write_copy("renamed", named_a)
     relay = start_at_terminal()
     lines = each(
       "together set hostname a; confirm; delete dns",
@@ -158,11 +156,11 @@ test "a line that's typed at a terminal can't confirm a change that it hasn't se
       "set hostname a\ntogether status; confirm; delete dns",
     )
     type_lines(relay, lines, too_early + skipped)
-    expect unit_listing() == renamed
+    expect unit_listing() == named_a
 
     // One that's typed after the report does confirm it.
     type_lines(relay, "together show; confirm; delete dns", confirmed)
-    expect relay.wait_for_exit(65s) == 3 and unit_listing() == renamed
+    expect relay.wait_for_exit(65s) == 3 and unit_listing() == named_a
   })
 }
 
@@ -192,17 +190,11 @@ test "help shows how to send several commands" {
 
 const pair = "together set radio/uplink/channel 149; set radio/uplink/security/key dry-socks\n"
 const paired = mast.replace("= 36", "= 149").replace("muddy-boots", "dry-socks")
-
-fn start_on_slow_unit(has_terminal: Bool = true) -> HostProcess {
-  command = "relay --state state --trial 5s {unit_with_delay(200ms)}"
-  relay = start_command(command, has_terminal: has_terminal)
-  expect becomes_true(30s, () => relay.stdout().contains("Connected"))
-  relay
-}
+const slow_unit = unit_with_delay(200ms)
 
 test "a line carries on past a hangup or the end of the input" {
   with_mast(() => {
-    relay = start_on_slow_unit(has_terminal: each(true, false))
+    relay = start_connected(slow_unit, trial: 5s, has_terminal: each(true, false))
     relay.type_text(pair)
     wait(500ms)
     if each(true, false) { hang_up(relay) } else { relay.close_input() }
@@ -222,30 +214,30 @@ test "a line carries on past a hangup or the end of the input" {
 
 test "a hangup doesn't end a line that has no trial open yet" {
   with_mast(() => {
-    relay = start_on_slow_unit()
+    relay = start_at_terminal(slow_unit, trial: 5s)
     relay.type_text("together show; save morning; set hostname a\n")
     wait(100ms)
     hang_up(relay)
     expect relay.wait_for_exit(20s) == 3
-    expect read_copy("morning") == mast and read_copy("undone") == renamed
+    expect read_copy("morning") == mast and read_copy("undone") == named_a
   })
 }
 
 test "only a script's line confirms itself after a hangup" {
   with_mast(() => {
     is_script = each(true, false)
-    relay = start_on_slow_unit(has_terminal: not is_script)
+    relay = start_connected(slow_unit, trial: 5s, has_terminal: not is_script)
     relay.type_text("together set hostname a; confirm\n")
     wait(500ms)
     hang_up(relay)
     expect relay.wait_for_exit(20s) == if is_script { 0 } else { 3 }
-    expect unit_listing() == if is_script { renamed } else { mast }
+    expect unit_listing() == if is_script { named_a } else { mast }
   })
 }
 
 test "a signal to stop drops the rest of a line, even after a hangup" {
   with_mast(() => {
-    relay = start_on_slow_unit()
+    relay = start_at_terminal(slow_unit, trial: 5s)
     relay.type_text(pair)
     wait(500ms)
     if each(false, true) { hang_up(relay) }
@@ -257,7 +249,7 @@ test "a signal to stop drops the rest of a line, even after a hangup" {
 
 test "a rest that's dropped counts as a line that isn't forwarded" {
   with_mast(() => {
-    relay = start_on_slow_unit()
+    relay = start_at_terminal(slow_unit, trial: 5s)
     relay.type_text("together show; show; set hostname a\n")
     wait(100ms)
     if each(false, true) { relay.signal(:hup) }
@@ -270,8 +262,8 @@ test "a rest that's dropped counts as a line that isn't forwarded" {
 
 test "a load and its correction outlast a hangup, and the next line doesn't" {
   with_mast(() => {
-    write_copy("undone", renamed.replace("= 36", "= 149"))
-    relay = start_on_slow_unit()
+    write_copy("undone", named_a.replace("= 36", "= 149"))
+    relay = start_at_terminal(slow_unit, trial: 5s)
     next_line = each("delete dns", "together delete dns")
     type_lines(relay, "together load undone; set radio/uplink/channel 44\n{next_line}", "Loading")
     hang_up(relay)
@@ -284,7 +276,7 @@ test "a load and its correction outlast a hangup, and the next line doesn't" {
 
 test "another terminal's confirmation doesn't overtake a rollback in a waiting line" {
   with_mast(() => {
-    relay = start_on_slow_unit()
+    relay = start_at_terminal(slow_unit, trial: 5s)
     type_lines(relay, "set hostname a", "On trial")
     (lines, answer) = each(
       ("show\ntogether status; rollback ;", "Not confirmed: a rollback is waiting\n"),
@@ -296,7 +288,7 @@ test "another terminal's confirmation doesn't overtake a rollback in a waiting l
     wait(100ms)
     expect run_command("confirm --state state").stdout == answer
     wait(10s)
-    expect unit_listing() == if answer == confirmed { renamed } else { mast }
+    expect unit_listing() == if answer == confirmed { named_a } else { mast }
   })
 }
 
@@ -333,7 +325,7 @@ test "whenever the hangup comes, the unit gets each change up to the first refus
   }
 
   with_mast(() => {
-    relay = start_on_slow_unit(has_terminal)
+    relay = start_connected(slow_unit, trial: 5s, has_terminal: has_terminal)
     relay.type_text("{line}\n")
     wait(100ms * hangup_at)
     hang_up(relay)
@@ -435,7 +427,7 @@ const mistyped = "set radio/uplink/securty/key dry-socks"
 
 test "the log says that a line's last command was refused after a hangup" {
   with_mast(() => {
-    relay = start_on_slow_unit()
+    relay = start_at_terminal(slow_unit, trial: 5s)
     relay.type_text("together set radio/uplink/channel 149; {mistyped}\n")
     wait(300ms)
     hang_up(relay)
@@ -458,7 +450,7 @@ test "the log has the relay's refusal of a command, and then that the rest was s
       "Skipped the rest of the line.",
       "Confirmed. The changes are kept.",
     ]
-    expect result.exit_code == 1 and unit_listing() == renamed
+    expect result.exit_code == 1 and unit_listing() == named_a
   })
 }
 
@@ -486,7 +478,7 @@ test "whichever command is refused, and wherever it stands, the log has just tha
   refused = each(Refused.all)
   line = "{"append dns x;".repeat(leading)} {refused.command}{"; delete vpn".repeat(trailing)}"
   with_mast(() => {
-    write_copy("taken", mast.replace("mast-3", "mast-4"))
+    write_copy("taken", renamed)
     relay = start_at_terminal("picky")
     relay.type_text("together show; {line}\n")
     wait(5ms)

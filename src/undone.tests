@@ -1,31 +1,17 @@
 import json
-import server/scenarios {
-  HostProcess, main_host, power_loss, run_command, set_disk_fault, wait, write_file,
-}
-import ./samples { Step, after_steps, big, mast }
+import server/scenarios { main_host, power_loss, run_command, set_disk_fault, wait, write_file }
+import ./samples { Step, after_steps, big, mast, mast_named, renamed }
 import ./scenes {
-  has_saved_trial, read_copy, run_script, start_relay, type_lines, unit_listing, unit_with_delay,
-  was_logged, with_mast, write_copy,
+  expect_recovered, has_saved_trial, kill, read_copy, run_script, start_relay, type_lines,
+  unit_listing, unit_with_delay, was_logged, with_mast, write_copy,
 }
 import ./undo
 
 with scenarios
 
-const renamed = mast.replace("mast-3", "mast-4")
-
-fn kill(relay: HostProcess) {
-  relay.signal(:kill)
-  _ = relay.wait_for_exit(1s)
-}
-
-fn expect_recovered() {
-  expect run_command("recover --state state good").exit_code == 3
-  expect unit_listing() == mast and not has_saved_trial()
-}
-
 test "work that was rolled back can be loaded, mended and confirmed, and then taken back" {
   with_mast(() => {
-    cut_off = mast.replace("mast-3", "a").replace("= 36", "= 149")
+    cut_off = mast_named("a").replace("= 36", "= 149")
     mended = cut_off.replace("= 149", "= 44")
     expect run_script("set hostname a\nset radio/uplink/channel 149\nrollback").exit_code == 3
     expect run_script("load undone\nset radio/uplink/channel 44\nconfirm").exit_code == 0
@@ -34,8 +20,8 @@ test "work that was rolled back can be loaded, mended and confirmed, and then ta
     result = run_script("load before\nconfirm\ncopies")
     expect unit_listing() == mast and read_copy("before") == mended
     expect read_copy("undone") == cut_off
-    [confirmed, first, second] = result.stdout.lines().last_items(3) else panic("it says more")
-    expect confirmed.starts_with("* Confirmed")
+    [answer, first, second] = result.stdout.lines().last_items(3) else panic("it says more")
+    expect answer.starts_with("* Confirmed")
     expect first.starts_with("* before  ") and second.starts_with("* undone  ")
   })
 }

@@ -1,5 +1,5 @@
-import server/scenarios { check_concurrent, read_file, run_command, write_file }
-import ./samples { mast }
+import server/scenarios { read_file, run_command, write_file }
+import ./samples { mast, renamed }
 import ./scenes { with_mast }
 
 with scenarios
@@ -7,8 +7,7 @@ with scenarios
 test "a change outlasts the console session" {
   with_mast(() => {
     expect run_command("unit mast.cfg", input: "set hostname mast-4\n").stdout == "radio> radio> "
-    expect run_command("unit mast.cfg", input: "show\n").stdout
-      == "radio> {mast.replace("mast-3", "mast-4")}radio> "
+    expect run_command("unit mast.cfg", input: "show\n").stdout == "radio> {renamed}radio> "
   })
 }
 
