@@ -1,247 +1,268 @@
-// Console programs for scenario tests. Each leads to the unit in mast.cfg, and is started by its
-// name.
+// The console program of the scenario tests, which leads to the unit in mast.cfg. The name that
+// it's started by chooses its habits.
 import io
 import json { Json }
 import tasks
 import ./commands { prompt }
-import ./samples { mast }
+import ./samples { mast_named }
 import ./unit
 
-pub type Behavior =
-  | good
-  | echoing    // repeats what's typed, and ends lines with CR LF
-  | serial     // repeats what's typed, and sends a byte every 2 ms
-  | stale      // begins with a listing that's left over from an earlier session
-  | repeating  // after a change, first repeats its answers to the last `echo` and `show`
-  | noisy      // garbles its answer to a change
-  | flashy     // answers a change with an escape sequence
-  | slow       // takes 2 s over each change
-  | forgetful  // accepts `insert`, and does nothing
-  | counting   // only says how many changes it has been sent
-  | stubborn   // refuses `insert`
-  | cramped    // refuses `section radio/uplink`
-  | picky      // refuses `set hostname mast-4`, and notes each change in the file "transcript"
-  | deaf       // the same, but accepts that command and does nothing
-  | hanging    // obeys `delete`, and then stops answering
-  | dying      // exits after obeying any change
-  | sleepy     // logs out after 1 s without typing
-  | brief      // obeys as many commands as the file "lifetime" says, and exits at the last
-  | paced      // has the `Pace` in the file "pace"
-  | styled     // has the `Style` in the file "style"
-  | flaky      // has the `Setbacks` in the file "setbacks", over all its sessions
-  | custom     // has the `Habits` in the file "habits"
-
-pub type FirstPrompt = at_once | when_ready | left_out
-pub type Discarding = nothing | while_starting | whenever_busy
-
+// With the defaults, it behaves as the simulated unit's own console does.
 pub data Habits {
-  start_ms: Int,
-  answer_ms: Int,
+  banner: Text = "",
+  start_ms: Int = 0,
   first_prompt: FirstPrompt = :when_ready,
   discards: Discarding = :nothing,
-  echoes: Bool = false,
+
+  echo: Echo = :silent,
+  echoes_keys: Bool = false,  // as they come, even in the middle of an answer
+  newline: Text = "\n",
+
+  change_ms: Int = 0,
+  listing_ms: Int = 0,
+  answer_ms: Int? = none,  // a pause between each answer and its prompt
+  pace: Pace = :at_once,
+
+  idle_ms: Int? = none,   // it logs out after this long without typing
+  lifetime: Int? = none,  // it obeys this many commands, and exits at the last
+  quirk: Quirk? = none,
+  setbacks: List<Setback> = [],  // these run on over all its sessions
+  transcript: Transcript = :off,
 }
 
 pub Habits is Json
 
-pub type Answer = greeting | echo | show | change
+pub type FirstPrompt = at_once | when_ready | left_out
+pub type Discarding = nothing | while_starting | whenever_busy
 
-// One kind of answer comes in pieces, each after a gap, and with its echo.
-pub data Pace { slow_answer: Answer, pieces: Int, gap_ms: Int }
-
-pub Pace is Json
-
+// How a line is repeated ahead of its answer.
 pub type Echo =
   | silent
   | exact
   | wrapped  // starts a new row for each word that begins past column 21
   | masked   // hides the word "secret"
 
-// The console sends its output this many bytes at a time.
-pub data Style { echo: Echo, piece_bytes: Int }
+pub type Answer = greeting | echo | show | change
 
-pub Style is Json
+// Each simulated write also takes 2 ms.
+pub type Pace =
+  | at_once
+  | bytes_at_a_time(Int)
+  | in_pieces(slow_answer: Answer, pieces: Int, gap_ms: Int)
+
+// What it does with the changes that have this first word or this whole line, or else with all.
+pub data Quirk { only: Text? = none, reaction: Reaction }
+
+pub type Reaction =
+  | says(Text)  // and doesn't obey
+  | counts      // only says how many changes it has been sent
+  | garbles
+  | replays  // begins its next answer with those to the last `echo` and `show`
+  | obeys_and(Fault)
 
 pub type Fault = dies | hangs | refuses
 
 // The unit accepts this many changes, apart from deletions, and meets the next with the fault.
 pub data Setback { accepted: Int, fault: Fault }
 
-// It takes `delay_ms` over each listing and each change, including one that meets a fault.
-pub data Setbacks { delay_ms: Int, left: List<Setback> }
+// What it notes in the file "transcript". Everything is each command, and "opened" for a session.
+pub type Transcript = off | changes | everything
 
-pub Setbacks is Json
+fn habits_of(name: Str) -> Habits {
+  rename = "set hostname mast-4"
+  match name {
+    "good" => Habits {}
+    "echoing" => Habits { echo: :exact, newline: "\r\n" }
+    "serial" => Habits { echo: :exact, pace: :bytes_at_a_time(1) }
+    "stale" => Habits { banner: mast_named("stale") }
+    "slow" => Habits { change_ms: 2000 }
+    "sleepy" => Habits { idle_ms: 1000 }
+    "repeating" => quirky(:replays)
+    "noisy" => quirky(:garbles)
+    "flashy" => quirky(:says("\u{1b}[2Jcleared\n"))
+    "counting" => quirky(:counts)
+    "dying" => quirky(:obeys_and(:dies))
+    "hanging" => quirky(:obeys_and(:hangs), "delete")
+    "forgetful" => quirky(:says(""), "insert")
+    "stubborn" => quirky(:says("error: the list is locked\n"), "insert")
+    "cramped" => quirky(:says("error: no room\n"), "section radio/uplink")
+    "picky" => quirky(:says("error: that name is taken\n"), rename, transcript: :changes)
+    "deaf" => quirky(:says(""), rename, transcript: :changes)
+    "custom" => json.decode<Habits>(io.read("habits"))
+    else => panic("no such console")
+  }
+}
+
+fn quirky(
+  take reaction: Reaction,
+  take only: Text? = none,
+  transcript: Transcript = :off,
+) -> Habits {
+  Habits { quirk: Quirk { only, reaction }, transcript }
+}
 
 pub fn run(name: Str) -> u8 {
-  serve(Behavior.from_name(name) else panic("no such console")) catch _ { return 1 }
+  serve(habits_of(name)) catch _ { return 1 }
   0
 }
 
-fn serve(behavior: Behavior) {
+type FakeConsole {
+  habits: Habits,
+  typed: List<u8> = [],
+  has_listed: Bool = false,
+  line_count: Int = 0,
+  change_count: Int = 0,
+  accepted_since_setback: Int = 0,
+  past_answers: List<Text> = [],  // to `echo` and `show`
+  is_replay_due: Bool = false,
+}
+
+type SessionEnded {}
+
+fn serve(take habits: Habits) {
   unit.check_flash("mast.cfg")
-  if behavior is :brief { return serve_briefly() }
-  if behavior is :paced { return serve_at(json.decode<Pace>(io.read("pace"))) }
-  if behavior is :styled { return serve_in(json.decode<Style>(io.read("style"))) }
-  if behavior is :flaky {
-    return serve_through(json.decode<Setbacks>(io.read("setbacks")))
-  }
-
-  if behavior is :custom { return serve_with(json.decode<Habits>(io.read("habits"))) }
-  if behavior is :stale { io.write_stdout(mast.replace("mast-3", "stale")) }
-  io.write_stdout(prompt)
-
-  var input = io.stdin(), change_count = 0, answers = List<Text>(), was_change = false
-  idle_time = if behavior is :sleepy { 1s } else { forever }
-  while tasks.limit_waits(idle_time, () => input.read_line()) is some(bytes) {
-    line = bytes.utf8_lossy()
-    verb = commands.first_word(line).0
-    is_change = verb is not "show" | "echo"
-    if is_change { change_count += 1 }
-    if behavior is :slow and is_change { _ = tasks.sleep(2s) }
-    if behavior is :picky | :deaf and is_change { io.append_lines("transcript", "{line}\n") }
-    if behavior is :repeating and was_change { repeat(answers.last_items(2)) }
-
-    answer: Text = match (behavior, verb) {
-      (:forgetful, "insert") => ""
-      (:stubborn, "insert") => "error: the list is locked\n"
-      (:cramped, _) if line == "section radio/uplink" => "error: no room\n"
-      (:picky, _) if line == "set hostname mast-4" => "error: that name is taken\n"
-      (:deaf, _) if line == "set hostname mast-4" => ""
-      (:flashy, _) if is_change => "\u{1b}[2Jcleared\n"
-      (:counting, _) if is_change => "this is change {change_count}\n"
-      (:echoing, _) => "{line}\n{unit.answer("mast.cfg", line)}".replace("\n", "\r\n")
-      else => unit.answer("mast.cfg", line)
-    }
-
-    if behavior is :noisy and is_change { io.write_stdout([0xff, '\n']) }
-    if behavior is :dying and is_change { return }
-    if behavior is :hanging and verb == "delete" { _ = tasks.sleep(24h) }
-    if behavior is :serial {
-      write_in_pieces("{line}\n{answer}{prompt}", 1)
-    } else {
-      io.write_stdout(answer + prompt)
-    }
-
-    if not is_change { answers.push(answer) }
-    was_change = is_change
-  }
+  var console = FakeConsole { habits }
+  console.start()
+  while console.read_line() is some(line) { console.respond(line) }
 }
 
-// Each simulated write takes 2 ms.
-fn write_in_pieces(text: Str, piece_bytes: Int) {
-  for piece in text.bytes.chunks(piece_bytes) { io.write_stdout(piece) }
+fn FakeConsole.start(edit self) {
+  if @habits.transcript is :everything { io.append_lines("transcript", "opened\n") }
+  @check_lifetime()
+
+  if not @habits.banner.is_empty() { io.write_stdout(@habits.banner) }
+  if @habits.first_prompt is :at_once { io.write_stdout(prompt) }
+  @be_busy(@habits.start_ms, discards: @habits.discards is not :nothing)
+  if @habits.first_prompt is :when_ready { io.write_stdout(prompt) }
 }
 
-// Notes each session and each command in the file "transcript".
-fn serve_briefly() {
-  lifetime = io.read_text("lifetime").to_int() else panic("the test writes a number")
-  io.append_lines("transcript", "opened\n")
-
-  var input = io.stdin(), answer = ""
-  for _ in 0..lifetime {
-    io.write_stdout(answer + prompt)
-    line = (input.read_line() else return).utf8_lossy()
-    io.append_lines("transcript", "{line}\n")
-    answer = unit.answer("mast.cfg", line)
-  }
+fn FakeConsole.check_lifetime(self) {
+  if @habits.lifetime == @line_count { fail SessionEnded {} }
 }
 
-fn serve_at(pace: Pace) {
-  var input = io.stdin(), has_listed = false
-  while input.read_line() is some(bytes) {
-    line = bytes.utf8_lossy()
-    kind: Answer = match commands.first_word(line).0 {
-      "echo" => if has_listed { :echo } else { :greeting }
-      "show" => :show
-      else => :change
-    }
-
-    if kind is :show { has_listed = true }
-    output = "{line}\n{unit.answer("mast.cfg", line)}{prompt}".into_bytes()
-    (pieces, gap_ms) = if kind == pace.slow_answer { (pace.pieces, pace.gap_ms) } else { (1, 0) }
-    for piece in 0..pieces {
-      _ = tasks.sleep(Duration.from_ms(gap_ms))
-      io.write_stdout(output[output.size * piece / pieces..output.size * (piece + 1) / pieces])
-    }
-  }
-}
-
-fn serve_in(style: Style) {
-  var input = io.stdin()
-  while input.read_line() is some(bytes) {
-    line = bytes.utf8_lossy()
-    echo: Text = match style.echo {
-      :silent => ""
-      :exact => "{line}\n"
-      :wrapped => "{line.first_bytes(21)}{line[min(line.size, 21)..].replace(" ", " \r\n")}\n"
-      :masked => "{line.replace("secret", "******")}\n"
-    }
-
-    write_in_pieces("{echo}{unit.answer("mast.cfg", line)}{prompt}", style.piece_bytes)
-  }
-}
-
-fn serve_through(take setbacks: Setbacks) {
-  var input = io.stdin(), accepted = 0
-  while input.read_line() is some(bytes) {
-    line = bytes.utf8_lossy()
-    verb = commands.first_word(line).0
-    if verb != "echo" { _ = tasks.sleep(Duration.from_ms(setbacks.delay_ms)) }
-
-    is_counted = verb is not "show" | "echo" | "delete"
-    if not is_counted or setbacks.left.first()?.accepted != accepted {
-      if is_counted { accepted += 1 }
-      io.write_stdout(unit.answer("mast.cfg", line) + prompt)
-      continue
-    }
-
-    fault = setbacks.left.remove(0).fault
-    io.save("setbacks", json.encode(setbacks))
-    accepted = 0
-    match fault {
-      :dies => return
-      :hangs => _ = tasks.sleep(24h)
-      :refuses => io.write_stdout("error: busy\n{prompt}")
-    }
-  }
-}
-
-fn serve_with(habits: Habits) {
-  if habits.first_prompt is :at_once { io.write_stdout(prompt) }
-  var waiting = typing_during(habits.start_ms, habits.echoes)
-  if habits.discards is not :nothing { waiting.clear() }
-  if habits.first_prompt is :when_ready { io.write_stdout(prompt) }
-
-  loop {
-    while not waiting.has('\n') { waiting.add(read_typing(habits.echoes) else return) }
-    (line, rest) = waiting.cut('\n')
-
-    // The pause comes before the prompt, so that an echo can land in the middle of the answer.
-    io.write_stdout(unit.answer("mast.cfg", line))
-    waiting = "{rest else ""}{typing_during(habits.answer_ms, habits.echoes)}"
-    if habits.discards is :whenever_busy { waiting.clear() }
-    io.write_stdout(prompt)
-  }
-}
-
-fn typing_during(ms: Int, echoes: Bool) -> Text {
-  var typed = ""
+fn FakeConsole.be_busy(edit self, ms: Int, discards: Bool) {
   tasks.limit_waits(Duration.from_ms(ms), () => {
-    while read_typing(echoes) is some(text) { typed.add(text) }
+    while @read_keys() {}
   })
 
-  typed
+  if discards { @typed.clear() }
 }
 
-fn read_typing(echoes: Bool) -> Text? {
-  :ok(bytes) = Stdin.read(4096) else return none
-  if echoes { io.write_stdout(bytes) }
-  bytes.utf8_lossy()
+fn FakeConsole.read_keys(edit self) -> Bool {
+  :ok(bytes) = Stdin.read(1 << 16) else return false
+  if @habits.echoes_keys { io.write_stdout(bytes) }
+  @typed.extend(bytes)
+  true
 }
 
-fn repeat(answers: [Text]) {
-  for answer in answers {
-    io.write_stdout(answer + prompt)
-    _ = tasks.sleep(100ms)
+fn FakeConsole.read_line(edit self) -> Text? {
+  idle_time = @habits.idle_ms.map(ms => Duration.from_ms(ms)) else forever
+  while not @typed.has('\n') {
+    if not tasks.limit_waits(idle_time, () => @read_keys()) { return none }
   }
+
+  end = @typed.find_or_end('\n')
+  line = @typed[..end].utf8_lossy()
+  @typed.remove_range(0, end + 1)
+  line
+}
+
+fn FakeConsole.respond(edit self, line: Str) {
+  kind: Answer = match commands.first_word(line).0 {
+    "echo" => if @has_listed { :echo } else { :greeting }
+    "show" => :show
+    else => :change
+  }
+
+  @note(line, kind)
+  if kind is :change { pause(@habits.change_ms) }
+  if kind is :show { pause(@habits.listing_ms) }
+  if replace(edit @is_replay_due, false) { @replay() }
+
+  answer = if kind is :change { @answer_change(line) } else { obey(line) }
+  if kind is not :change { @past_answers.push(answer) }
+  @check_lifetime()
+
+  output = "{echo_of(line, @habits.echo)}{answer}".replace("\n", @habits.newline)
+  ms = @habits.answer_ms else return @send(output + prompt, kind)
+  @send(output, kind)
+  @be_busy(ms, discards: @habits.discards is :whenever_busy)
+  @send(prompt, kind)
+}
+
+fn FakeConsole.note(edit self, line: Str, kind: Answer) {
+  @line_count += 1
+  if kind is :change { @change_count += 1 }
+  if kind is :show { @has_listed = true }
+  if (@habits.transcript, kind) is (:everything, _) | (:changes, :change) {
+    io.append_lines("transcript", "{line}\n")
+  }
+}
+
+fn FakeConsole.replay(self) {
+  for answer in @past_answers.last_items(2) {
+    io.write_stdout(answer + prompt)
+    pause(100)
+  }
+}
+
+fn FakeConsole.answer_change(edit self, line: Str) -> Text {
+  verb = commands.first_word(line).0
+  if verb != "delete" and @next_setback() is some(fault) { return suffer(fault) }
+
+  quirk = @habits.quirk else return obey(line)
+  if quirk.only is some(only) and only != verb and only != line { return obey(line) }
+  if quirk.reaction is :says(text) { return text }
+  if quirk.reaction is :counts { return "this is change {@change_count}\n" }
+
+  answer = obey(line)
+  if quirk.reaction is :obeys_and(fault) { return suffer(fault) }
+  if quirk.reaction is :garbles { io.write_stdout([0xff, '\n']) }
+  @is_replay_due = quirk.reaction is :replays
+  answer
+}
+
+// Returns the fault that this change meets, or else counts it as accepted.
+fn FakeConsole.next_setback(edit self) -> Fault? {
+  if @habits.setbacks.first()?.accepted != @accepted_since_setback {
+    @accepted_since_setback += 1
+    return none
+  }
+
+  @accepted_since_setback = 0
+  fault = @habits.setbacks.remove(0).fault
+  io.save("habits", json.encode(@habits))
+  fault
+}
+
+fn obey(line: Str) -> Text { unit.answer("mast.cfg", line) }
+
+fn suffer(fault: Fault) -> Text {
+  if fault is :refuses { return "error: busy\n" }
+  if fault is :hangs { _ = tasks.sleep(24h) }
+  fail SessionEnded {}
+}
+
+fn echo_of(line: Str, echo: Echo) -> Text {
+  match echo {
+    :silent => ""
+    :exact => "{line}\n"
+    :wrapped => "{line.first_bytes(21)}{line[min(line.size, 21)..].replace(" ", " \r\n")}\n"
+    :masked => "{line.replace("secret", "******")}\n"
+  }
+}
+
+fn FakeConsole.send(self, output: [u8], kind: Answer) {
+  match @habits.pace {
+    :bytes_at_a_time(size) => for piece in output.chunks(size) { io.write_stdout(piece) }
+    :in_pieces(slow_answer, pieces, gap_ms) if kind == slow_answer => for piece in 0..pieces {
+      pause(gap_ms)
+      io.write_stdout(output[output.size * piece / pieces..output.size * (piece + 1) / pieces])
+    }
+    else => io.write_stdout(output)
+  }
+}
+
+fn pause(ms: Int) {
+  if ms > 0 { _ = tasks.sleep(Duration.from_ms(ms)) }
 }

@@ -1,10 +1,10 @@
 import io
-import json
 import server/scenarios { read_file, run_command, start_command, wait, write_file }
 import ./consoles { Discarding, FirstPrompt, Habits }
 import ./samples { mast, mast_named, renamed }
 import ./scenes {
-  expect_recovered, kill, start_at_terminal, start_relay, type_lines, unit_listing, with_mast,
+  expect_recovered, kill, set_habits, set_lifetime, start_at_terminal, start_relay, type_lines,
+  unit_listing, with_mast,
 }
 
 with scenarios
@@ -116,10 +116,10 @@ fn count_in_transcript(line: Str) -> Int {
 
 test "wherever a console closes, a line is typed once or is said not to be forwarded" {
   with_mast(() => {
-    write_file("lifetime", "{each(3..=12)}")
-    relay = start_relay("brief")
+    set_lifetime(each(3..=12))
+    relay = start_relay("custom")
     type_lines(relay, "status", "No change")
-    write_file("lifetime", "{each(0..=7)}")
+    set_lifetime(each(0..=7))
 
     for line in ["append dns a", "append dns b", "append dns c"] {
       seen = relay.stdout().size
@@ -133,10 +133,10 @@ test "wherever a console closes, a line is typed once or is said not to be forwa
 
 test "a console that stays closed is opened once for each line" {
   with_mast(() => {
-    write_file("lifetime", each("3", "4"))
-    relay = start_relay("brief")
+    set_lifetime(each(3, 4))
+    relay = start_relay("custom")
     type_lines(relay, "status", "No change")
-    write_file("lifetime", each("0", "1", "2"))
+    set_lifetime(each(0, 1, 2))
 
     type_lines(relay, "delete dns", "Not forwarded: the console closed")
     expect count_in_transcript("opened") == 2
@@ -161,7 +161,7 @@ test "a console that's opened again has to lead to the same unit" {
 // The console keeps these habits through a session, and through the recovery of its last trial.
 fn expect_to_work(habits: Habits) {
   with_mast(() => {
-    write_file("habits", json.encode(habits))
+    set_habits(habits)
     relay = start_command("relay --state state --trial 1h --answer-time 10s custom")
     relay.type_text("append dns 10.9.9.9\n")
     wait(3m)
@@ -179,14 +179,14 @@ test "a console that's ready in half the answer time connects, however it starts
   answer: Tenths,
   first_prompt: FirstPrompt,
   discards: Discarding,
-  echoes: Bool,
+  echoes_keys: Bool,
 ) {
   expect_to_work(Habits {
     start_ms: 500 * start,
     answer_ms: 440 * answer,
     first_prompt,
     discards,
-    echoes,
+    echoes_keys,
   })
 }
 
@@ -194,10 +194,10 @@ test "a console that gives its first answer in time works, however slow it is" (
   total: Tenths,
   share: Tenths,
   first_prompt: FirstPrompt,
-  echoes: Bool,
+  echoes_keys: Bool,
 ) {
   start_ms = 99 * total * share
-  expect_to_work(Habits { start_ms, answer_ms: 990 * total - start_ms, first_prompt, echoes })
+  expect_to_work(Habits { start_ms, answer_ms: 990 * total - start_ms, first_prompt, echoes_keys })
 }
 
 test "a slow console works even if it ignores typing while it's busy" {
@@ -205,7 +205,7 @@ test "a slow console works even if it ignores typing while it's busy" {
     start_ms: 0,
     answer_ms: each(2000, 4000, 6000, 9900),
     discards: each(:nothing, :whenever_busy),
-    echoes: each(false, true),
+    echoes_keys: each(false, true),
   })
 }
 
@@ -215,10 +215,10 @@ test "a console that never answers fails after the answer time" {
       start_ms: 1_000_000,
       answer_ms: 0,
       first_prompt: each(FirstPrompt.all),
-      echoes: each(false, true),
+      echoes_keys: each(false, true),
     }
 
-    write_file("habits", json.encode(habits))
+    set_habits(habits)
     relay = start_relay("custom")
     expect relay.wait_for_exit(9.9s) is none and relay.wait_for_exit(200ms) == 1
     expect relay.stderr().contains("the unit didn't answer in time")

@@ -1,11 +1,11 @@
 import json
 import net
 import server/scenarios { CommandResult, main_host, run_command, write_file }
-import ./consoles { Answer, Fault, Pace, Setback, Setbacks }
+import ./consoles { Answer, Fault, Habits, Pace, Setback }
 import ./samples { mast }
 import ./scenes {
-  confirmed, expect_recovered, has_saved_trial, read_copy, run_script, unit_listing, was_logged,
-  with_mast,
+  confirmed, expect_recovered, has_saved_trial, read_copy, run_script, set_habits, unit_listing,
+  was_logged, with_mast,
 }
 
 with scenarios
@@ -161,8 +161,9 @@ test "only a rollback gives more time to an answer that's still arriving" (
   keeps_arriving = gap.ms < 1000 and gap.ms * pieces < 10_000
 
   with_mast(() => {
-    write_file("pace", json.encode(Pace { slow_answer, pieces, gap_ms: gap.ms }))
-    options = "--state state --answer-time 1s --retry-time 0s paced"
+    pace = Pace.in_pieces(slow_answer, pieces, gap.ms)
+    set_habits(Habits { first_prompt: :left_out, echo: :exact, pace })
+    options = "--state state --answer-time 1s --retry-time 0s custom"
 
     interrupt_trial("set hostname mast-4\n")
     is_restored = is_in_time or (keeps_arriving and slow_answer is not :greeting)
@@ -176,14 +177,25 @@ test "only a rollback gives more time to an answer that's still arriving" (
   })
 }
 
-// Deletes a list of this many entries, and has a rollback bring it back through the setbacks.
-fn restore_guests(count: Int, setbacks: Setbacks, options: Str) -> CommandResult {
+// Deletes a list of this many entries, and has a rollback bring it back through the setbacks. The
+// unit takes `delay` over each listing and each change, including one that meets a fault.
+fn restore_guests(
+  count: Int,
+  setbacks: List<Setback>,
+  delay: Duration,
+  options: Str,
+) -> CommandResult {
   entries = List.filled_by(count, i => "  {i + 1} guest-{i + 1}\n").join("")
   original = mast.replace("hostname", "guests [\n{entries}]\nhostname")
   write_file("mast.cfg", original)
-  write_file("setbacks", json.encode(setbacks))
+  set_habits(Habits {
+    first_prompt: :left_out,
+    change_ms: delay.ms(),
+    listing_ms: delay.ms(),
+    setbacks,
+  })
 
-  result = run_command("relay --state state {options} flaky", input: "delete guests\nrollback\n")
+  result = run_command("relay --state state {options} custom", input: "delete guests\nrollback\n")
   expect (result.exit_code == 3) == (unit_listing() == original)
   result
 }
@@ -191,16 +203,16 @@ fn restore_guests(count: Int, setbacks: Setbacks, options: Str) -> CommandResult
 test "a first attempt that takes the whole retry time to fail is followed by another" {
   with_mast(() => {
     (retry_time, exit_code) = each((6s, 3), (0s, 4))
-    setbacks = Setbacks { delay_ms: 0, left: [Setback { accepted: 1, fault: :hangs }] }
-    result = restore_guests(2, setbacks, "--answer-time 6s --retry-time {retry_time}")
+    setback = Setback { accepted: 1, fault: :hangs }
+    result = restore_guests(2, [setback], 0s, "--answer-time 6s --retry-time {retry_time}")
     expect result.exit_code == exit_code and result.stdout.count("Not restored") == 1
   })
 }
 
 test "a long rollback outlasts a console that drops late, twice" {
   with_mast(() => {
-    left: List<Setback> = [85, 75].map(accepted => Setback { accepted, fault: :dies })
-    result = restore_guests(200, Setbacks { delay_ms: 200, left }, "--retry-time 15s")
+    setbacks = [85, 75].map(accepted => Setback { accepted, fault: :dies })
+    result = restore_guests(200, setbacks, 200ms, "--retry-time 15s")
     expect result.exit_code == 3 and result.stdout.count("Not restored") == 2
   })
 }
@@ -231,9 +243,8 @@ test "a rollback gives up just when pauses and later failures have used up its r
   }
 
   with_mast(() => {
-    left = faults.map(((accepted, fault)) => Setback { accepted, fault })
-    setbacks = Setbacks { delay_ms: delay.ms(), left }
-    result = restore_guests(16, setbacks, "--answer-time 4s --retry-time {retry_time}")
+    setbacks = faults.map(((accepted, fault)) => Setback { accepted, fault })
+    result = restore_guests(16, setbacks, delay, "--answer-time 4s --retry-time {retry_time}")
     expect result.exit_code == if gives_up { 4 } else { 3 }
     expect result.stdout.count("Not restored") == failures
   })

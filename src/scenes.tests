@@ -1,8 +1,9 @@
 // Runs the real main on a simulated machine, beside the example mast.
+import json
 import server/scenarios {
   CommandResult, HostProcess, becomes_true, read_file, run_command, start_command, write_file,
 }
-import ./consoles
+import ./consoles { Habits }
 import ./main
 import ./samples { mast }
 
@@ -51,6 +52,12 @@ pub fn start_connected(console: Str, trial: Duration, has_terminal: Bool) -> Hos
 pub fn start_at_terminal(console: Str = "good", trial: Duration = 1m) -> HostProcess {
   start_connected(console, trial, has_terminal: true)
 }
+
+// The console named "custom" has these from its next session on.
+pub fn set_habits(habits: Habits) { write_file("habits", json.encode(habits)) }
+
+// Has that console note all that it's sent, and exit at the last of this many commands.
+pub fn set_lifetime(lifetime: Int) { set_habits(Habits { lifetime, transcript: :everything }) }
 
 // The simulated unit's own console, where every command takes this long.
 pub fn unit_with_delay(delay: Duration) -> Text { "main unit --delay {delay} mast.cfg" }

@@ -1,16 +1,15 @@
-import json
 import unix
 import server/scenarios {
   CommandResult, becomes_true, main_host, read_file, run_command, set_disk_fault, start_command,
   wait, write_file,
 }
-import ./consoles { Echo, Style }
+import ./consoles { Echo, Habits }
 import ./lines { Flaw }
 import ./samples { mast, mast_named, renamed }
 import ./scenes {
-  confirmed, hang_up, read_copy, run_script, skipped, start_at_terminal, start_connected,
-  start_relay, too_early, type_lines, unit_listing, unit_with_delay, was_logged, with_mast,
-  write_copy,
+  confirmed, hang_up, read_copy, run_script, set_habits, set_lifetime, skipped, start_at_terminal,
+  start_connected, start_relay, too_early, type_lines, unit_listing, unit_with_delay, was_logged,
+  with_mast, write_copy,
 }
 
 with scenarios
@@ -336,8 +335,8 @@ test "whenever the hangup comes, the unit gets each change up to the first refus
 
 test "a console that closes at any point gets no command twice, or after a lost one" {
   with_mast(() => {
-    write_file("lifetime", "{each(3..16)}")
-    _ = run_script("together append dns 1; append dns 2; append dns 3\nconfirm", "brief")
+    set_lifetime(each(3..16))
+    _ = run_script("together append dns 1; append dns 2; append dns 3\nconfirm", "custom")
     transcript = read_file("transcript") else panic("the console was opened")
     typed = transcript.lines().filter_map(line => line.strip_prefix("append dns ")).join("")
     expect "123".starts_with(typed)
@@ -390,8 +389,8 @@ fn expect_as_on_plain_unit(command: Str, echo: Echo) {
     plain_listing = unit_listing()
 
     write_file("mast.cfg", mast)
-    write_file("style", json.encode(Style { echo, piece_bytes: each(1, 7, 1000) }))
-    result = run_script(line, "styled")
+    set_habits(Habits { first_prompt: :left_out, echo, pace: :bytes_at_a_time(each(1, 7, 1000)) })
+    result = run_script(line, "custom")
     expect result.exit_code == plain.exit_code and unit_listing() == plain_listing
 
     // An echo that isn't exact may be shown too, ahead of the answer.
@@ -495,8 +494,8 @@ test "whichever command is refused, and wherever it stands, the log has just tha
 test "a refusal is logged even if the console then fails, or the disk was the cause" {
   with_mast(() => {
     // This console is sent an `echo` and a `show` twice, then the command, and exits at the next.
-    write_file("lifetime", "6")
-    _ = run_script("together delete nope", "brief")
+    set_lifetime(6)
+    _ = run_script("together delete nope", "custom")
     expect was_logged("may or may not have taken effect")
     expect logged_refusals() == ["`delete nope` was refused: error: no such item"]
 
