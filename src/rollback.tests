@@ -4,8 +4,8 @@ import server/scenarios { CommandResult, main_host, run_command, write_file }
 import ./consoles { Answer, Fault, Habits, Pace, Setback }
 import ./samples { mast }
 import ./scenes {
-  confirmed, expect_recovered, has_saved_trial, read_copy, run_script, set_habits, unit_listing,
-  was_logged, with_mast,
+  expect_recovered, has_saved_trial, read_copy, run_script, set_habits, unit_listing, was_logged,
+  with_mast,
 }
 
 with scenarios

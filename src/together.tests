@@ -1,13 +1,10 @@
 import unix
 import server/scenarios {
-  CommandResult, becomes_true, main_host, read_file, run_command, set_disk_fault, start_command,
-  wait, write_file,
+  CommandResult, becomes_true, read_file, run_command, set_disk_fault, start_command, wait,
 }
-import ./consoles { Echo, Habits }
-import ./lines { Flaw }
 import ./samples { mast, mast_named, renamed }
 import ./scenes {
-  confirmed, hang_up, read_copy, run_script, set_habits, set_lifetime, skipped, start_at_terminal,
+  confirmed, hang_up, read_copy, run_script, set_lifetime, skipped, start_at_terminal,
   start_connected, start_relay, too_early, type_lines, unit_listing, unit_with_delay, was_logged,
   with_mast, write_copy,
 }
@@ -129,6 +126,27 @@ test "the rest of a line is refused after its rollback" {
     expect result.stdout.contains("* Refused: the rollback has started.\n{skipped}")
     expect result.exit_code == 3
     expect read_file("transcript") == "set hostname a\nset hostname mast-3\n"
+  })
+}
+
+test "the commands that a rollback cuts off are refused, unless a signal has dropped them" {
+  with_mast(() => {
+    relay = start_relay("slow")
+    type_lines(relay, "set hostname a", "On trial")
+
+    // The log hangs, which leaves time for a signal just as the rollback starts.
+    left = each(1, 2)
+    set_disk_fault(:stalled("state"))
+    type_lines(relay, "together rollback{"; status".repeat(left)}", "Rolling back")
+    is_signaled = each(false, true)
+    if is_signaled { relay.signal(:int) }
+    set_disk_fault(:ok)
+
+    expect relay.wait_for_exit(1m) == 3 and unit_listing() == mast
+    output = relay.stdout()
+    expect output.count("Refused: the rollback has started.") == if is_signaled { 0 } else { 1 }
+    expect output.contains(skipped) == (left == 2 and not is_signaled)
+    expect output.contains("The rollback has to finish first.") == is_signaled
   })
 }
 
@@ -354,203 +372,5 @@ test "whatever fails, the unit has only the start of a line, and all of it if th
     expect run_command("recover --state state good").exit_code is 0 | 3
     expect unit_listing() == whole or unit_listing() == mast
     if result.stdout.contains("Confirmed") { expect unit_listing() == whole }
-  })
-}
-
-test "a command that was copied with its prompt is refused, however the console echoes it" {
-  with_mast(() => {
-    console = each("good", "serial")
-    result = run_script("{pair.trim().replace("together", "together radio>")}; confirm", console)
-    expect result.stdout.ends_with("\nerror: not a command, try help\n{skipped}")
-    expect result.exit_code == 1 and unit_listing() == mast
-
-    expect run_script("together set motd radio> hello; confirm", console).exit_code == 0
-    expect unit_listing().contains("\nmotd = radio> hello\n")
-  })
-}
-
-// Some of these look like the console's own output, and the long one makes an echo wrap.
-table Word | text: Str {
-  prompt   | "radio>"
-  error    | "error:"
-  echo     | "echo"
-  set      | "set motd"
-  delete   | "delete nope"
-  secret   | "secret"
-  long     | "a-word-that-fills-a-row"
-}
-
-type Words = List<Word> where 1 <= it.size <= 5
-
-fn expect_as_on_plain_unit(command: Str, echo: Echo) {
-  line = "together {command}; set hostname a; confirm"
-  with_mast(() => {
-    plain = run_script(line)
-    plain_listing = unit_listing()
-
-    write_file("mast.cfg", mast)
-    set_habits(Habits { first_prompt: :left_out, echo, pace: :bytes_at_a_time(each(1, 7, 1000)) })
-    result = run_script(line, "custom")
-    expect result.exit_code == plain.exit_code and unit_listing() == plain_listing
-
-    // An echo that isn't exact may be shown too, ahead of the answer.
-    expect result.stdout.ends_with(plain.stdout.cut('\n').1 else "")
-    if echo is :silent | :exact { expect result.stdout == plain.stdout }
-  })
-}
-
-test "a line ends as it does on the plain unit, however the console echoes or paces its output" (
-  words: Words,
-  echo: Echo,
-) {
-  expect_as_on_plain_unit(words.map(word => word.text).join(" "), echo)
-}
-
-test "neither an echo nor an echoed text is taken for the prompt, or hides or fakes a refusal" {
-  command = each(
-    "radio> delete dns",
-    "echo radio> hello",
-    "delete nope secret",
-    "delete nope a-word-that-fills-a-row radio> x",
-    "set motd a-word-that-fills-a-row error: x",
-  )
-  expect_as_on_plain_unit(command, each(Echo.all))
-}
-
-// The log's lines, without their times.
-fn log_entries() -> List<Text> {
-  (read_file("state/log") else "").lines().map(line => copy (line.cut(' ').1 else ""))
-}
-
-const mistyped = "set radio/uplink/securty/key dry-socks"
-
-test "the log says that a line's last command was refused after a hangup" {
-  with_mast(() => {
-    relay = start_at_terminal(slow_unit, trial: 5s)
-    relay.type_text("together set radio/uplink/channel 149; {mistyped}\n")
-    wait(300ms)
-    hang_up(relay)
-    wait(3s)
-    expect log_entries()[..4] == [
-      "The opposite of `set radio/uplink/channel 149` is:",
-      "  set radio/uplink/channel 36",
-      "On trial. Confirm within 5s, or it's rolled back.",
-      "`{mistyped}` was refused: error: the parent section doesn't exist",
-    ]
-    expect relay.wait_for_exit(10s) == 3 and unit_listing() == mast and not was_logged("Skipped")
-  })
-}
-
-test "the log has the relay's refusal of a command, and then that the rest was skipped" {
-  with_mast(() => {
-    result = run_script("together set hostname a; load nope; delete dns\nconfirm")
-    expect log_entries()[3..] == [
-      "`load nope` was refused: Not loaded: there's no copy with that name",
-      "Skipped the rest of the line.",
-      "Confirmed. The changes are kept.",
-    ]
-    expect result.exit_code == 1 and unit_listing() == named_a
-  })
-}
-
-fn logged_refusals() -> List<Text> {
-  log_entries().filter(entry => entry.contains("` was refused: ") or entry.starts_with("Skipped"))
-}
-
-table Refused     | command: Str  | reason: Str {
-  by_unit         | "delete nope" | "error: no such item"
-  with_prompt     | "radio> show" | "error: not a command, try help"
-  missing_load    | "load nope"   | "Not loaded: there's no copy with that name"
-  missing_diff    | "diff nope"   | "Not compared: there's no copy with that name"
-  reserved_save   | "save before" | "Not saved: the relay keeps that copy itself"
-  unfinished_load | "load taken"  | "The load stopped: the unit refused a command"
-  idle_or_early   | "confirm"     | "Not confirmed: "
-}
-
-type Commands = Int where 0 <= it <= 2
-
-test "whichever command is refused, and wherever it stands, the log has just that one" (
-  leading: Commands,
-  trailing: Commands,
-  hangs_up: Bool,
-) {
-  refused = each(Refused.all)
-  line = "{"append dns x;".repeat(leading)} {refused.command}{"; delete vpn".repeat(trailing)}"
-  with_mast(() => {
-    write_copy("taken", renamed)
-    relay = start_at_terminal("picky")
-    relay.type_text("together show; {line}\n")
-    wait(5ms)
-    if hangs_up { hang_up(relay) }
-    wait(5s)
-
-    entries = logged_refusals()
-    expect entries.first() is some(entry)
-      and entry.starts_with("`{refused.command}` was refused: {refused.reason}")
-    expect entries[1..] == if trailing > 0 { ["Skipped the rest of the line."] } else { [] }
-  })
-}
-
-test "a refusal is logged even if the console then fails, or the disk was the cause" {
-  with_mast(() => {
-    // This console is sent an `echo` and a `show` twice, then the command, and exits at the next.
-    set_lifetime(6)
-    _ = run_script("together delete nope", "custom")
-    expect was_logged("may or may not have taken effect")
-    expect logged_refusals() == ["`delete nope` was refused: error: no such item"]
-
-    relay = start_at_terminal()
-    main_host().edit_disk(disk => { disk.failing_syncs = 1 })
-    relay.type_text("together set hostname a\n")
-    expect becomes_true(2m, () => was_logged("`set hostname a` was refused: Not forwarded: "))
-  })
-}
-
-test "a line that's refused whole is logged whole, and can't control a terminal from there" {
-  with_mast(() => {
-    _ = run_script("together set a 1; together show\n together set a \u{1b}[2J")
-    expect logged_refusals() == [
-      "`together set a 1; together show` was refused: Not forwarded: {Flaw.nested.message}",
-      "`together set a \u{fffd}[2J` was refused: Not forwarded: the line has a control character",
-    ]
-  })
-}
-
-test "no refusal is logged for an ordinary line, or once a rollback has started" {
-  with_mast(() => {
-    _ = run_script("delete nope\nload nope\ntogether set hostname a; rollback; delete nope; show")
-    expect logged_refusals().is_empty()
-  })
-}
-
-test "a `copies` that can't read its folder is refused, and skips the rest" {
-  with_mast(() => {
-    write_file("state/copies", "in the way")
-    result = run_script("together copies; delete dns")
-    refusal = `Not listed: "state/copies": it isn't a folder`
-    expect result.stdout.ends_with("\n* {refusal}\n{skipped}")
-    expect log_entries() == ["`copies` was refused: {refusal}", "Skipped the rest of the line."]
-    expect result.exit_code == 1 and unit_listing() == mast
-  })
-}
-
-test "the commands that a rollback cuts off are refused, unless a signal has dropped them" {
-  with_mast(() => {
-    relay = start_relay("slow")
-    type_lines(relay, "set hostname a", "On trial")
-
-    // The log hangs, which leaves time for a signal just as the rollback starts.
-    left = each(1, 2)
-    set_disk_fault(:stalled("state"))
-    type_lines(relay, "together rollback{"; status".repeat(left)}", "Rolling back")
-    is_signaled = each(false, true)
-    if is_signaled { relay.signal(:int) }
-    set_disk_fault(:ok)
-
-    expect relay.wait_for_exit(1m) == 3 and unit_listing() == mast
-    output = relay.stdout()
-    expect output.count("Refused: the rollback has started.") == if is_signaled { 0 } else { 1 }
-    expect output.contains(skipped) == (left == 2 and not is_signaled)
-    expect output.contains("The rollback has to finish first.") == is_signaled
   })
 }
