@@ -1,13 +1,13 @@
 #!/usr/bin/env python3
 """Times how long the built program's rollback waits for an answer that never ends."""
 import json
-import os
 import subprocess
 import sys
 import time
 from pathlib import Path
 
-PROGRAM = os.path.abspath(os.environ["PROGRAM"])
+from relays import PROGRAM
+
 SAVED = Path("endless", "trial.json")
 MEBIBYTE = 1 << 20
 

@@ -4,7 +4,8 @@ import os
 import subprocess
 from pathlib import Path
 
-PROGRAM = os.path.abspath(os.environ["PROGRAM"])
+from relays import PROGRAM
+
 FLASH = Path("long.cfg")
 
 
