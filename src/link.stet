@@ -60,6 +60,9 @@ fn Link.list(edit self) -> Listing {
 }
 
 fn Link.connect(edit self) {
+  // Opening a console gets no extra time, even in a rollback.
+  claim before Connection.exchange(_, _, limits, _) { not limits.is_extended }
+
   connection = Connection.open(@command)
   @is_greeted = greeting.greet(connection, @answer_time)
   @connection = connection
